@@ -1,0 +1,52 @@
+// What one firing does to a panel.
+import random { Rng }
+import ./grid { Seam, seam_count }
+import ./panel { Panel }
+
+// The dice have ten faces, numbered from 0, so each point of difference is a 10% risk.
+pub const die_faces = 10
+
+pub type Roll = Int where 0 <= it < die_faces
+
+// A roll for each seam. Only those on a strained seam matter.
+pub type Dice = [Roll; seam_count]
+
+pub fn roll_dice(edit rng: Rng) -> Dice {
+  var dice: Dice = [0; seam_count]
+  for seam in 0..seam_count { dice[seam] = rng.below(die_faces) }
+  dice
+}
+
+// The chance, in percent, that the next firing cracks this seam.
+pub fn risk(panel: Panel, seam: Seam) -> Int { panel.strain(seam) * 100 / die_faces }
+
+// The difference between a seam's two expansion numbers, if it has glass on both sides.
+spec fn difference(panel: Panel, seam: Seam) -> Int? {
+  (a, b) = grid.ends(seam)
+  (first, second) = ((try panel.squares[a]).scoop.expansion, (try panel.squares[b]).scoop.expansion)
+  max(first, second) - min(first, second)
+}
+
+pub fn fire(panel: Panel, dice: Dice) -> Panel {
+  // A seam cracks exactly when its roll is below the difference, and a crack never heals.
+  claim every seam in 0..seam_count {
+    result.cracks[seam]
+      == (panel.cracks[seam] or (difference(panel, seam) is some(gap) and dice[seam] < gap))
+  }
+
+  // Matching glass never cracks.
+  claim every seam in 0..seam_count {
+    if difference(panel, seam) == 0 { result.cracks[seam] == panel.cracks[seam] }
+  }
+
+  crack(panel, dice)
+}
+
+fn crack(panel: Panel, dice: Dice) -> Panel {
+  var cracks = panel.cracks
+  for seam in 0..seam_count {
+    if dice[seam] < panel.strain(seam) { cracks[seam] = true }
+  }
+
+  Panel { ..panel, cracks }
+}

@@ -1,0 +1,25 @@
+// Panels for the tests to share.
+import ./color { Pigment }
+import ./grid
+import ./panel { Expansion, Glass, Panel, Scoop }
+
+// Reads a word such as "amber3".
+pub fn scoop_of(word: Str) -> Scoop {
+  pigment = Pigment.from_name(word[..word.size - 1]) else panic("no such pigment")
+  number = word[word.size - 1..].to_int() else panic("no expansion number")
+  Scoop { pigment, expansion: number }
+}
+
+// Reads rows such as "amber3 . teal1", in which a dot is a bare square.
+pub fn panel_of(rows: [Str]) -> Panel {
+  var panel = Panel {}
+  for row, line in rows {
+    for column, word in line.split(' ').list() {
+      if word != "." {
+        panel.squares[row * grid.columns + column] = Glass(scoop_of(word))
+      }
+    }
+  }
+
+  panel
+}
