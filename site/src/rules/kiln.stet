@@ -1,7 +1,8 @@
 // What one firing does to a panel.
 import random { Rng }
-import ./grid { Seam, seam_count }
-import ./panel { Panel }
+import ./grid { Seam, Square, seam_count, square_count }
+import ./melt
+import ./panel { Panel, Tints }
 
 // The dice have ten faces, numbered from 0, so each point of difference is a 10% risk.
 pub const die_faces = 10
@@ -27,7 +28,8 @@ spec fn difference(panel: Panel, seam: Seam) -> Int? {
   max(first, second) - min(first, second)
 }
 
-pub fn fire(panel: Panel, dice: Dice) -> Panel {
+// The dice are read first, so a seam that cracks in this firing lets no color through in it.
+pub fn fire(panel: Panel, dice: Dice, wanted: Tints) -> Panel {
   // A seam cracks exactly when its roll is below the difference, and a crack never heals.
   claim every seam in 0..seam_count {
     result.cracks[seam]
@@ -39,7 +41,7 @@ pub fn fire(panel: Panel, dice: Dice) -> Panel {
     if difference(panel, seam) == 0 { result.cracks[seam] == panel.cracks[seam] }
   }
 
-  crack(panel, dice)
+  melt.blend(crack(panel, dice), wanted)
 }
 
 fn crack(panel: Panel, dice: Dice) -> Panel {
@@ -49,4 +51,22 @@ fn crack(panel: Panel, dice: Dice) -> Panel {
   }
 
   Panel { ..panel, cracks }
+}
+
+// Colors never blend across a crack. Take two panels that end a firing with the same cracks, and
+// that had the same glass on a square and on each neighbor that no crack now parts it from.
+// Whatever lay on the other squares, that square comes out the same in both.
+pub proof fn cracks_stop_color(a: Panel, b: Panel, dice: Dice, wanted: Tints, square: Square) {
+  require fire(a, dice, wanted).cracks == fire(b, dice, wanted).cracks
+  require a.squares[square] == b.squares[square]
+  require every other in 0..square_count {
+    if grid.are_adjacent(square, other)
+        and not fire(a, dice, wanted).cracks[grid.seam_between(square, other)] {
+      a.squares[other] == b.squares[other]
+    }
+  }
+
+  claim fire(a, dice, wanted).squares[square] == fire(b, dice, wanted).squares[square]
+
+  melt.blends_locally(crack(a, dice), crack(b, dice), wanted, square)
 }

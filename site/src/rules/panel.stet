@@ -1,6 +1,6 @@
 // The glass that lies on a panel, and the cracks in it.
-import ./color { Pigment }
-import ./grid { Seam, Square, seam_count, square_count }
+import ./color { Color, Pigment }
+import ./grid { Seam, Side, Square, seam_count, square_count }
 
 pub const max_expansion = 6
 
@@ -9,10 +9,24 @@ pub type Expansion = Int where 1 <= it <= max_expansion
 
 pub data Scoop { pigment: Pigment, expansion: Expansion }
 
-// A scoop that has been laid on a square.
-pub data Glass { scoop: Scoop }
+// Glass is as smooth as it will ever be after this many firings.
+pub const max_firings = 7
 
-pub fn Glass.new(scoop: Scoop) -> Glass { Glass { scoop } }
+pub type Firings = Int where 0 <= it <= max_firings
+
+// Every landscape is made of this many layers, such as a sky, a sun and a lake.
+pub const layer_count = 8
+
+// A color for each layer.
+pub type Tints = [Color; layer_count]
+
+// A scoop that has been laid on a square. It starts as one color all over. Its tints then drift
+// apart as it melts, which is how the landscape's shapes come to show inside a square.
+pub data Glass { scoop: Scoop, tints: Tints, firings: Firings = 0 }
+
+pub fn Glass.new(scoop: Scoop) -> Glass {
+  Glass { scoop, tints: [scoop.pigment.color; layer_count] }
+}
 
 pub data Panel {
   squares: [Glass?; square_count] = [none; square_count],
@@ -26,4 +40,17 @@ pub fn Panel.strain(self, seam: Seam) -> Int {
   first = @squares[a] else return 0
   second = @squares[b] else return 0
   if @cracks[seam] { 0 } else { (first.scoop.expansion - second.scoop.expansion).abs() }
+}
+
+// Whether two squares both have glass, and share a seam that hasn't cracked.
+pub fn Panel.joins(self, a: Square, b: Square) -> Bool {
+  grid.are_adjacent(a, b)
+    and @squares[a] is not none
+    and @squares[b] is not none
+    and not @cracks[grid.seam_between(a, b)]
+}
+
+pub fn Panel.joined_neighbor(self, square: Square, side: Side) -> Square? {
+  other = try grid.neighbor(square, side)
+  if @joins(square, other) { other } else { none }
 }

@@ -1,7 +1,9 @@
 // Panels for the tests to share.
 import ./color { Pigment }
-import ./grid
-import ./panel { Expansion, Glass, Panel, Scoop }
+import ./grid { Square }
+import ./panel { Glass, Panel, Scoop, Tints, layer_count }
+
+pub const all_amber: Tints = [Pigment.amber.color; layer_count]
 
 // Reads a word such as "amber3".
 pub fn scoop_of(word: Str) -> Scoop {
@@ -22,4 +24,8 @@ pub fn panel_of(rows: [Str]) -> Panel {
   }
 
   panel
+}
+
+pub fn tints_at(panel: Panel, square: Square) -> Tints {
+  panel.squares[square]?.tints else panic("that square is bare")
 }
