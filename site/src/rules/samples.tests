@@ -29,3 +29,9 @@ pub fn panel_of(rows: [Str]) -> Panel {
 pub fn tints_at(panel: Panel, square: Square) -> Tints {
   panel.squares[square]?.tints else panic("that square is bare")
 }
+
+// Cracks the seam between each pair of squares.
+pub fn cracked(take panel: Panel, pairs: [(Square, Square)]) -> Panel {
+  for (a, b) in pairs { panel.cracks[grid.seam_between(a, b)] = true }
+  panel
+}
