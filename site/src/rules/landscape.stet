@@ -1,0 +1,58 @@
+// The picture that a buyer asks for.
+import ./color { Color, Percent, Pigment }
+import ./grid { Square, square_count }
+import ./panel { Tints, layer_count }
+import ./shapes { Outline, Point }
+
+pub data Layer { color: Color, outlines: List<Outline> }
+
+// The layers go from back to front, and the first covers the whole panel.
+pub type Landscape = [Layer; layer_count]
+
+// How much of one square each layer shows on.
+pub type Shares = [Percent; layer_count]
+
+// What the rules need to know about a landscape.
+pub data Target { wanted: Tints, shares: [Shares; square_count] }
+
+pub fn target_of(landscape: Landscape) -> Target {
+  var wanted = [Pigment.snow.color; layer_count]
+  for at, layer in landscape { wanted[at] = layer.color }
+
+  var shares: [Shares; square_count] = [[0; layer_count]; square_count]
+  for square in 0..square_count { shares[square] = shares_of(landscape, square) }
+  Target { wanted, shares }
+}
+
+// The shares are measured at 100 evenly spread points. Fewer would miss a thin shape, such as a
+// ripple.
+fn shares_of(landscape: Landscape, square: Square) -> Shares {
+  (left, top) = shapes.top_left(square)
+  offsets = List.filled_by(10, step => (F64(step) + 0.5) * shapes.square_size / 10.0)
+  var shares: Shares = [0; layer_count]
+  for down in offsets {
+    for across in offsets {
+      shares[layer_at(landscape, (left + across, top + down))] += 1
+    }
+  }
+
+  shares
+}
+
+pub fn layer_at(landscape: Landscape, point: Point) -> Size {
+  for layer in reverse 1..layer_count {
+    if landscape[layer].outlines.any(outline => shapes.contains(outline, point)) { return layer }
+  }
+
+  0
+}
+
+// Returns whichever of these pigments is nearest to the color of a square's main layer.
+pub fn Target.best_pigment(self, square: Square, stock: [Pigment]) -> Pigment {
+  var main = 0
+  for layer, share in @shares[square] {
+    if share > @shares[square][main] { main = layer }
+  }
+
+  stock.min_by(pigment => pigment.color.gap(@wanted[main])) else panic("the stock is empty")
+}
