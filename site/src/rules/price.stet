@@ -1,0 +1,74 @@
+// What the buyer will pay for a panel.
+import ./color { Color, Percent }
+import ./grid { Square, square_count }
+import ./landscape { Target }
+import ./panel { Firings, Panel, layer_count }
+import ./pieces { is_piece }
+
+pub data Offer { piece: List<Square>, dollars: Int }
+
+// What a square is worth, in dollars, if its colors are exactly right. Later firings add less than
+// early ones, so there comes a time to stop.
+pub table polish(firings: Firings) -> Size {
+  0    => 0
+  1    => 10
+  2    => 14
+  3    => 17
+  4    => 20
+  5    => 22
+  6    => 24
+  else => 25
+}
+
+// Colors that are this far apart, such as amber and teal, are nothing alike.
+const unlike_gap = 130 * 130
+
+fn closeness(color: Color, wanted: Color) -> Percent {
+  100 - min(color.gap(wanted), unlike_gap) * 100 / unlike_gap
+}
+
+// How much a square looks like its part of the landscape, in percent.
+pub fn likeness(panel: Panel, target: Target, square: Square) -> Size {
+  glass = panel.squares[square] else return 0
+  var total = 0
+  for layer in 0..layer_count {
+    total += target.shares[square][layer] * closeness(glass.tints[layer], target.wanted[layer])
+  }
+
+  total / 100
+}
+
+pub fn mean_likeness(panel: Panel, target: Target, piece: [Square]) -> Int {
+  if piece.is_empty() { return 0 }
+  piece.sum(square => Int(likeness(panel, target, square))) / piece.size
+}
+
+fn cents(panel: Panel, target: Target, square: Square) -> Int {
+  glass = panel.squares[square] else return 0
+  likeness(panel, target, square) * polish(glass.firings)
+}
+
+fn dollars_for(panel: Panel, target: Target, piece: [Square]) -> Int {
+  piece.sum(square => cents(panel, target, square)) / 100
+}
+
+// If several pieces tie for the largest, the buyer takes the one that's worth most.
+pub fn appraise(panel: Panel, target: Target) -> Offer {
+  // The buyer prices one unbroken piece, and nothing else.
+  claim is_piece(panel, result.piece) or result.piece.is_empty()
+  claim result.dollars == dollars_for(panel, target, result.piece)
+
+  // No piece is larger.
+  claim every piece in pieces.all_pieces(panel) { piece.size <= result.piece.size }
+
+  // The player never pays the buyer.
+  claim result.dollars >= 0
+
+  var best = Offer { piece: [], dollars: 0 }
+  for piece in pieces.all_pieces(panel) {
+    dollars = dollars_for(panel, target, piece)
+    if (piece.size, dollars) > (best.piece.size, best.dollars) { best = Offer { piece, dollars } }
+  }
+
+  best
+}
