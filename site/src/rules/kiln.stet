@@ -70,3 +70,19 @@ pub proof fn cracks_stop_color(a: Panel, b: Panel, dice: Dice, wanted: Tints, sq
 
   melt.blends_locally(crack(a, dice), crack(b, dice), wanted, square)
 }
+
+// One die, on a seam where different numbers meet.
+pub data Trial { key seam: Seam, difference: Int, roll: Roll, has_cracked: Bool }
+
+// Lists the dice that mattered in a firing that turned `before` into `after`.
+pub fn trials(before: Panel, dice: Dice, after: Panel) -> List<Trial> {
+  var found = List<Trial>()
+  for seam in 0..seam_count {
+    difference = before.strain(seam)
+    if difference > 0 {
+      found.push(Trial { seam, difference, roll: dice[seam], has_cracked: after.cracks[seam] })
+    }
+  }
+
+  found
+}

@@ -54,3 +54,9 @@ pub fn Panel.joined_neighbor(self, square: Square, side: Side) -> Square? {
   other = try grid.neighbor(square, side)
   if @joins(square, other) { other } else { none }
 }
+
+pub fn Panel.bare_count(self) -> Size { @squares.count(glass => glass is none) }
+
+pub fn Panel.is_full(self) -> Bool { @squares.all(glass => glass is not none) }
+
+pub fn Panel.has_unfired_glass(self) -> Bool { @squares.any(glass => glass?.firings == 0) }

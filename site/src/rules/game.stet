@@ -1,0 +1,137 @@
+// One panel's game, from its first tray to its sale.
+import random
+import ./grid { Square, seam_count, square_count }
+import ./kiln { Trial }
+import ./orders { Order }
+import ./panel { Firings, Glass, Panel, Scoop, max_expansion, max_firings }
+import ./price { Offer }
+
+const tray_count = 3
+const scoops_per_tray = 4
+
+// The trays use the seed's random streams below this one.
+const first_dice_stream = 100
+
+pub type Tray = List<Scoop>
+
+// Says where a scoop is on the trays.
+pub data Pick { tray: Size, position: Size }
+
+// All the luck comes from the seed, so neither Undo nor a reload gives other trays or other dice.
+pub type Game {
+  pub readonly order: Order,
+  pub readonly seed: Int,
+  pub readonly panel: Panel = Panel {},
+  pub readonly trays: List<Tray>,
+  // The tray that's been started and not yet finished.
+  pub readonly open_tray: Size? = none,
+  pub readonly firings: Firings = 0,
+  pub readonly last_trials: List<Trial> = [],
+  pub readonly is_sold: Bool = false,
+}
+  // The kiln never runs out while there's glass that it has yet to fire, which couldn't be sold.
+  claim if @firings == max_firings { @trays.is_empty() and not @panel.has_unfired_glass() }
+
+pub fn Game.new(order: Order, seed: Int) -> Game {
+  Game { order, seed, trays: deal(order, seed, 0, scoops_per_tray) }
+}
+
+fn deal(order: Order, seed: Int, stream: Int, size: Size) -> List<Tray> {
+  var rng = random.stream(seed, stream)
+  stock = orders.stock(order)
+  List.filled_by(tray_count, _ => List.filled_by(size, _ => Scoop {
+    pigment: stock[rng.below(stock.size)],
+    expansion: rng.between(1, max_expansion),
+  }))
+}
+
+fn Game.fresh_trays(self, size: Size) -> List<Tray> {
+  progress = square_count - @panel.bare_count() + @firings
+  deal(@order, @seed, progress, size)
+}
+
+pub fn Game.scoop_at(self, pick: Pick) -> Scoop? { (try @trays.get(pick.tray)).get(pick.position) }
+
+// Glass can only be covered once there's no bare square left.
+pub fn Game.can_lay(self, pick: Pick, square: Square) -> Bool {
+  @scoop_at(pick) is not none and (@panel.squares[square] is none or @panel.is_full())
+}
+
+// Laying a tray's first scoop drafts that tray, and the others are taken away.
+pub fn Game.lay(edit self, pick: Pick, square: Square) -> Bool {
+  claim result or identical(self, old self)
+  claim if result { @panel.squares[square]?.scoop == old @scoop_at(pick) }
+  claim every other in 0..square_count {
+    other == square or @panel.squares[other] == (old @panel).squares[other]
+  }
+
+  claim @panel.cracks == old @panel.cracks
+
+  if not @can_lay(pick, square) { return false }
+  var tray = copy @trays[pick.tray]
+  @panel.squares[square] = Glass(tray.remove(pick.position))
+
+  if tray.is_empty() {
+    @open_tray = none
+    @trays = if @panel.is_full() { [] } else { @fresh_trays(scoops_per_tray) }
+  } else {
+    @open_tray = pick.tray
+    @trays = List.filled(@trays.size, List<Scoop>())
+    @trays[pick.tray] = tray
+  }
+
+  true
+}
+
+pub fn Game.can_fire(self) -> Bool {
+  not @is_sold
+    and @open_tray is none
+    and @firings < max_firings
+    and @panel.bare_count() < square_count
+}
+
+// A full panel is offered one scoop as a touch-up between firings.
+pub fn Game.fire(edit self) -> Bool {
+  claim result or identical(self, old self)
+
+  // You can sell after any firing.
+  claim if result { @can_sell() }
+
+  if not @can_fire() { return false }
+  var rng = random.stream(@seed, first_dice_stream + @firings)
+  dice = kiln.roll_dice(edit rng)
+  fired = kiln.fire(@panel, dice, @order.target().wanted)
+  @last_trials = kiln.trials(@panel, dice, fired)
+  @panel = fired
+  @firings += 1
+
+  if @firings == max_firings { @trays = [] } else if @panel.is_full() { @trays = @fresh_trays(1) }
+
+  true
+}
+
+pub fn Game.can_sell(self) -> Bool {
+  not @is_sold and @firings > 0 and not @panel.has_unfired_glass()
+}
+
+pub fn Game.offer(self) -> Offer { price.appraise(@panel, @order.target()) }
+
+pub data Sale { order: Order, panel: Panel, firings: Firings, dollars: Int }
+
+pub fn Game.sell(edit self) -> Sale? {
+  claim (result is not none) == old @can_sell()
+
+  // The picture that's kept is the whole panel, cracks included.
+  claim if result is some(sale) {
+    sale.panel == old @panel and sale.dollars == old @offer().dollars
+  }
+
+  // A panel is never sold twice, or fired after its sale.
+  claim if result is not none { not @can_sell() and not @can_fire() }
+
+  if not @can_sell() { return none }
+  sale = Sale { order: @order, panel: @panel, firings: @firings, dollars: @offer().dollars }
+  @is_sold = true
+  @trays = []
+  sale
+}

@@ -1,0 +1,72 @@
+import ./players
+
+const first = Pick { tray: 0, position: 0 }
+
+fn full_game() -> Game {
+  var game = Game(:lake, 7)
+  players.fill_carelessly(edit game)
+  game
+}
+
+test "an empty panel can't be fired or sold" {
+  var game = Game(:lake, 7)
+  expect not game.fire() and game.sell() is none
+}
+
+test "a tray that's been started has to be finished" {
+  var game = Game(:lake, 7)
+  middle = Pick { tray: 1, position: 0 }
+  dealt = game.trays
+  expect game.lay(Pick { tray: 1, position: 3 }, 0)
+  expect game.trays.map(tray => tray.size) == [0, 3, 0] and game.trays[1] == dealt[1][..3]
+  expect not game.lay(first, 1) and not game.lay(middle, 0) and not game.fire()
+
+  for square in 1..4 { expect game.lay(middle, square) }
+  expect game.trays.map(tray => tray.size) == [4, 4, 4] and game.trays != dealt
+}
+
+test "a panel can be fired early, which doesn't change the trays" {
+  var game = Game(:lake, 7)
+  for square in 0..4 { expect game.lay(first, square) }
+  dealt = game.trays
+  expect game.fire() and game.can_sell() and game.trays == dealt
+}
+
+test "a full panel gets one touch-up between firings, which has to be fired before a sale" {
+  var game = full_game()
+  expect game.trays.is_empty()
+  expect game.fire() and game.trays.map(tray => tray.size) == [1, 1, 1]
+  expect game.lay(first, 9) and game.trays.is_empty() and game.sell() is none
+  expect game.fire() and game.panel.squares[9]?.firings == 1 and game.panel.squares[8]?.firings == 2
+  expect game.sell() is not none and game.sell() is none
+}
+
+test "each firing rolls new dice" {
+  var game = full_game()
+  expect game.fire()
+  survivors = game.last_trials.filter(trial => not trial.has_cracked)
+  expect game.fire()
+  expect game.last_trials.map(trial => trial.seam) == survivors.map(trial => trial.seam)
+  expect game.last_trials.map(trial => trial.roll) != survivors.map(trial => trial.roll)
+}
+
+test "the kiln runs out after seven firings" {
+  expect players.offers_to_the_end(full_game()).size == 7
+}
+
+type Move = lay_tray(Square) | lay_one(Square) | fire
+
+test "a player is never left with nothing to do" (order: Order, seed: Int, moves: List<Move>) {
+  var game = Game(order, seed)
+  squares = List.filled_by(square_count, at => at)
+  for move in moves {
+    match move {
+      :lay_tray(from) => for step in 0..8 { _ = game.lay(first, (from + step) % square_count) }
+      :lay_one(square) => _ = game.lay(first, square)
+      :fire => _ = game.fire()
+    }
+
+    expect game.can_fire() or game.can_sell() or squares.any(square => game.can_lay(first, square))
+    expect game.last_trials.all(trial => trial.has_cracked == (trial.roll < trial.difference))
+  }
+}
