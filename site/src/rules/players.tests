@@ -24,8 +24,8 @@ fn lay_tray(take game: Game, tray: Size) -> (Int, Game) {
   var total = 0
   for _ in 0..game.trays[tray].size {
     bare = List.filled_by(square_count, at => at).filter(at => game.can_lay(pick, at))
-    square = bare.max_by(at => fit(game, pick, at)) else panic("the panel is full")
-    total += fit(game, pick, square)
+    square = bare.max_by(at => fit(copy game, pick, at)) else panic("the panel is full")
+    total += fit(copy game, pick, square)
     expect game.lay(pick, square)
   }
 
