@@ -46,6 +46,13 @@ pub fn below(level: F64) -> Outline {
 // Everything under a smooth line that crosses the panel through these evenly spaced levels.
 pub fn hills(levels: [F64]) -> Outline { polygon(wave(levels) + [(width, height), (0, height)]) }
 
+pub fn ribbon(upper: [F64], lower: [F64]) -> Outline {
+  polygon(wave(upper) + wave(lower).reversed())
+}
+
+// Everything under a jagged line that crosses the panel.
+pub fn peaks(corners: [Point]) -> Outline { polygon(corners + [(width, height), (0, height)]) }
+
 fn wave(levels: [F64]) -> List<Point> {
   steps_per_span = 12
   steps = (levels.size - 1) * steps_per_span
@@ -66,6 +73,43 @@ pub fn oval(x: F64, y: F64, half_width: F64, half_height: F64) -> Outline {
 }
 
 pub fn disc(x: F64, y: F64, radius: F64) -> Outline { oval(x, y, radius, radius) }
+
+pub fn cloud(x: F64, y: F64, size: F64) -> List<Outline> {
+  [
+    oval(x, y, size, size * 0.2),
+    disc(x - size * 0.42, y - size * 0.14, size * 0.27),
+    disc(x, y - size * 0.24, size * 0.38),
+    disc(x + size * 0.44, y - size * 0.1, size * 0.24),
+  ]
+}
+
+pub fn flower(x: F64, y: F64, radius: F64) -> List<Outline> {
+  List.filled_by(5, petal => {
+    // Adding x turns each flower a different way.
+    angle = x + tau * F64(petal) / 5.0
+    disc(x + 0.54 * radius * angle.cos(), y + 0.54 * radius * angle.sin(), 0.46 * radius)
+  })
+}
+
+// A branch with rounded joints, whose radius tapers from `first` to `last`.
+pub fn limb(joints: [Point], first: F64, last: F64) -> List<Outline> {
+  radii = List.filled_by(joints.size, at => first + (last - first) * F64(at) / F64(joints.size - 1))
+  var parts = List<Outline>()
+  for at, (x, y) in joints {
+    parts.push(disc(x, y, radii[at]))
+    if at > 0 {
+      parts.push(taper(joints[at - 1], radii[at - 1], (x, y), radii[at]))
+    }
+  }
+
+  parts
+}
+
+fn taper(from: Point, from_radius: F64, to: Point, to_radius: F64) -> Outline {
+  angle = (to.1 - from.1).atan2(to.0 - from.0) + pi / 2.0
+  corners = [(from, from_radius), (to, to_radius), (to, -to_radius), (from, -from_radius)]
+  polygon(corners.map(((end, out)) => (end.0 + out * angle.cos(), end.1 + out * angle.sin())))
+}
 
 // A fir tree whose trunk stands at (x, y).
 pub fn fir(x: F64, y: F64, size: F64) -> Outline {
