@@ -1,22 +1,18 @@
-import browser
-import ./paint/pen { fresh_pen }
-import ./paint/picture
-import ./rules/shapes
-
-fn paint(canvas: HTMLCanvasElement) {
-  pen = fresh_pen(canvas, shapes.width) else return
-  picture.paint(pen, picture.ideal_panel(:lake), :lake)
-}
+// One More Firing, a game of melting glass into landscapes.
+import ./views/board { Board }
+import ./views/order_card { OrderCard }
+import ./views/prompt { Prompt }
+import ./views/trays { Trays }
 
 view Page() {
-  <main class="flow">
-    <h1>"One More Firing"</h1>
-    <canvas
-      width="600"
-      height="400"
-      role="img"
-      aria-label="Sunset Lake"
-      on.mount={paint(element)}
-    ></canvas>
-  </main>
+  <div class="dark studio">
+    <header>
+      <h1>"One More Firing"</h1>
+      <p class="tagline">"Melt glass into a landscape, and sell it before it cracks."</p>
+    </header>
+    <main>
+      <div class="bench"><Board/><Prompt/><Trays/></div>
+      <aside><OrderCard/></aside>
+    </main>
+  </div>
 }

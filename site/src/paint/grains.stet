@@ -87,3 +87,29 @@ fn dots(pen: Pen, edit rng: Rng, square: Square, count: Size, size: F64, style: 
   pen.fill_style = style
   pen.fill()
 }
+
+// Paints a scoop's round heap, on a canvas that's one square wide.
+pub fn heap(pen: Pen, color: Color) {
+  middle = square_size / 2.0
+  var rng = random.new(color.red)
+  grains = List.filled_by(520, _ => {
+    (angle, reach) = (tau * rng.float(), 40.0 * rng.float().sqrt() + 5.0 * rng.float().powi(6))
+    grain(edit rng, (middle + reach * angle.cos(), middle + reach * angle.sin()), 4.2)
+  })
+
+  pen.begin_path()
+  pen.arc(middle, middle, 38, 0, tau)
+  pen.fill_style = css(darker(color, 16))
+  pen.fill()
+  pile(pen, grains, color)
+
+  light = pen.create_radial_gradient(38, 34, 4, middle, middle, 48)
+  light.add_color_stop(0, "rgb(255 255 255 / 0.22)")
+  light.add_color_stop(0.55, "rgb(128 128 128 / 0)")
+  light.add_color_stop(1, "rgb(0 0 0 / 0.3)")
+  pen.save()
+  pen.global_composite_operation = :source_atop
+  pen.fill_style = light
+  pen.fill_rect(0, 0, square_size, square_size)
+  pen.restore()
+}

@@ -67,3 +67,8 @@ pub fn seam_between(a: Square, b: Square) -> Seam {
   first = min(a, b)
   if row(a) == row(b) { first - row(a) } else { upright_seam_count + first }
 }
+
+pub fn seam_name(seam: Seam) -> Text {
+  (a, b) = ends(seam)
+  "{name(a)}–{name(b)}"
+}

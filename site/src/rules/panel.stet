@@ -9,6 +9,8 @@ pub type Expansion = Int where 1 <= it <= max_expansion
 
 pub data Scoop { pigment: Pigment, expansion: Expansion }
 
+pub fn Scoop.name(self) -> Text { "{@pigment.name} {@expansion}" }
+
 // Glass is as smooth as it will ever be after this many firings.
 pub const max_firings = 7
 

@@ -1,0 +1,31 @@
+/* The bench is as wide as it can be while the panel and its trays both fit the window's height. */
+.studio {
+  --bench-width: clamp(36rem, (100dvh - 15.2rem) * 1.5, 64rem);
+  --aside-width: 20rem;
+  max-width: calc(var(--bench-width) + var(--aside-width) + 3.25rem);
+  margin-inline: auto;
+  padding: 0 1rem 0.75rem;
+  background: none;
+}
+
+header { display: flex; align-items: center; gap: 1rem; min-height: 3.75rem }
+
+h1 { color: var(--gold); font-size: 1.75rem; text-shadow: 0 0 22px rgb(255 130 40 / 0.55); white-space: nowrap }
+
+.tagline { color: var(--muted-foreground); font: italic 1rem var(--font-heading) }
+
+main { display: grid; grid-template-columns: minmax(0, 1fr) var(--aside-width); gap: 1.25rem }
+
+.bench, aside { display: grid; align-content: start; grid-template-columns: minmax(0, 1fr) }
+.bench { gap: 0.3rem }
+aside { gap: 0.75rem }
+
+@media (max-width: 1150px) {
+  .tagline { display: none }
+}
+
+@media (max-width: 900px) {
+  .studio { max-width: var(--bench-width); padding-inline: 0.6rem }
+  h1 { font-size: 1.3rem }
+  main { grid-template-columns: minmax(0, 1fr); gap: 0.75rem }
+}

@@ -1,0 +1,56 @@
+// The game that's being played, and what the player is in the middle of doing with it.
+import extra/undo
+import ./rules/game { Game, Pick }
+import ./rules/grid { Square }
+import ./rules/orders { Order }
+import ./rules/panel { Glass, Panel }
+
+pub var current = fresh_game(:lake)
+
+// The scoop that's been picked up, and the square that it's over.
+pub var held: Pick? = none
+pub var aimed_at: Square? = none
+
+var history = undo.History<Game>.new()
+
+pub live can_undo = @history.can_undo()
+pub live held_scoop = if @held is some(pick) { @current.scoop_at(pick) } else { none }
+
+// The panel as it would be if the held scoop were laid where it's aimed.
+pub live preview = previewed_panel()
+
+fn previewed_panel() -> Panel {
+  var panel = @current.panel
+  if @held_scoop is some(scoop) and @aimed_at is some(square) and can_lay_on(square) {
+    panel.squares[square] = Glass(scoop)
+  }
+
+  panel
+}
+
+fn fresh_game(order: Order) -> Game { Game(order, Random.below(1_000_000_000_000)) }
+
+pub fn pick_up(pick: Pick) { @held = pick }
+
+pub fn aim_at(square: Square?) { @aimed_at = square }
+
+pub fn can_lay_on(square: Square) -> Bool { @held is some(pick) and @current.can_lay(pick, square) }
+
+pub fn lay(square: Square) {
+  pick = @held else return
+  var next = copy @current
+  if not next.lay(pick, square) { return }
+  @history.record(@current)
+  move_to(next)
+}
+
+pub fn take_back() {
+  var earlier = copy @current
+  if @history.undo(edit earlier) { move_to(earlier) }
+}
+
+// An open tray's next scoop is picked up for the player, which saves a click.
+fn move_to(take next: Game) {
+  @held = next.open_tray.map(tray => Pick { tray, position: 0 })
+  @current = next
+}

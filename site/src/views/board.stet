@@ -1,0 +1,57 @@
+// The panel on its kiln shelf, with a button over each square and a mark on each strained seam.
+import ../rules/grid { Seam, Square, seam_count, square_count }
+import ../rules/kiln
+import ../rules/orders
+import ../studio
+import ./scoop_heap { ScoopHeap }
+import ./on_seam { OnSeam }
+import ./painting { Painting }
+
+pub view Board() {
+  <div class="shelf">
+    <div id="board">
+      <Painting panel={studio.current.panel} order={studio.current.order} label="Your panel"/>
+      <div class="squares" role="group" aria-label="Squares" on.pointerleave={studio.aim_at(none)}>
+        for square in 0..square_count { <SquareButton square={square}/> }
+      </div>
+      for seam in 0..seam_count { <RiskMark seam={seam}/> }
+    </div>
+  </div>
+}
+
+view SquareButton(square: Square) {
+  live order = studio.current.order
+  live wanted = @order.target().best_pigment(square, orders.stock(@order))
+  live laid = studio.current.panel.squares[square]?.scoop
+  live contents = @laid.map(scoop => scoop.name()) else "bare, wants {@wanted.name}"
+  live is_previewed = studio.aimed_at == square and studio.can_lay_on(square)
+
+  <button
+    id="square-{square}"
+    class="plain square"
+    class.open={studio.can_lay_on(square)}
+    class.suits={@laid is none and studio.held_scoop?.pigment == @wanted}
+    class.previewed={@is_previewed}
+    aria-label="{grid.name(square)}: {@contents}"
+    on.pointerenter={if not event.touch { studio.aim_at(square) }}
+    on.click={studio.lay(square)}
+  >
+    if @is_previewed and studio.held_scoop is some(scoop) {
+      <ScoopHeap scoop={scoop}/>
+    } else if @laid is some(scoop) {
+      <span class="expansion">"{scoop.expansion}"</span>
+    } else {
+      <span class="wanted">{@wanted.name}</span>
+    }
+  </button>
+}
+
+view RiskMark(seam: Seam) {
+  live risk = kiln.risk(studio.preview, seam)
+
+  if @risk > 0 {
+    <OnSeam seam={seam}>
+      <span class="risk" class.worrying={@risk == 20} class.grave={@risk > 20}>"{@risk}%"</span>
+    </OnSeam>
+  }
+}

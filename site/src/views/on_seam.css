@@ -1,0 +1,6 @@
+div {
+  position: absolute;
+  display: grid;
+  translate: -50% -50%;
+  pointer-events: none;
+}

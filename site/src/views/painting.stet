@@ -1,0 +1,41 @@
+// A canvas that shows a panel, and stays sharp at whatever size it's given.
+import browser
+import ../paint/pen { fresh_pen }
+import ../paint/picture
+import ../rules/grid
+import ../rules/orders { Order }
+import ../rules/panel { Panel }
+import ../rules/shapes
+
+pub view Painting(panel: Panel, order: Order, label: Str) {
+  var surface: HTMLCanvasElement? = none
+  var pixels_across = 0
+
+  fn watch(canvas: HTMLCanvasElement) {
+    @surface = canvas
+    @pixels_across = device_width(canvas)
+    ResizeObserver(_ => @pixels_across = device_width(canvas)).observe(canvas)
+  }
+
+  task repaint {
+    restart on panel, order, @pixels_across
+
+    if @surface is some(canvas) and @pixels_across > 0 {
+      canvas.width = @pixels_across
+      canvas.height = @pixels_across * grid.rows / grid.columns
+      picture.paint(fresh_pen(canvas, shapes.width) else return, panel, order)
+    }
+  }
+
+  <canvas
+    class="painting"
+    style.aspect-ratio="3 / 2"
+    role="img"
+    aria-label={label}
+    on.mount={watch(element)}
+  ></canvas>
+}
+
+fn device_width(canvas: HTMLCanvasElement) -> Int {
+  (F64(canvas.client_width) * window.device_pixel_ratio).to_int_clamped(0, 2400)
+}

@@ -1,0 +1,24 @@
+import browser
+import ../paint/grains
+import ../paint/pen { fresh_pen }
+import ../rules/color { Pigment }
+import ../rules/panel { Scoop }
+import ../rules/shapes { square_size }
+
+// A heap of grains, with its expansion number on top.
+pub view ScoopHeap(scoop: Scoop) {
+  <span class="heap">
+    <canvas
+      key={scoop.pigment.name}
+      width="160"
+      height="160"
+      aria-hidden="true"
+      on.mount={paint(element, scoop.pigment)}
+    ></canvas>
+    <b>"{scoop.expansion}"</b>
+  </span>
+}
+
+fn paint(canvas: HTMLCanvasElement, pigment: Pigment) {
+  if fresh_pen(canvas, square_size) is some(pen) { grains.heap(pen, pigment.color) }
+}

@@ -1,0 +1,36 @@
+// The trays of scoops that are on offer.
+import ../rules/game { Pick }
+import ../rules/panel { Scoop }
+import ../studio
+import ./scoop_heap { ScoopHeap }
+
+pub view Trays() {
+  <div class="trays">
+    for tray, scoops in studio.current.trays key tray {
+      <div
+        class="tray"
+        class.taken={scoops.is_empty()}
+        class.chosen={studio.held?.tray == tray}
+        role="group"
+        aria-label="Tray {tray + 1}"
+      >
+        for position, scoop in scoops key position {
+          <ScoopButton scoop={scoop} pick={Pick { tray, position }}/>
+        }
+      </div>
+    }
+  </div>
+}
+
+view ScoopButton(scoop: Scoop, pick: Pick) {
+  <button
+    id="scoop-{pick.tray}-{pick.position}"
+    class="plain scoop"
+    aria-label={scoop.name()}
+    aria-pressed={studio.held == pick}
+    on.click={studio.pick_up(pick)}
+  >
+    <ScoopHeap scoop={scoop}/>
+    {scoop.pigment.name}
+  </button>
+}
