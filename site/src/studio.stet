@@ -1,11 +1,15 @@
 // The game that's being played, and what the player is in the middle of doing with it.
+import storage
 import extra/undo
 import ./rules/game { Game, Pick }
 import ./rules/grid { Square }
 import ./rules/orders { Order }
 import ./rules/panel { Glass, Panel }
 
-pub var current = fresh_game(:lake)
+var first_game = fresh_game(:lake)
+live saved = storage.slot<Game?>("game", none, on.outside_change: forget_moves())
+
+pub live current = @saved.value else @first_game
 
 // The scoop that's been picked up, and the square that it's over.
 pub var held: Pick? = none
@@ -52,5 +56,11 @@ pub fn take_back() {
 // An open tray's next scoop is picked up for the player, which saves a click.
 fn move_to(take next: Game) {
   @held = next.open_tray.map(tray => Pick { tray, position: 0 })
-  @current = next
+  @saved.set(next)
+}
+
+// Forgets the moves that led here, so that Undo can't go back past this point.
+fn forget_moves() {
+  @history.clear()
+  @held = none
 }

@@ -1,9 +1,10 @@
 // Colors, and the pigments that crushed glass comes in.
+import json { Json }
 
 pub type Channel = Int where 0 <= it <= 255
 pub type Percent = Int where 0 <= it <= 100
 
-pub data Color { red: Channel, green: Channel, blue: Channel }
+pub data Color is Json { red: Channel, green: Channel, blue: Channel }
 
 pub fn Color.new(red: Channel, green: Channel, blue: Channel) -> Color {
   Color { red, green, blue }
@@ -23,6 +24,8 @@ pub table Pigment | color: Color {
   pine            | Color(18, 94, 68)
   ink             | Color(22, 26, 62)
 }
+
+pub Pigment is Json
 
 // Returns this color with `share` percent of it replaced by `other`.
 pub fn Color.mix(self, other: Color, share: Percent) -> Color {

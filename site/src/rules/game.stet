@@ -1,4 +1,5 @@
 // One panel's game, from its first tray to its sale.
+import json { Json }
 import random
 import ./grid { Square, seam_count, square_count }
 import ./kiln { Trial }
@@ -31,6 +32,8 @@ pub type Game {
 }
   // The kiln never runs out while there's glass that it has yet to fire, which couldn't be sold.
   claim if @firings == max_firings { @trays.is_empty() and not @panel.has_unfired_glass() }
+
+pub Game is Json
 
 pub fn Game.new(order: Order, seed: Int) -> Game {
   Game { order, seed, trays: deal(order, seed, 0, scoops_per_tray) }

@@ -1,4 +1,5 @@
 // What one firing does to a panel.
+import json { Json }
 import random { Rng }
 import ./grid { Seam, Square, seam_count, square_count }
 import ./melt
@@ -72,7 +73,7 @@ pub proof fn cracks_stop_color(a: Panel, b: Panel, dice: Dice, wanted: Tints, sq
 }
 
 // One die, on a seam where different numbers meet.
-pub data Trial { key seam: Seam, difference: Int, roll: Roll, has_cracked: Bool }
+pub data Trial is Json { key seam: Seam, difference: Int, roll: Roll, has_cracked: Bool }
 
 // Lists the dice that mattered in a firing that turned `before` into `after`.
 pub fn trials(before: Panel, dice: Dice, after: Panel) -> List<Trial> {

@@ -1,4 +1,5 @@
 // The glass that lies on a panel, and the cracks in it.
+import json { Json }
 import ./color { Color, Pigment }
 import ./grid { Seam, Side, Square, seam_count, square_count }
 
@@ -7,7 +8,7 @@ pub const max_expansion = 6
 // How much a glass swells when it's heated.
 pub type Expansion = Int where 1 <= it <= max_expansion
 
-pub data Scoop { pigment: Pigment, expansion: Expansion }
+pub data Scoop is Json { pigment: Pigment, expansion: Expansion }
 
 pub fn Scoop.name(self) -> Text { "{@pigment.name} {@expansion}" }
 
@@ -24,13 +25,13 @@ pub type Tints = [Color; layer_count]
 
 // A scoop that has been laid on a square. It starts as one color all over. Its tints then drift
 // apart as it melts, which is how the landscape's shapes come to show inside a square.
-pub data Glass { scoop: Scoop, tints: Tints, firings: Firings = 0 }
+pub data Glass is Json { scoop: Scoop, tints: Tints, firings: Firings = 0 }
 
 pub fn Glass.new(scoop: Scoop) -> Glass {
   Glass { scoop, tints: [scoop.pigment.color; layer_count] }
 }
 
-pub data Panel {
+pub data Panel is Json {
   squares: [Glass?; square_count] = [none; square_count],
   cracks: [Bool; seam_count] = [false; seam_count],
 }

@@ -1,0 +1,47 @@
+import test_tabs { css, open_blank_tab, open_tab }
+import ./page_helpers { game_with, open_game }
+import ./rules/samples { panel_of }
+
+with test_tabs
+
+test "a tray that's half laid is still there after a reload" {
+  tab = open_tab("/")
+  tab.click("rose 2")
+  tab.click(css("#square-3"))
+  tab.reload()
+  expect tab.name_of(css("#square-3")) == "D1: rose 2"
+  expect tab.texts(css(".scoop")) == ["1 teal", "3 plum", "1 teal"]
+}
+
+test "a saved panel shows its numbers, and a risk on each seam where they differ" {
+  tab = open_game(game_with(panel_of(["rose1 rose1 amber6", "ink4"])))
+  expect tab.texts(css(".expansion")) == ["1", "1", "6", "4"]
+  expect tab.texts(css(".risk")) == ["50%", "30%"]
+}
+
+test "two tabs play the same game, and Undo can't erase the other's move" {
+  (first, second) = (open_tab("/"), open_tab("/"))
+  first.click(css("#scoop-0-0"))
+  second.click(css("#scoop-2-3"))
+  first.click(css("#square-0"))
+  expect second.count(css(".scoop[aria-pressed=true]")) == 0
+  second.click(css("#scoop-0-0"))
+  second.click(css("#square-1"))
+  expect first.count(css(".expansion")) == 2 and first.is_disabled("Undo")
+}
+
+test "a save that can't be read gives a new game" {
+  tab = open_blank_tab()
+  tab.store(:local, "game", `{"order": "moon"}`)
+  tab.visit("/")
+  expect tab.count(css(".scoop")) == 12
+}
+
+test "the game goes on when the storage is full" {
+  tab = open_tab("/")
+  tab.set_storage_full(true)
+  tab.click("rose 2")
+  tab.click(css("#square-0"))
+  tab.click(css("#square-1"))
+  expect tab.texts(css(".expansion")) == ["2", "1"]
+}
