@@ -46,3 +46,7 @@ canvas { display: block; width: 100% }
 .frame { overflow: hidden; border-radius: 6px }
 
 q { color: #dccbbb; font: italic 1rem / 1.3 var(--font-heading) }
+
+@keyframes appear {
+  from { opacity: 0 }
+}

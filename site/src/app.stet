@@ -1,5 +1,6 @@
 // One More Firing, a game of melting glass into landscapes.
 import ./views/board { Board }
+import ./views/kiln_card { KilnCard }
 import ./views/order_card { OrderCard }
 import ./views/prompt { Prompt }
 import ./views/trays { Trays }
@@ -12,7 +13,7 @@ view Page() {
     </header>
     <main>
       <div class="bench"><Board/><Prompt/><Trays/></div>
-      <aside><OrderCard/></aside>
+      <aside><OrderCard/><KilnCard/></aside>
     </main>
   </div>
 }

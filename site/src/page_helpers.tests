@@ -1,8 +1,10 @@
 // Steps that the page's tests share.
 import json
-import test_tabs { BrowserTab, open_blank_tab }
+import test_tabs { BrowserTab, TestColor, css, open_blank_tab }
 import ./rules/game { Game }
 import ./rules/panel { Panel }
+import ./rules/players
+import ./rules/samples { panel_of }
 
 // A game for the lake, with this glass already laid.
 pub fn game_with(panel: Panel, seed: Int = 1) -> Game {
@@ -15,4 +17,25 @@ pub fn open_game(game: Game) -> BrowserTab {
   tab.store(:local, "game", json.encode(game))
   tab.visit("/")
   tab
+}
+
+// A row of rose across the sky, whose squares have likenesses of 93, 92, 94, 94, 92 and 94. With
+// this seed, B1–C1 rolls 2 and then 0, and E1–F1 rolls 1 and then 2.
+pub fn rose_row() -> Game {
+  game_with(panel_of(["rose1 rose1 rose3 rose3 rose3 rose4"]), seed: 6)
+}
+
+pub fn full_game(firings: Size = 0) -> Game {
+  var game = Game(:lake, 3)
+  players.fill_carefully(edit game)
+  for _ in 0..firings { expect game.fire() }
+  game
+}
+
+pub fn fire(tab: BrowserTab) { tab.click(css("#fire")) }
+
+// Reads a canvas in the landscapes' units, in which it's 600 wide.
+pub fn color_on(tab: BrowserTab, selector: Str, x: F64, y: F64) -> TestColor {
+  scale = tab.bounding_box(css(selector)).width / 600.0
+  tab.color_at(css(selector), x * scale, y * scale)
 }

@@ -15,6 +15,9 @@ pub live current = @saved.value else @first_game
 pub var held: Pick? = none
 pub var aimed_at: Square? = none
 
+// The numbers are put away after a firing, so that the picture can be seen.
+pub var shows_numbers = true
+
 var history = undo.History<Game>.new()
 
 pub live can_undo = @history.can_undo()
@@ -34,7 +37,12 @@ fn previewed_panel() -> Panel {
 
 fn fresh_game(order: Order) -> Game { Game(order, Random.below(1_000_000_000_000)) }
 
-pub fn pick_up(pick: Pick) { @held = pick }
+pub fn toggle_numbers() { @shows_numbers = not @shows_numbers }
+
+pub fn pick_up(pick: Pick) {
+  @held = pick
+  @shows_numbers = true
+}
 
 pub fn aim_at(square: Square?) { @aimed_at = square }
 
@@ -51,6 +59,14 @@ pub fn lay(square: Square) {
 pub fn take_back() {
   var earlier = copy @current
   if @history.undo(edit earlier) { move_to(earlier) }
+}
+
+pub fn fire() {
+  var next = copy @current
+  if not next.fire() { return }
+  forget_moves()
+  @shows_numbers = false
+  move_to(next)
 }
 
 // An open tray's next scoop is picked up for the player, which saves a click.

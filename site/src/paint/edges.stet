@@ -33,8 +33,8 @@ pub fn outline(panel: Panel, square: Square) -> Outline {
 
 // One side of a square, going clockwise.
 pub fn edge(panel: Panel, square: Square, side: Side) -> List<Point> {
-  other = grid.neighbor(square, side) else return straight_edge(square, side)
-  if are_fused(panel, square, other) { return straight_edge(square, side) }
+  other = grid.neighbor(square, side) else return straight_edge(square, side, 0.0)
+  if are_fused(panel, square, other) { return straight_edge(square, side, overlap) }
   line = crack_line(grid.seam_between(square, other))
   if side is :top | :right { line } else { line.reversed() }
 }
@@ -55,12 +55,12 @@ table corners(side: Side) -> [Point; 2] {
   :left   => [(0, 1), (0, 0)]
 }
 
-fn straight_edge(square: Square, side: Side) -> List<Point> {
+fn straight_edge(square: Square, side: Side, outset: F64) -> List<Point> {
   (left, top) = shapes.top_left(square)
   corners(side).map(
     ((x, y)) => (
-      left + x * square_size + F64(side.across) * overlap,
-      top + y * square_size + F64(side.down) * overlap,
+      left + x * square_size + F64(side.across) * outset,
+      top + y * square_size + F64(side.down) * outset,
     )
   )
 }

@@ -7,7 +7,7 @@ import ./orders { Order }
 import ./panel { Firings, Glass, Panel, Scoop, max_expansion, max_firings }
 import ./price { Offer }
 
-const tray_count = 3
+pub const tray_count = 3
 const scoops_per_tray = 4
 
 // The trays use the seed's random streams below this one.
@@ -27,6 +27,8 @@ pub type Game {
   // The tray that's been started and not yet finished.
   pub readonly open_tray: Size? = none,
   pub readonly firings: Firings = 0,
+  // The buyer's offer after each firing, in dollars.
+  pub readonly offers: List<Int> = [],
   pub readonly last_trials: List<Trial> = [],
   pub readonly is_sold: Bool = false,
 }
@@ -107,6 +109,7 @@ pub fn Game.fire(edit self) -> Bool {
   @last_trials = kiln.trials(@panel, dice, fired)
   @panel = fired
   @firings += 1
+  @offers.push(price.appraise(@panel, @order.target()).dollars)
 
   if @firings == max_firings { @trays = [] } else if @panel.is_full() { @trays = @fresh_trays(1) }
 

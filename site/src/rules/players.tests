@@ -41,7 +41,6 @@ fn fit(take game: Game, pick: Pick, square: Square) -> Int {
 
 // Fires until the kiln runs out, and returns the offer after each firing.
 pub fn offers_to_the_end(take game: Game) -> List<Int> {
-  var offers = List<Int>()
-  while game.fire() { offers.push(game.offer().dollars) }
-  offers
+  while game.can_fire() { expect game.fire() }
+  game.offers
 }

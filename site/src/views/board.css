@@ -68,3 +68,9 @@
 
 .risk.worrying { background: #ffc15e }
 .risk.grave { background: #b8231a; color: white }
+
+.unmarked .risk, .unmarked .expansion { display: none }
+
+.overlay { position: absolute; inset: 0; height: 100%; pointer-events: none }
+
+#priced { animation: appear 0.7s }

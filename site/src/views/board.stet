@@ -1,4 +1,8 @@
 // The panel on its kiln shelf, with a button over each square and a mark on each strained seam.
+import browser
+import ../paint/highlight
+import ../paint/pen { fresh_pen }
+import ../rules/shapes
 import ../rules/grid { Seam, Square, seam_count, square_count }
 import ../rules/kiln
 import ../rules/orders
@@ -9,14 +13,33 @@ import ./painting { Painting }
 
 pub view Board() {
   <div class="shelf">
-    <div id="board">
+    <div id="board" class.unmarked={not studio.shows_numbers}>
       <Painting panel={studio.current.panel} order={studio.current.order} label="Your panel"/>
+      if studio.current.can_sell() {
+        <PricedPiece key="{studio.current.seed} {studio.current.firings}"/>
+      }
       <div class="squares" role="group" aria-label="Squares" on.pointerleave={studio.aim_at(none)}>
         for square in 0..square_count { <SquareButton square={square}/> }
       </div>
       for seam in 0..seam_count { <RiskMark seam={seam}/> }
     </div>
   </div>
+}
+
+view PricedPiece() {
+  fn paint(canvas: HTMLCanvasElement) {
+    pen = fresh_pen(canvas, shapes.width) else return
+    highlight.piece(pen, studio.current.panel, studio.current.offer().piece)
+  }
+
+  <canvas
+    id="priced"
+    class="overlay"
+    width="1200"
+    height="800"
+    aria-hidden="true"
+    on.mount={paint(element)}
+  ></canvas>
 }
 
 view SquareButton(square: Square) {

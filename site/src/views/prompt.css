@@ -6,4 +6,5 @@ p { flex: 1; color: var(--gold); line-height: 1.25 }
 @media (max-width: 600px) {
   .prompt { min-height: 3.4rem }
   p { font-size: 0.85rem }
+  span { display: none }
 }

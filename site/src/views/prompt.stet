@@ -1,24 +1,51 @@
 // The line under the panel that says what to do next, and the tools beside it.
 import icons { Icon }
 import ../rules/game { Game }
-import ../rules/panel { Scoop }
+import ../rules/panel { Scoop, max_firings }
 import ../studio
 
 pub view Prompt() {
   <div class="prompt">
     <p id="prompt" role="status">{advice(studio.current, studio.held_scoop)}</p>
-    <button class="ghost small" disabled={not studio.can_undo} on.click={studio.take_back()}>
+    <button
+      class="ghost small"
+      aria-label="Undo"
+      disabled={not studio.can_undo}
+      on.click={studio.take_back()}
+    >
       <Icon name={icons.undo_2}/>
-      "Undo"
+      <span>"Undo"</span>
+    </button>
+    <button
+      class="ghost small"
+      aria-label="Show numbers"
+      aria-pressed={studio.shows_numbers}
+      on.click={studio.toggle_numbers()}
+    >
+      <Icon name={icons.hash}/>
+      <span>"Show numbers"</span>
     </button>
   </div>
 }
 
 fn advice(game: Game, held: Scoop?) -> Text {
   if held is some(scoop) {
-    return "Lay {scoop.name()} on a bare square. Close numbers make safe seams."
+    if game.panel.is_full() {
+      return "Cover any square with {scoop.name()}. Its polish starts over, and its cracks stay."
+    }
+
+    return "Lay {scoop.name()} on a bare square. The closer the numbers, the safer the seam."
   }
 
-  if game.panel.is_full() { return "The panel is ready for the kiln." }
-  "Pick a scoop from a tray. You'll have to lay all four from that tray."
+  if game.firings == max_firings { return "That was the kiln's last firing. It's time to sell." }
+  if game.open_tray is not none { return "Pick the next scoop from your tray." }
+  if not game.panel.is_full() {
+    return "Pick a scoop from a tray. You'll have to lay all four from that tray."
+  }
+
+  if game.can_sell() {
+    return "Sell now, or risk one more firing. You may touch up one square first."
+  }
+
+  "The panel is ready for the kiln."
 }

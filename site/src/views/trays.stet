@@ -1,12 +1,14 @@
 // The trays of scoops that are on offer.
-import ../rules/game { Pick }
+import ../rules/game { Pick, tray_count }
 import ../rules/panel { Scoop }
 import ../studio
 import ./scoop_heap { ScoopHeap }
 
 pub view Trays() {
   <div class="trays">
-    for tray, scoops in studio.current.trays key tray {
+    // An empty tray keeps its place, so that nothing under it moves.
+    for tray in 0..tray_count {
+      scoops = studio.current.trays.get(tray) else []
       <div
         class="tray"
         class.taken={scoops.is_empty()}

@@ -1,0 +1,84 @@
+import test_tabs { css, open_tab }
+import ./page_helpers { color_on, fire, full_game, game_with, open_game, rose_row }
+import ./paint/edges
+import ./rules/samples { panel_of }
+
+with test_tabs
+
+test "the kiln can't be fired empty, or in the middle of a tray" {
+  tab = open_tab("/")
+  tab.click(css("#scoop-0-0"))
+  for square in 0..4 {
+    expect tab.is_disabled("Fire the kiln") and tab.texts(css("#laid")) == ["{square} of 24"]
+    tab.click(css("#square-{square}"))
+  }
+
+  expect tab.is_enabled("Undo")
+  fire(tab)
+  expect tab.is_disabled("Undo") and tab.is_enabled("One more firing")
+}
+
+test "the offer is for the whole row while it holds, and for the larger part once it cracks" {
+  tab = open_game(rose_row())
+  fire(tab)
+
+  // The six likenesses add up to 559%, at $10 a square.
+  expect tab.texts(css("#offer, #piece, #likeness")) == ["$55", "6 of 24", "93%"]
+  tab.click("Last firing: 2 dice, 0 cracks")
+  expect tab.texts(css(".log li"))
+    == ["B1–C1: difference 2, rolled 2, held", "E1–F1: difference 1, rolled 1, held"]
+  expect color_on(tab, "#priced", 150, 50).a == 0
+
+  // The last four add up to 374%, at $14 a square.
+  fire(tab)
+  expect tab.texts(css("#offer, #piece")) == ["$52", "4 of 24"]
+  expect tab.texts(css(".log summary")) == ["Last firing: 2 dice, 1 crack"]
+  expect tab.texts(css(".log li"))[0] == "B1–C1: difference 2, rolled 0, cracked"
+  expect tab.texts(css(".firings .done")) == ["$55", "$52"] and tab.texts(css(".fell")) == ["$52"]
+  expect color_on(tab, "#priced", 150, 50).a > 100 and color_on(tab, "#priced", 250, 50).a == 0
+}
+
+test "the picture blends across a seam that holds, and not across one that cracks" {
+  // With this seed, A1–B1 rolls 3 and cracks.
+  tab = open_game(game_with(panel_of(["ink1 rose6 ink6"]), seed: 6))
+  fire(tab)
+  for y in [20.0, 35.0, 50.0] {
+    expect color_on(tab, "#board > .painting", 85, y).r < 70
+    expect color_on(tab, "#board > .painting", 201, y).r > 100
+  }
+}
+
+test "a crack is drawn on its seam" {
+  (x, y) = edges.crack_line(1)[3]
+  tab = open_game(rose_row())
+  fire(tab)
+  expect color_on(tab, "#board > .painting", x, y).r > 200
+  fire(tab)
+  expect color_on(tab, "#board > .painting", x, y).r < 110
+}
+
+test "a firing puts the numbers away until they're asked for" {
+  tab = open_game(rose_row())
+  fire(tab)
+  expect tab.texts(css(".risk, .expansion")) == []
+  tab.click("Show numbers")
+  expect tab.texts(css(".risk")) == ["20%", "10%"]
+}
+
+test "a touch-up covers a square, and has to be fired before there's another offer" {
+  game = full_game(firings: 1)
+  tab = open_game(game)
+  tab.click(css("#scoop-2-0"))
+  tab.click(css("#square-8"))
+  expect tab.name_of(css("#square-8")) == "C2: {game.trays[2][0].name()}"
+  expect tab.count(css(".scoop, #offer")) == 0
+  fire(tab)
+  expect tab.count(css("#offer")) == 1
+}
+
+test "the seventh firing is the last" {
+  tab = open_game(full_game(firings: 6))
+  fire(tab)
+  expect tab.is_disabled("One more firing") and tab.count(css(".scoop")) == 0
+  expect tab.has_text(css("#prompt"), "It's time to sell.")
+}

@@ -1,0 +1,91 @@
+// The buyer's offer, the firings so far, and the choice of what to do next.
+import icons { Icon }
+import ../rules/game { Game }
+import ../rules/grid { square_count }
+import ../rules/kiln { Trial }
+import ../rules/panel { max_firings }
+import ../rules/price
+import ../studio
+
+pub view KilnCard() {
+  live game = studio.current
+
+  <section class="slab kiln" aria-label="The kiln">
+    <div class="offer" aria-live="polite">
+      if @game.can_sell() { <Offer game={@game}/> } else { <NoOffer game={@game}/> }
+    </div>
+    <Firings offers={@game.offers}/>
+    <div class="choices">
+      <button
+        id="fire"
+        class.primary={@game.panel.is_full()}
+        disabled={not @game.can_fire()}
+        on.click={studio.fire()}
+      >
+        <Icon name={icons.flame}/>
+        if @game.firings == 0 { "Fire the kiln" } else { "One more firing" }
+      </button>
+    </div>
+    if @game.firings > 0 { <DiceLog trials={@game.last_trials}/> }
+  </section>
+}
+
+view Offer(game: Game) {
+  live offer = game.offer()
+  live likeness = price.mean_likeness(game.panel, game.order.target(), @offer.piece)
+
+  <div>
+    <p class="eyebrow">"The offer"</p>
+    <p id="offer" class="figure">"${@offer.dollars}"</p>
+  </div>
+  <dl>
+    <dt>"Largest piece"</dt>
+    <dd id="piece">"{@offer.piece.size} of {square_count}"</dd>
+    <dt>"Its likeness"</dt>
+    <dd id="likeness">"{@likeness}%"</dd>
+  </dl>
+}
+
+view NoOffer(game: Game) {
+  <div>
+    <p class="eyebrow">"Squares laid"</p>
+    <p id="laid" class="figure">
+      "{square_count - game.panel.bare_count()}"<small>" of {square_count}"</small>
+    </p>
+  </div>
+  <p class="note">"The buyer makes an offer after each firing."</p>
+}
+
+view Firings(offers: [Int]) {
+  <ol class="firings" aria-label="The offer after each firing">
+    for at in 0..max_firings {
+      if offers.get(at) is some(dollars) {
+        <li class="done" class.fell={at > 0 and dollars < offers[at - 1]}>"${dollars}"</li>
+      } else {
+        <li aria-label="Not fired yet"><Icon name={icons.flame}/></li>
+      }
+    }
+  </ol>
+}
+
+view DiceLog(trials: [Trial]) {
+  live cracked = trials.count(trial => trial.has_cracked)
+
+  if trials.is_empty() {
+    <p class="log">"No seam needed a roll in the last firing."</p>
+  } else {
+    <details class="log">
+      <summary>
+        "Last firing: {trials.size.with_noun("die", "dice")}, {@cracked.with_noun("crack", "cracks")}"
+      </summary>
+      <ul>
+        for trial in trials.sorted_by(trial => not trial.has_cracked) {
+          <li class.cracked={trial.has_cracked}>
+            "{grid.seam_name(trial.seam)}: difference {trial.difference}, rolled {trial.roll}, "
+            if trial.has_cracked { "cracked" } else { "held" }
+          </li>
+        }
+      </ul>
+    </details>
+  }
+}
