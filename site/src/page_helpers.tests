@@ -32,7 +32,10 @@ pub fn full_game(firings: Size = 0) -> Game {
   game
 }
 
-pub fn fire(tab: BrowserTab) { tab.click(css("#fire")) }
+pub fn fire(tab: BrowserTab) {
+  tab.click(css("#fire"))
+  tab.click("Skip")
+}
 
 // Reads a canvas in the landscapes' units, in which it's 600 wide.
 pub fn color_on(tab: BrowserTab, selector: Str, x: F64, y: F64) -> TestColor {

@@ -1,6 +1,7 @@
 // The game that's being played, and what the player is in the middle of doing with it.
 import storage
 import extra/undo
+import ./playback
 import ./rules/game { Game, Pick }
 import ./rules/grid { Square }
 import ./rules/orders { Order }
@@ -9,7 +10,9 @@ import ./rules/panel { Glass, Panel }
 var first_game = fresh_game(:lake)
 live saved = storage.slot<Game?>("game", none, on.outside_change: forget_moves())
 
-pub live current = @saved.value else @first_game
+// A firing is saved before it's shown, so a reload can't dodge it. Until it has played out, the
+// page shows the game as it was, and takes no moves.
+pub live current = playback.firing?.before else @saved.value else @first_game
 
 // The scoop that's been picked up, and the square that it's over.
 pub var held: Pick? = none
@@ -40,6 +43,7 @@ fn fresh_game(order: Order) -> Game { Game(order, Random.below(1_000_000_000_000
 pub fn toggle_numbers() { @shows_numbers = not @shows_numbers }
 
 pub fn pick_up(pick: Pick) {
+  if playback.is_playing { return }
   @held = pick
   @shows_numbers = true
 }
@@ -63,7 +67,8 @@ pub fn take_back() {
 
 pub fn fire() {
   var next = copy @current
-  if not next.fire() { return }
+  if playback.is_playing or not next.fire() { return }
+  playback.play(@current, next)
   forget_moves()
   @shows_numbers = false
   move_to(next)

@@ -8,6 +8,8 @@ import ../rules/kiln
 import ../rules/orders
 import ../studio
 import ./scoop_heap { ScoopHeap }
+import ../playback
+import ./kiln_show { KilnShow }
 import ./on_seam { OnSeam }
 import ./painting { Painting }
 
@@ -22,6 +24,7 @@ pub view Board() {
         for square in 0..square_count { <SquareButton square={square}/> }
       </div>
       for seam in 0..seam_count { <RiskMark seam={seam}/> }
+      if playback.firing is some(firing) { <KilnShow after={firing.after}/> }
     </div>
   </div>
 }

@@ -1,5 +1,6 @@
 // The buyer's offer, the firings so far, and the choice of what to do next.
 import icons { Icon }
+import ../playback
 import ../rules/game { Game }
 import ../rules/grid { square_count }
 import ../rules/kiln { Trial }
@@ -20,6 +21,7 @@ pub view KilnCard() {
         id="fire"
         class.primary={@game.panel.is_full()}
         disabled={not @game.can_fire()}
+        aria-disabled={playback.is_playing}
         on.click={studio.fire()}
       >
         <Icon name={icons.flame}/>

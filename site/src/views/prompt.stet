@@ -1,31 +1,46 @@
 // The line under the panel that says what to do next, and the tools beside it.
 import icons { Icon }
+import ../playback
 import ../rules/game { Game }
 import ../rules/panel { Scoop, max_firings }
 import ../studio
 
 pub view Prompt() {
   <div class="prompt">
-    <p id="prompt" role="status">{advice(studio.current, studio.held_scoop)}</p>
-    <button
-      class="ghost small"
-      aria-label="Undo"
-      disabled={not studio.can_undo}
-      on.click={studio.take_back()}
-    >
-      <Icon name={icons.undo_2}/>
-      <span>"Undo"</span>
-    </button>
-    <button
-      class="ghost small"
-      aria-label="Show numbers"
-      aria-pressed={studio.shows_numbers}
-      on.click={studio.toggle_numbers()}
-    >
-      <Icon name={icons.hash}/>
-      <span>"Show numbers"</span>
-    </button>
+    <p id="prompt" role="status">
+      if playback.is_playing {
+        "Firing. A seam cracks if its die rolls below the difference."
+      } else {
+        {advice(studio.current, studio.held_scoop)}
+      }
+    </p>
+    if playback.is_playing {
+      <button class="ghost small" on.click={playback.skip_to_end()}>"Skip"</button>
+    } else {
+      <Tools/>
+    }
   </div>
+}
+
+view Tools() {
+  <button
+    class="ghost small"
+    aria-label="Undo"
+    disabled={not studio.can_undo}
+    on.click={studio.take_back()}
+  >
+    <Icon name={icons.undo_2}/>
+    <span>"Undo"</span>
+  </button>
+  <button
+    class="ghost small"
+    aria-label="Show numbers"
+    aria-pressed={studio.shows_numbers}
+    on.click={studio.toggle_numbers()}
+  >
+    <Icon name={icons.hash}/>
+    <span>"Show numbers"</span>
+  </button>
 }
 
 fn advice(game: Game, held: Scoop?) -> Text {

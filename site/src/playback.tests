@@ -1,0 +1,36 @@
+import test_tabs { css, role, wait }
+import ./page_helpers { fire, full_game, open_game, rose_row }
+
+with test_tabs
+
+test "the dice land on their seams, and the offer changes only when the glass has cooled" {
+  tab = open_game(rose_row())
+  tab.set_frame_rate(4)
+  fire(tab)
+  tab.click("One more firing")
+  expect tab.count(css(".die.tumbling")) == 2
+  wait(1500ms)
+  expect tab.texts(css(".show [aria-label='Seam B1–C1']")) == ["0 below 2"]
+  expect tab.texts(css(".show [aria-label='Seam E1–F1']")) == ["2"]
+  expect tab.texts(css("#offer")) == ["$55"]
+  wait(2s)
+  expect tab.count(css(".die")) == 0 and tab.texts(css("#offer")) == ["$52"]
+}
+
+test "a hot kiln takes neither a second firing nor a scoop" {
+  tab = open_game(full_game(firings: 1))
+  tab.double_click("One more firing")
+  tab.click(css("#scoop-0-0"))
+  tab.press_in(css("#square-0"), "enter")
+  tab.click("Skip")
+  expect tab.count(css(".firings .done")) == 2 and tab.count(css("#offer")) == 1
+  expect tab.count(css(".scoop[aria-pressed=true]")) == 0
+}
+
+test "a reload in the middle of a bad firing doesn't undo it" {
+  tab = open_game(rose_row())
+  fire(tab)
+  tab.click("One more firing")
+  tab.reload()
+  expect tab.texts(css(".firings .done")) == ["$55", "$52"]
+}
