@@ -50,3 +50,30 @@ q { color: #dccbbb; font: italic 1rem / 1.3 var(--font-heading) }
 @keyframes appear {
   from { opacity: 0 }
 }
+
+.choices { display: flex; gap: 0.5rem }
+.choices button { flex: 1 1 auto; min-width: 5rem; min-height: 2.9rem; padding-inline: 0.6rem; font-size: 0.95rem; font-weight: 700 }
+
+.figure { color: var(--gold); font: 2.5rem / 1 var(--font-heading); white-space: nowrap }
+.figure small { color: var(--muted-foreground); font-size: 1.1rem }
+
+/* In one column, the kiln comes straight after the trays. */
+@media (max-width: 900px) {
+  .kiln { order: -1 }
+}
+
+.wall {
+  display: grid;
+  grid-template-columns: repeat(auto-fill, minmax(min(16rem, 100%), 1fr));
+  gap: 1.25rem;
+  margin: 0;
+  padding: 0;
+  list-style: none;
+}
+
+.wall li { margin: 0 }
+.wall + button { margin-top: 1rem }
+
+.caption { display: flex; align-items: center; justify-content: space-between; gap: 0.5rem; margin-top: 0.5rem }
+.caption h3 { font-size: 1.15rem }
+.caption p { font-size: 0.82rem }

@@ -14,6 +14,11 @@ h1 { color: var(--gold); font-size: 1.75rem; text-shadow: 0 0 22px rgb(255 130 4
 
 .tagline { color: var(--muted-foreground); font: italic 1rem var(--font-heading) }
 
+nav { display: flex; align-items: center; gap: 0; margin-inline-start: auto }
+nav button { padding-inline: 0.6rem }
+
+#earned { margin-inline-end: 0.6rem; color: var(--gold); white-space: nowrap }
+
 main { display: grid; grid-template-columns: minmax(0, 1fr) var(--aside-width); gap: 1.25rem }
 
 .bench, aside { display: grid; align-content: start; grid-template-columns: minmax(0, 1fr) }
@@ -27,5 +32,6 @@ aside { gap: 0.75rem }
 @media (max-width: 900px) {
   .studio { max-width: var(--bench-width); padding-inline: 0.6rem }
   h1 { font-size: 1.3rem }
+  nav span, #earned { display: none }
   main { grid-template-columns: minmax(0, 1fr); gap: 0.75rem }
 }

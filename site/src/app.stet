@@ -1,19 +1,38 @@
 // One More Firing, a game of melting glass into landscapes.
+import icons { Icon }
+import ./ledger
+import ./studio
+import ./views/gallery { Gallery }
+import ./views/sold_card { SoldCard }
 import ./views/board { Board }
 import ./views/kiln_card { KilnCard }
 import ./views/order_card { OrderCard }
 import ./views/prompt { Prompt }
 import ./views/trays { Trays }
 
+type PopupName = gallery
+
+var popup: PopupName? = none
+
 view Page() {
   <div class="dark studio">
     <header>
       <h1>"One More Firing"</h1>
       <p class="tagline">"Melt glass into a landscape, and sell it before it cracks."</p>
+      <nav>
+        <p id="earned">"${ledger.earned.with_commas()} earned"</p>
+        <button class="ghost" aria-label="Gallery" on.click={@popup = :gallery}>
+          <Icon name={icons.images}/><span>"Gallery"</span>
+        </button>
+      </nav>
     </header>
     <main>
       <div class="bench"><Board/><Prompt/><Trays/></div>
-      <aside><OrderCard/><KilnCard/></aside>
+      <aside>
+        <OrderCard/>
+        if studio.current.is_sold { <SoldCard/> } else { <KilnCard/> }
+      </aside>
     </main>
+    if @popup == :gallery { <Gallery on.close={@popup = none}/> }
   </div>
 }

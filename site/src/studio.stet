@@ -1,6 +1,7 @@
 // The game that's being played, and what the player is in the middle of doing with it.
 import storage
 import extra/undo
+import ./ledger
 import ./playback
 import ./rules/game { Game, Pick }
 import ./rules/grid { Square }
@@ -72,6 +73,23 @@ pub fn fire() {
   forget_moves()
   @shows_numbers = false
   move_to(next)
+}
+
+pub fn sell() {
+  if playback.is_playing { return }
+  var next = copy @current
+  sale = next.sell() else return
+  ledger.record(next.seed, sale)
+  forget_moves()
+  @shows_numbers = false
+  move_to(next)
+}
+
+pub fn start(order: Order) {
+  playback.skip_to_end()
+  forget_moves()
+  @shows_numbers = true
+  move_to(fresh_game(order))
 }
 
 // An open tray's next scoop is picked up for the player, which saves a click.

@@ -122,7 +122,11 @@ pub fn Game.can_sell(self) -> Bool {
 
 pub fn Game.offer(self) -> Offer { price.appraise(@panel, @order.target()) }
 
-pub data Sale { order: Order, panel: Panel, firings: Firings, dollars: Int }
+pub data Sale is Json { order: Order, panel: Panel, firings: Firings, dollars: Int }
+
+pub fn Game.sale(self) -> Sale {
+  Sale { order: @order, panel: @panel, firings: @firings, dollars: @offer().dollars }
+}
 
 pub fn Game.sell(edit self) -> Sale? {
   claim (result is not none) == old @can_sell()
@@ -136,7 +140,7 @@ pub fn Game.sell(edit self) -> Sale? {
   claim if result is not none { not @can_sell() and not @can_fire() }
 
   if not @can_sell() { return none }
-  sale = Sale { order: @order, panel: @panel, firings: @firings, dollars: @offer().dollars }
+  sale = @sale()
   @is_sold = true
   @trays = []
   sale

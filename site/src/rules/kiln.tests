@@ -9,7 +9,7 @@ test "a roll below the difference cracks a seam, and one that equals it doesn't"
 
 test "the worst dice crack only the seams where different numbers meet" {
   fired = fire(panel_of(["amber2 teal2 . ink6", "rose3"]), [0; seam_count], all_amber)
-  expect fired.cracks.count(is_cracked => is_cracked) == 1
+  expect fired.crack_count() == 1
   expect fired.cracks[grid.seam_between(0, 6)]
 }
 

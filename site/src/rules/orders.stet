@@ -45,3 +45,5 @@ pub fn Order.landscape(self) -> Landscape {
 const targets: List<Target> = Order.all.map(order => landscape.target_of(order.landscape()))
 
 pub fn Order.target(self) -> read Target { targets[Int(self)] }
+
+pub fn Order.next(self) -> Order { Order.all[(Int(self) + 1) % Order.all.size] }

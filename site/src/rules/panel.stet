@@ -63,3 +63,5 @@ pub fn Panel.bare_count(self) -> Size { @squares.count(glass => glass is none) }
 pub fn Panel.is_full(self) -> Bool { @squares.all(glass => glass is not none) }
 
 pub fn Panel.has_unfired_glass(self) -> Bool { @squares.any(glass => glass?.firings == 0) }
+
+pub fn Panel.crack_count(self) -> Size { @cracks.count(is_cracked => is_cracked) }

@@ -72,3 +72,8 @@ pub fn appraise(panel: Panel, target: Target) -> Offer {
 
   best
 }
+
+// The prices that earn a first, a second and a third star.
+pub const star_prices = [200, 320, 440]
+
+pub fn stars(dollars: Int) -> Size { star_prices.count(least => dollars >= least) }

@@ -51,3 +51,5 @@ test "sweeping away all the other glass leaves the offer as it was" (panel: Pane
   for square in offer.piece { swept.squares[square] = panel.squares[square] }
   expect appraise(swept, order.target()) == offer
 }
+
+expect [199, 200, 319, 320, 439, 440].map(dollars => stars(dollars)) == [0, 1, 1, 2, 2, 3]

@@ -74,3 +74,20 @@
 .overlay { position: absolute; inset: 0; height: 100%; pointer-events: none }
 
 #priced { animation: appear 0.7s }
+
+.tag {
+  position: absolute;
+  right: -0.5rem;
+  bottom: 0.4rem;
+  padding: 0.15em 0.8em 0.15em 1.4em;
+  clip-path: polygon(0 50%, 0.8em 0, 100% 0, 100% 100%, 0.8em 100%);
+  background: radial-gradient(circle at 0.75em, #3a2a22 0.14em, #f6ead2 0.17em);
+  color: #a3221a;
+  font: italic 700 clamp(1rem, 3.4cqw, 1.7rem) var(--font-heading);
+  rotate: -9deg;
+  animation: stamp 0.35s ease-in;
+}
+
+@keyframes stamp {
+  from { opacity: 0; translate: -1.5em -1.5em }
+}

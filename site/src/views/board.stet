@@ -24,6 +24,7 @@ pub view Board() {
         for square in 0..square_count { <SquareButton square={square}/> }
       </div>
       for seam in 0..seam_count { <RiskMark seam={seam}/> }
+      if studio.current.is_sold { <p class="tag">"Sold"</p> }
       if playback.firing is some(firing) { <KilnShow after={firing.after}/> }
     </div>
   </div>

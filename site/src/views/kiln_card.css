@@ -1,8 +1,5 @@
 .offer { display: flex; align-items: center; justify-content: space-between; gap: 1rem; min-height: 3.8rem }
 
-.figure { color: var(--gold); font: 2.5rem / 1 var(--font-heading); white-space: nowrap }
-.figure small { color: var(--muted-foreground); font-size: 1.1rem }
-
 .note { max-width: 9rem; color: var(--muted-foreground); font-size: 0.8rem; text-align: end }
 
 dl { display: grid; grid-template-columns: auto auto; gap: 0.15rem 0.7rem; font-size: 0.85rem }
@@ -27,9 +24,6 @@ dd { font-weight: 700; text-align: end }
 .firings .done { background: #5a3514; color: var(--gold) }
 .firings .fell { background: #5c1c18; color: #ffb9af }
 
-.choices { display: flex; gap: 0.5rem }
-.choices button { flex: 1 1 auto; min-height: 2.9rem; padding-inline: 0.6rem; font-size: 0.95rem; font-weight: 700 }
-
 #fire.primary:enabled {
   border: 0;
   background: linear-gradient(#ffc35c, #f4762a);
@@ -42,8 +36,3 @@ summary { min-height: 0; padding: 0; font-weight: 400 }
 .log ul { margin: 0.4rem 0 0; padding: 0; list-style: none }
 .log li { margin: 0 }
 .cracked { color: var(--alarm) }
-
-/* In one column, the kiln comes straight after the trays. */
-@media (max-width: 900px) {
-  .kiln { order: -1 }
-}

@@ -7,6 +7,7 @@ import ../rules/kiln { Trial }
 import ../rules/panel { max_firings }
 import ../rules/price
 import ../studio
+import ./stars { Stars }
 
 pub view KilnCard() {
   live game = studio.current
@@ -19,7 +20,7 @@ pub view KilnCard() {
     <div class="choices">
       <button
         id="fire"
-        class.primary={@game.panel.is_full()}
+        class.primary={@game.panel.is_full() and @game.can_fire()}
         disabled={not @game.can_fire()}
         aria-disabled={playback.is_playing}
         on.click={studio.fire()}
@@ -27,6 +28,15 @@ pub view KilnCard() {
         <Icon name={icons.flame}/>
         if @game.firings == 0 { "Fire the kiln" } else { "One more firing" }
       </button>
+      if @game.firings > 0 {
+        <button
+          class.primary={@game.firings == max_firings}
+          disabled={playback.is_playing or not @game.can_sell()}
+          on.click={studio.sell()}
+        >
+          "Sell"
+        </button>
+      }
     </div>
     if @game.firings > 0 { <DiceLog trials={@game.last_trials}/> }
   </section>
@@ -37,7 +47,7 @@ view Offer(game: Game) {
   live likeness = price.mean_likeness(game.panel, game.order.target(), @offer.piece)
 
   <div>
-    <p class="eyebrow">"The offer"</p>
+    <p class="eyebrow">"Offer " <Stars dollars={@offer.dollars}/></p>
     <p id="offer" class="figure">"${@offer.dollars}"</p>
   </div>
   <dl>

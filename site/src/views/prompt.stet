@@ -52,6 +52,10 @@ fn advice(game: Game, held: Scoop?) -> Text {
     return "Lay {scoop.name()} on a bare square. The closer the numbers, the safer the seam."
   }
 
+  if game.is_sold {
+    return "Sold! A picture of this panel now hangs in your gallery."
+  }
+
   if game.firings == max_firings { return "That was the kiln's last firing. It's time to sell." }
   if game.open_tray is not none { return "Pick the next scoop from your tray." }
   if not game.panel.is_full() {
