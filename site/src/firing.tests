@@ -82,3 +82,13 @@ test "the seventh firing is the last" {
   expect tab.is_disabled("One more firing") and tab.count(css(".scoop")) == 0
   expect tab.has_text(css("#prompt"), "It's time to sell.")
 }
+
+test "the outlook gives the next offer if all holds, and the risk of a worse one" {
+  tab = open_game(rose_row())
+  fire(tab)
+
+  // 559% of $14 is $78. Losing F1 would still leave $65, so only B1–C1 matters, and its risk is
+  // 20%.
+  expect tab.texts(css("#outlook dd")) == ["$78", "about 20%"]
+  expect tab.is_visible("Risk of falling below $55")
+}

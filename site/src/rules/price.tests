@@ -1,34 +1,31 @@
 import ./color { Pigment }
 import ./melt
 import ./orders { Order }
-import ./samples { all_amber, cracked, panel_of }
-
-// A plain amber landscape.
-const amber = Target { wanted: all_amber, shares: [[100, 0, 0, 0, 0, 0, 0, 0]; square_count] }
+import ./samples { all_amber, amber_target, cracked, panel_of }
 
 fn fired_once(panel: Panel) -> Panel { melt.blend(panel, all_amber) }
 
-expect appraise(Panel {}, amber) == Offer { piece: [], dollars: 0 }
-expect appraise(panel_of(["amber1 amber1"]), amber).dollars == 0
+expect appraise(Panel {}, amber_target) == Offer { piece: [], dollars: 0 }
+expect appraise(panel_of(["amber1 amber1"]), amber_target).dollars == 0
 
 test "two perfect squares fetch $20, and $28 after a second firing" {
   once = fired_once(panel_of(["amber1 amber1"]))
-  expect appraise(once, amber).dollars == 20
-  expect appraise(fired_once(once), amber).dollars == 28
+  expect appraise(once, amber_target).dollars == 20
+  expect appraise(fired_once(once), amber_target).dollars == 28
 }
 
 test "the largest piece is priced, even if a smaller one is worth more" {
   panel = fired_once(cracked(panel_of(["amber1 amber1 ink2 ink2 ink2"]), [(1, 2)]))
-  expect appraise(panel, amber) == Offer { piece: [2, 3, 4], dollars: 0 }
+  expect appraise(panel, amber_target) == Offer { piece: [2, 3, 4], dollars: 0 }
 }
 
 test "of two pieces of one size, the buyer takes the dearer" {
   row = each("ink1 ink1 amber2 amber2", "amber2 amber2 ink1 ink1")
-  expect appraise(fired_once(cracked(panel_of([row]), [(1, 2)])), amber).dollars == 20
+  expect appraise(fired_once(cracked(panel_of([row]), [(1, 2)])), amber_target).dollars == 20
 }
 
 test "each layer counts for its share of a square" {
-  var target = amber
+  var target = amber_target
   target.wanted[1] = Pigment.teal.color
   target.shares[0] = [30, 70, 0, 0, 0, 0, 0, 0]
   expect likeness(panel_of(["amber1"]), target, 0) == 30
@@ -37,7 +34,7 @@ test "each layer counts for its share of a square" {
 }
 
 // Lemon is off by (5, 68, 54), whose squares add up to 7,565. That's 44% of 16,900.
-expect likeness(panel_of(["lemon1"]), amber, 0) == 56
+expect likeness(panel_of(["lemon1"]), amber_target, 0) == 56
 
 test "a firing in which nothing cracks never lowers the offer" (panel: Panel, order: Order) {
   target = order.target()

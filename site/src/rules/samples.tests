@@ -1,9 +1,16 @@
 // Panels for the tests to share.
 import ./color { Pigment }
-import ./grid { Square }
+import ./grid { Square, square_count }
+import ./landscape { Target }
 import ./panel { Glass, Panel, Scoop, Tints, layer_count }
 
 pub const all_amber: Tints = [Pigment.amber.color; layer_count]
+
+// A plain amber landscape.
+pub const amber_target = Target {
+  wanted: all_amber,
+  shares: [[100, 0, 0, 0, 0, 0, 0, 0]; square_count],
+}
 
 // Reads a word such as "amber3".
 pub fn scoop_of(word: Str) -> Scoop {

@@ -35,4 +35,4 @@ dd { font-weight: 700; text-align: end }
 summary { min-height: 0; padding: 0; font-weight: 400 }
 .log ul { margin: 0.4rem 0 0; padding: 0; list-style: none }
 .log li { margin: 0 }
-.cracked { color: var(--alarm) }
+.cracked, .grave { color: var(--alarm) }

@@ -1,6 +1,7 @@
 // The buyer's offer, the firings so far, and the choice of what to do next.
 import icons { Icon }
 import ../playback
+import ../rules/forecast { Danger }
 import ../rules/game { Game }
 import ../rules/grid { square_count }
 import ../rules/kiln { Trial }
@@ -17,6 +18,7 @@ pub view KilnCard() {
       if @game.can_sell() { <Offer game={@game}/> } else { <NoOffer game={@game}/> }
     </div>
     <Firings offers={@game.offers}/>
+    <Outlook game={@game}/>
     <div class="choices">
       <button
         id="fire"
@@ -78,6 +80,26 @@ view Firings(offers: [Int]) {
       }
     }
   </ol>
+}
+
+view Outlook(game: Game) {
+  if game.can_fire() and game.offers.last() is some(dollars_now) {
+    outlook = forecast.next_firing(game.panel, game.order.target(), dollars_now)
+    <dl id="outlook">
+      <dt>"Next offer, if every seam holds"</dt>
+      <dd>"${outlook.dollars_if_all_hold}"</dd>
+      <dt>"Risk of falling below ${dollars_now}"</dt>
+      <dd class.grave={outlook.danger is :about(30..=100)}>{describe(outlook.danger)}</dd>
+    </dl>
+  }
+}
+
+fn describe(danger: Danger) -> Text {
+  match danger {
+    :impossible => "none"
+    :slight => "slight"
+    :about(percent) => "about {percent}%"
+  }
 }
 
 view DiceLog(trials: [Trial]) {

@@ -1,0 +1,21 @@
+import ./samples { all_amber, amber_target, panel_of }
+
+fn after_one_firing(rows: [Str]) -> Forecast {
+  panel = melt.blend(panel_of(rows), all_amber)
+  next_firing(panel, amber_target, price.appraise(panel, amber_target).dollars)
+}
+
+test "matching glass is in no danger" {
+  expect after_one_firing(["amber2 amber2"])
+    == Forecast { dollars_if_all_hold: 28, danger: :impossible }
+}
+
+test "if one seam holds a panel together, the danger is that seam's risk" {
+  difference = each(1..=5)
+  danger = after_one_firing(["amber1 amber{1 + difference}"]).danger
+  expect danger is :about(percent) and (percent - 10 * difference).abs() <= 5
+}
+
+test "a 1% danger is slight, and not impossible" {
+  expect after_one_firing(["amber1 amber2", "amber1 amber2"]).danger == :slight
+}
