@@ -1,6 +1,8 @@
 // One More Firing, a game of melting glass into landscapes.
 import icons { Icon }
+import widgets/dialog
 import ./ledger
+import ./views/order_book { OrderBook }
 import ./studio
 import ./views/gallery { Gallery }
 import ./views/sold_card { SoldCard }
@@ -10,7 +12,7 @@ import ./views/order_card { OrderCard }
 import ./views/prompt { Prompt }
 import ./views/trays { Trays }
 
-type PopupName = gallery
+type PopupName = order_book | gallery
 
 var popup: PopupName? = none
 
@@ -21,6 +23,9 @@ view Page() {
       <p class="tagline">"Melt glass into a landscape, and sell it before it cracks."</p>
       <nav>
         <p id="earned">"${ledger.earned.with_commas()} earned"</p>
+        <button class="ghost" aria-label="Orders" on.click={@popup = :order_book}>
+          <Icon name={icons.scroll_text}/><span>"Orders"</span>
+        </button>
         <button class="ghost" aria-label="Gallery" on.click={@popup = :gallery}>
           <Icon name={icons.images}/><span>"Gallery"</span>
         </button>
@@ -33,6 +38,12 @@ view Page() {
         if studio.current.is_sold { <SoldCard/> } else { <KilnCard/> }
       </aside>
     </main>
-    if @popup == :gallery { <Gallery on.close={@popup = none}/> }
+    if @popup is some(name) {
+      match name {
+        :order_book => <OrderBook on.close={@popup = none}/>
+        :gallery => <Gallery on.close={@popup = none}/>
+      }
+    }
+    <dialog.ConfirmDialog/>
   </div>
 }

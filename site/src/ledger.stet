@@ -2,6 +2,7 @@
 import json { Json }
 import storage
 import ./rules/game { Sale }
+import ./rules/orders { Order }
 
 data Entry is Json { sale: Sale, sold_at: Moment }
 
@@ -15,4 +16,8 @@ pub live earned = @newest_first.sum(sale => sale.dollars)
 // A sale is filed under its game's seed, so two tabs can't both be paid for one panel.
 pub fn record(seed: Int, sale: Sale) {
   @entries.set("{seed}", Entry { sale, sold_at: Clock.now() })
+}
+
+pub fn best_price(order: Order) -> Int? {
+  @newest_first.filter(sale => sale.order == order).map(sale => sale.dollars).max()
 }

@@ -88,11 +88,10 @@ pub fn Game.lay(edit self, pick: Pick, square: Square) -> Bool {
   true
 }
 
+pub fn Game.is_under_way(self) -> Bool { not @is_sold and @panel.bare_count() < square_count }
+
 pub fn Game.can_fire(self) -> Bool {
-  not @is_sold
-    and @open_tray is none
-    and @firings < max_firings
-    and @panel.bare_count() < square_count
+  @is_under_way() and @open_tray is none and @firings < max_firings
 }
 
 // A full panel is offered one scoop as a touch-up between firings.

@@ -1,0 +1,46 @@
+import json
+import test_tabs { css, open_tab, wait }
+import ./page_helpers { fire, full_game, open_game, rose_row }
+
+with test_tabs
+
+test "any order can be started from a bare panel, with no question" {
+  tab = open_tab("/")
+  tab.click(css("#scoop-0-0"))
+  tab.click("Orders")
+  tab.click("Start Red Mesa")
+  expect tab.texts(css("#order h2")) == ["Red Mesa"] and tab.count(css("dialog")) == 0
+  expect tab.name_of(css("#square-0")) == "A1: bare, wants teal"
+  expect tab.count(css(".scoop[aria-pressed=true]")) == 0
+}
+
+test "work isn't scrapped without asking" {
+  tab = open_game(rose_row())
+  tab.click("Orders")
+  tab.click("Start Red Mesa")
+  tab.click("Keep working")
+  tab.click("Close")
+  expect tab.texts(css("#order h2, #laid")) == ["Sunset Lake", "6 of 24"]
+}
+
+test "a panel that's scrapped in the kiln doesn't come back" {
+  tab = open_game(rose_row())
+  tab.set_frame_rate(2)
+  tab.click("Fire the kiln")
+  tab.click("Orders")
+  tab.click("Start Red Mesa")
+  tab.click("Scrap it")
+  expect tab.count(css(".die")) == 0
+  wait(5s)
+  expect tab.texts(css("#order h2, #laid")) == ["Red Mesa", "0 of 24"]
+}
+
+test "the book keeps each order's best price, and not its latest" {
+  tab = open_game(full_game(firings: 3))
+  tab.click("Sell")
+  tab.store(:local, "game", json.encode(rose_row()))
+  fire(tab)
+  tab.click("Sell")
+  tab.click("Orders")
+  expect tab.texts(css(".best"))[..2] == ["Your best: $274", "Not made yet"]
+}

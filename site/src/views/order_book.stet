@@ -1,0 +1,59 @@
+// All the orders, with the best price that each has fetched.
+import widgets/dialog
+import ../ledger
+import ../paint/picture
+import ../rules/orders { Order }
+import ../rules/price { star_prices }
+import ../studio
+import ./painting { Painting }
+import ./popup { Popup }
+import ./stars { Stars }
+
+pub view OrderBook(on.close) {
+  action take_order(order: Order) {
+    skip if running
+
+    if studio.current.is_under_way() and not await confirm_scrapping() { return }
+    studio.start(order)
+    await on.close()
+  }
+
+  <Popup
+    title="The order book"
+    subtitle="A sale earns a star at ${star_prices[0]}, two at ${star_prices[1]} and three at ${star_prices[2]}."
+    on.close={on.close()}
+  >
+    <ul class="wall">
+      for order in Order.all { <Listing order={order} on.choose={take_order(order)}/> }
+    </ul>
+  </Popup>
+}
+
+fn confirm_scrapping() -> Bool {
+  await dialog.confirm(
+    "Scrap the panel that you're working on?",
+    detail: "It won't be sold, or kept in your gallery.",
+    accept: "Scrap it",
+    decline: "Keep working",
+    is_destructive: true,
+  )
+}
+
+view Listing(order: Order, on.choose) {
+  live best = ledger.best_price(order)
+
+  <li>
+    <div class="frame">
+      <Painting panel={picture.ideal_panel(order)} order={order} label={order.title}/>
+    </div>
+    <div class="caption">
+      <div>
+        <h3>"{order.title} " <small><Stars dollars={@best else 0}/></small></h3>
+        <p class="best muted">
+          if @best is some(dollars) { "Your best: ${dollars}" } else { "Not made yet" }
+        </p>
+      </div>
+      <button class="small" aria-label="Start {order.title}" on.click={on.choose()}>"Start"</button>
+    </div>
+  </li>
+}
