@@ -27,6 +27,20 @@ pub fn paint(pen: Pen, panel: Panel, order: Order) {
   }
 }
 
+// Brings a picture of `before` up to date if the only change is loose glass on bare squares, which
+// is far quicker than painting it again. Returns false for any other change.
+pub fn add_loose_glass(pen: Pen, before: Panel, after: Panel) -> Bool {
+  if before.cracks != after.cracks { return false }
+  for square in 0..square_count {
+    if before.squares[square] == after.squares[square] { continue }
+    glass = after.squares[square] else return false
+    if before.squares[square] is not none or glass.firings > 0 { return false }
+    grains.spread(pen, square, glass.scoop.pigment.color)
+  }
+
+  true
+}
+
 // The panel that the buyer dreams of.
 pub fn ideal_panel(order: Order) -> Panel {
   scoop = Scoop { pigment: :snow, expansion: 1 }

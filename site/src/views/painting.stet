@@ -10,6 +10,7 @@ import ../rules/shapes
 pub view Painting(panel: Panel, order: Order, label: Str) {
   var surface: HTMLCanvasElement? = none
   var pixels_across = 0
+  var painted: (Panel, Order)? = none
 
   fn watch(canvas: HTMLCanvasElement) {
     @surface = canvas
@@ -20,11 +21,23 @@ pub view Painting(panel: Panel, order: Order, label: Str) {
   task repaint {
     restart on panel, order, @pixels_across
 
-    if @surface is some(canvas) and @pixels_across > 0 {
+    canvas = @surface else return
+    if @pixels_across == 0 { return }
+    if not try_shortcut(canvas) {
       canvas.width = @pixels_across
       canvas.height = @pixels_across * grid.rows / grid.columns
       picture.paint(fresh_pen(canvas, shapes.width) else return, panel, order)
     }
+
+    @painted = (panel, order)
+  }
+
+  fn try_shortcut(canvas: HTMLCanvasElement) -> Bool {
+    (old_panel, old_order) = @painted else return false
+    pen = canvas.get_context("2d") else return false
+    old_order == order
+      and canvas.width == @pixels_across
+      and picture.add_loose_glass(pen, old_panel, panel)
   }
 
   <canvas
