@@ -1,7 +1,9 @@
 // One More Firing, a game of melting glass into landscapes.
 import icons { Icon }
 import widgets/dialog
+import ./keys
 import ./ledger
+import ./views/help { Help }
 import ./views/order_book { OrderBook }
 import ./studio
 import ./views/gallery { Gallery }
@@ -12,12 +14,12 @@ import ./views/order_card { OrderCard }
 import ./views/prompt { Prompt }
 import ./views/trays { Trays }
 
-type PopupName = order_book | gallery
+type PopupName = order_book | gallery | help
 
 var popup: PopupName? = none
 
 view Page() {
-  <div class="dark studio">
+  <div class="dark studio" on.keydown={keys.press(event)}>
     <header>
       <h1>"One More Firing"</h1>
       <p class="tagline">"Melt glass into a landscape, and sell it before it cracks."</p>
@@ -28,6 +30,9 @@ view Page() {
         </button>
         <button class="ghost" aria-label="Gallery" on.click={@popup = :gallery}>
           <Icon name={icons.images}/><span>"Gallery"</span>
+        </button>
+        <button class="ghost" aria-label="How to play" on.click={@popup = :help}>
+          <Icon name={icons.book_open}/><span>"How to play"</span>
         </button>
       </nav>
     </header>
@@ -42,6 +47,7 @@ view Page() {
       match name {
         :order_book => <OrderBook on.close={@popup = none}/>
         :gallery => <Gallery on.close={@popup = none}/>
+        :help => <Help on.close={@popup = none}/>
       }
     }
     <dialog.ConfirmDialog/>

@@ -49,6 +49,8 @@ pub fn pick_up(pick: Pick) {
   @shows_numbers = true
 }
 
+pub fn put_down() { @held = none }
+
 pub fn aim_at(square: Square?) { @aimed_at = square }
 
 pub fn can_lay_on(square: Square) -> Bool { @held is some(pick) and @current.can_lay(pick, square) }

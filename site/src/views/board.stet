@@ -6,6 +6,7 @@ import ../rules/shapes
 import ../rules/grid { Seam, Square, seam_count, square_count }
 import ../rules/kiln
 import ../rules/orders
+import ../keys
 import ../studio
 import ./scoop_heap { ScoopHeap }
 import ../playback
@@ -20,7 +21,13 @@ pub view Board() {
       if studio.current.can_sell() {
         <PricedPiece key="{studio.current.seed} {studio.current.firings}"/>
       }
-      <div class="squares" role="group" aria-label="Squares" on.pointerleave={studio.aim_at(none)}>
+      <div
+        class="squares"
+        role="group"
+        aria-label="Squares"
+        on.pointerleave={studio.aim_at(none)}
+        on.keydown={keys.press_on_board(event)}
+      >
         for square in 0..square_count { <SquareButton square={square}/> }
       </div>
       for seam in 0..seam_count { <RiskMark seam={seam}/> }
@@ -60,7 +67,10 @@ view SquareButton(square: Square) {
     class.suits={@laid is none and studio.held_scoop?.pigment == @wanted}
     class.previewed={@is_previewed}
     aria-label="{grid.name(square)}: {@contents}"
+    tabindex={if keys.cursor == square { 0 } else { -1 }}
     on.pointerenter={if not event.touch { studio.aim_at(square) }}
+    on.focus={keys.arrive_at(square)}
+    on.blur={if studio.aimed_at == square { studio.aim_at(none) }}
     on.click={studio.lay(square)}
   >
     if @is_previewed and studio.held_scoop is some(scoop) {

@@ -1,6 +1,7 @@
 // The trays of scoops that are on offer.
 import ../rules/game { Pick, tray_count }
 import ../rules/panel { Scoop }
+import ../keys
 import ../studio
 import ./scoop_heap { ScoopHeap }
 
@@ -30,7 +31,12 @@ view ScoopButton(scoop: Scoop, pick: Pick) {
     class="plain scoop"
     aria-label={scoop.name()}
     aria-pressed={studio.held == pick}
-    on.click={studio.pick_up(pick)}
+    on.click={
+      studio.pick_up(pick)
+
+      // A click that came from the keyboard has no count.
+      if event.click_count == 0 { keys.focus_board() }
+    }
   >
     <ScoopHeap scoop={scoop}/>
     {scoop.pigment.name}

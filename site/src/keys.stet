@@ -1,0 +1,69 @@
+// Playing by keyboard.
+import widgets/shortcuts { Command }
+import ./rules/game { Pick }
+import ./rules/grid { Side, Square }
+import ./studio
+
+pub type Shortcut = tray(Size) | put_down | fire | undo | numbers
+
+pub const commands: List<Command<Shortcut>> = [
+  Command { id: :tray(0), label: "Next scoop on the left tray", keys: "1" },
+  Command { id: :tray(1), label: "Next scoop on the middle tray", keys: "2" },
+  Command { id: :tray(2), label: "Next scoop on the right tray", keys: "3" },
+  Command { id: :put_down, label: "Put the scoop down", keys: "escape" },
+  Command { id: :fire, label: "Fire the kiln", keys: "f" },
+  Command { id: :undo, label: "Undo", keys: "mod+z" },
+  Command { id: :numbers, label: "Show or hide the numbers", keys: "n" },
+]
+
+// The one square that Tab stops at.
+pub var cursor: Square = 0
+
+var listener = shortcuts.Listener()
+
+pub fn press(event: KeyEvent) {
+  shortcut = @listener.press(event, commands) else return
+  match shortcut {
+    :tray(tray) => pick_next(tray)
+    :put_down => studio.put_down()
+    // A key that's held down mustn't use up the firings.
+    :fire => if not event.repeat { studio.fire() }
+    :undo => studio.take_back()
+    :numbers => studio.toggle_numbers()
+  }
+}
+
+fn pick_next(tray: Size) {
+  count = studio.current.trays.get(tray)?.size else 0
+  if count == 0 { return }
+  position = if studio.held is some(held) and held.tray == tray {
+    (held.position + 1) % count
+  } else {
+    0
+  }
+
+  studio.pick_up(Pick { tray, position })
+  focus_board()
+}
+
+pub fn focus_board() { Window.focus("square-{@cursor}") }
+
+pub fn arrive_at(square: Square) {
+  @cursor = square
+  studio.aim_at(square)
+}
+
+table side_for(key: Str) -> Side? {
+  "ArrowUp"    => :top
+  "ArrowRight" => :right
+  "ArrowDown"  => :bottom
+  "ArrowLeft"  => :left
+  else         => none
+}
+
+pub fn press_on_board(event: KeyEvent) {
+  side = side_for(event.key) else return
+  event.prevent_default()
+  @cursor = grid.neighbor(@cursor, side) else return
+  focus_board()
+}

@@ -1,0 +1,42 @@
+import test_tabs { css, open_tab }
+import ./page_helpers { open_game, rose_row }
+
+with test_tabs
+
+test "a tray can be drafted, laid and fired with the keyboard alone" {
+  tab = open_tab("/")
+  for key in ["2", "2", "left", "enter", "right"] { tab.press(key) }
+  expect tab.name_of(css("#square-0")) == "A1: rose 2" and tab.texts(css(".risk")) == ["10%"]
+  for key in ["enter", "down", "enter", "ctrl+z", "down", "enter", "left", "enter"] {
+    tab.press(key)
+  }
+
+  expect [1, 13, 12].map(at => tab.name_of(css("#square-{at}")))
+    == ["B1: teal 1", "B3: plum 3", "A3: teal 1"]
+  tab.press("f")
+  expect tab.count(css(".die")) == 2
+}
+
+test "Escape puts a scoop down, and a tray that's gone has nothing to pick" {
+  tab = open_tab("/")
+  for key in ["2", "enter", "escape", "1", "right", "enter"] { tab.press(key) }
+  expect tab.texts(css("#laid")) == ["1 of 24"]
+}
+
+test "holding F down fires only once" {
+  tab = open_game(rose_row())
+  tab.key_down("f")
+  tab.click("Skip")
+  tab.key_repeat("f")
+  expect tab.count(css(".die")) == 0
+}
+
+test "the help gives the prices, and the keys do nothing behind it" {
+  tab = open_game(rose_row())
+  tab.click("How to play")
+  expect tab.has_text(css("#worths"), "$10 after one firing")
+  expect tab.has_text(css("#worths"), "$14, $17, $20, $22, $24, $25.")
+  tab.press("f")
+  tab.press("escape")
+  expect tab.count(css("dialog, .die")) == 0
+}
