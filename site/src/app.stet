@@ -1,6 +1,7 @@
 // One More Firing, a game of melting glass into landscapes.
 import icons { Icon }
 import widgets/dialog
+import ./dragging
 import ./keys
 import ./ledger
 import ./views/help { Help }
@@ -12,14 +13,20 @@ import ./views/board { Board }
 import ./views/kiln_card { KilnCard }
 import ./views/order_card { OrderCard }
 import ./views/prompt { Prompt }
-import ./views/trays { Trays }
+import ./views/trays { DraggedScoop, Trays }
 
 type PopupName = order_book | gallery | help
 
 var popup: PopupName? = none
 
 view Page() {
-  <div class="dark studio" on.keydown={keys.press(event)}>
+  <div
+    class="dark studio"
+    on.keydown={keys.press(event)}
+    on.pointermove={dragging.follow(event)}
+    on.pointerup={dragging.drop(event)}
+    on.pointercancel={dragging.cancel()}
+  >
     <header>
       <h1>"One More Firing"</h1>
       <p class="tagline">"Melt glass into a landscape, and sell it before it cracks."</p>
@@ -43,6 +50,7 @@ view Page() {
         if studio.current.is_sold { <SoldCard/> } else { <KilnCard/> }
       </aside>
     </main>
+    <DraggedScoop/>
     if @popup is some(name) {
       match name {
         :order_book => <OrderBook on.close={@popup = none}/>

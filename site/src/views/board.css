@@ -30,6 +30,9 @@
   cursor: default;
 }
 
+/* A tap swaps a square's label for the preview, and would be lost if it had landed on the label. */
+.square > span { pointer-events: none }
+
 .square:has(.wanted) { box-shadow: inset 0 0 0 0.5px rgb(40 25 20 / 0.4) }
 .square.open { cursor: pointer }
 .square.suits, .square.previewed { box-shadow: inset 0 0 0 2px white, inset 0 0 18px rgb(255 255 255 / 0.8) }

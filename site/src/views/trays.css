@@ -31,11 +31,16 @@
   background: none;
   color: #3a2a22;
   font-size: 0.75rem;
+  cursor: grab;
+  touch-action: none;
+  user-select: none;
 }
 
 .scoop:only-child { max-width: none }
 .scoop:hover { background: rgb(255 255 255 / 0.4) }
 .scoop[aria-pressed="true"] { background: white; box-shadow: 0 0 0 2px #3a2a22; font-weight: 700 }
+
+.dragged { position: fixed; width: 4.5rem; translate: -50% -50%; pointer-events: none }
 
 @media (max-width: 600px) {
   .tray { flex-wrap: wrap; min-height: 5.4rem }

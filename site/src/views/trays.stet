@@ -1,6 +1,7 @@
 // The trays of scoops that are on offer.
 import ../rules/game { Pick, tray_count }
 import ../rules/panel { Scoop }
+import ../dragging
 import ../keys
 import ../studio
 import ./scoop_heap { ScoopHeap }
@@ -25,17 +26,33 @@ pub view Trays() {
   </div>
 }
 
+// Over a square that can take it, the board shows the scoop instead.
+pub view DraggedScoop() {
+  (x, y) = dragging.position else return
+  scoop = studio.held_scoop else return
+
+  if studio.aimed_at is some(square) and studio.can_lay_on(square) { return }
+
+  <div class="dragged" aria-hidden="true" style.left="{x}px" style.top="{y}px">
+    <ScoopHeap scoop={scoop}/>
+  </div>
+}
+
+// The empty on.pointermove makes the button hold on to the pointer. The page hears the moves and
+// the drop, so that a drag ends even if its button has gone.
 view ScoopButton(scoop: Scoop, pick: Pick) {
   <button
     id="scoop-{pick.tray}-{pick.position}"
     class="plain scoop"
     aria-label={scoop.name()}
     aria-pressed={studio.held == pick}
+    on.pointerdown={dragging.begin(pick, event)}
+    on.pointermove={}
     on.click={
-      studio.pick_up(pick)
-
       // A click that came from the keyboard has no count.
-      if event.click_count == 0 { keys.focus_board() }
+      is_from_keyboard = event.click_count == 0
+      if is_from_keyboard or not dragging.has_moved { studio.pick_up(pick) }
+      if is_from_keyboard { keys.focus_board() }
     }
   >
     <ScoopHeap scoop={scoop}/>
