@@ -6,6 +6,7 @@ import ./keys
 import ./ledger
 import ./views/help { Help }
 import ./views/order_book { OrderBook }
+import ./sound
 import ./studio
 import ./views/gallery { Gallery }
 import ./views/sold_card { SoldCard }
@@ -27,22 +28,7 @@ view Page() {
     on.pointerup={dragging.drop(event)}
     on.pointercancel={dragging.cancel()}
   >
-    <header>
-      <h1>"One More Firing"</h1>
-      <p class="tagline">"Melt glass into a landscape, and sell it before it cracks."</p>
-      <nav>
-        <p id="earned">"${ledger.earned.with_commas()} earned"</p>
-        <button class="ghost" aria-label="Orders" on.click={@popup = :order_book}>
-          <Icon name={icons.scroll_text}/><span>"Orders"</span>
-        </button>
-        <button class="ghost" aria-label="Gallery" on.click={@popup = :gallery}>
-          <Icon name={icons.images}/><span>"Gallery"</span>
-        </button>
-        <button class="ghost" aria-label="How to play" on.click={@popup = :help}>
-          <Icon name={icons.book_open}/><span>"How to play"</span>
-        </button>
-      </nav>
-    </header>
+    <Masthead/>
     <main>
       <div class="bench"><Board/><Prompt/><Trays/></div>
       <aside>
@@ -60,4 +46,31 @@ view Page() {
     }
     <dialog.ConfirmDialog/>
   </div>
+}
+
+view Masthead() {
+  <header>
+    <h1>"One More Firing"</h1>
+    <p class="tagline">"Melt glass into a landscape, and sell it before it cracks."</p>
+    <nav>
+      <p id="earned">"${ledger.earned.with_commas()} earned"</p>
+      <Opener label="Orders" name={:order_book}><Icon name={icons.scroll_text}/></Opener>
+      <Opener label="Gallery" name={:gallery}><Icon name={icons.images}/></Opener>
+      <Opener label="How to play" name={:help}><Icon name={icons.book_open}/></Opener>
+      <button
+        class="ghost"
+        aria-label={if sound.is_muted { "Unmute" } else { "Mute" }}
+        on.click={sound.toggle()}
+      >
+        <Icon name={if sound.is_muted { icons.volume_x } else { icons.volume_2 }}/>
+      </button>
+    </nav>
+  </header>
+}
+
+view Opener(label: Str, name: PopupName, children: view()) {
+  <button class="ghost" aria-label={label} on.click={@popup = name}>
+    children()
+    <span>{label}</span>
+  </button>
 }

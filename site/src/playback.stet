@@ -3,6 +3,7 @@
 import ./rules/game { Game }
 import ./rules/grid
 import ./rules/kiln { Trial }
+import ./sound
 
 pub data Firing { before: Game, after: Game }
 
@@ -27,9 +28,11 @@ pub action play(before: Game, after: Game) {
   skip if running
 
   @firing = Firing { before, after }
+  sound.roar()
   await sleep(900ms)
   for trial in copy @trials {
     @dice_landed += 1
+    if trial.has_cracked { sound.crack() } else { sound.die() }
     await sleep(if trial.has_cracked { 200ms } else { 40ms })
   }
 

@@ -45,3 +45,10 @@ test "the game goes on when the storage is full" {
   tab.click(css("#square-1"))
   expect tab.texts(css(".expansion")) == ["2", "1"]
 }
+
+test "the sound stays off after a reload" {
+  tab = open_tab("/")
+  tab.click("Mute")
+  tab.reload()
+  expect tab.is_visible("Unmute")
+}

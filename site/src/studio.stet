@@ -3,6 +3,8 @@ import storage
 import extra/undo
 import ./ledger
 import ./playback
+import ./sound
+import ./rules/price
 import ./rules/game { Game, Pick }
 import ./rules/grid { Square }
 import ./rules/orders { Order }
@@ -59,6 +61,7 @@ pub fn lay(square: Square) {
   pick = @held else return
   var next = copy @current
   if not next.lay(pick, square) { return }
+  sound.pour()
   @history.record(@current)
   move_to(next)
 }
@@ -82,6 +85,7 @@ pub fn sell() {
   var next = copy @current
   sale = next.sell() else return
   ledger.record(next.seed, sale)
+  sound.chime(price.stars(sale.dollars))
   forget_moves()
   @shows_numbers = false
   move_to(next)
