@@ -31,6 +31,7 @@ aside { gap: 0.75rem }
 
 @media (max-width: 900px) {
   .studio { max-width: var(--bench-width); padding-inline: 0.6rem }
+  header { gap: 0 }
   h1 { font-size: 1.3rem }
   nav span, #earned { display: none }
   main { grid-template-columns: minmax(0, 1fr); gap: 0.75rem }

@@ -75,6 +75,7 @@ pub fn fire() {
   var next = copy @current
   if playback.is_playing or not next.fire() { return }
   playback.play(@current, next)
+  Window.scroll_into_view("board")
   forget_moves()
   @shows_numbers = false
   move_to(next)

@@ -1,6 +1,6 @@
 .shelf {
   padding: clamp(6px, 1.1vw, 14px);
-  border-radius: 16px;
+  border-radius: clamp(7px, 1.2vw, 16px);
   background: linear-gradient(160deg, #57443a, #30241f);
   box-shadow: inset 0 1px 0 rgb(255 255 255 / 0.14), 0 18px 44px rgb(0 0 0 / 0.5);
 }
@@ -10,6 +10,7 @@
   container-type: inline-size;
   box-shadow: 0 0 0 2px #17100e;
   user-select: none;
+  scroll-margin: 1rem;
 }
 
 .squares {

@@ -1,0 +1,44 @@
+import test_tabs { css, open_tab }
+import ./page_helpers { fire, full_game, open_game }
+
+with test_tabs
+
+test "a whole game, from the first tray to the gallery" {
+  set_time_limit(120s)
+  tab = open_tab("/")
+  for square in 0..24 {
+    if square % 4 == 0 { tab.click(css("#scoop-{square % 3}-1")) }
+    tab.click(css("#square-{square}"))
+  }
+
+  expect tab.texts(css("#prompt")) == ["The panel is ready for the kiln."]
+  fire(tab)
+  fire(tab)
+  offer = tab.texts(css("#offer"))[0]
+  tab.click("Sell")
+  tab.click("Gallery")
+  expect tab.is_visible("1 panel sold, for {offer}")
+}
+
+test "the page fits a small phone, and a firing brings the panel into sight" {
+  tab = open_game(full_game(firings: 2))
+  tab.resize(320, 480)
+  expect not tab.overflows_horizontally(css("html"))
+  expect not tab.overflows_horizontally(css(".kiln"))
+  tab.click("One more firing")
+  expect tab.bounding_box(css("#board")).y >= 0.0
+}
+
+test "a small laptop shows the trays and the kiln's buttons without scrolling" {
+  tab = open_game(full_game(firings: 2))
+  tab.resize(1280, 620)
+  for box in tab.bounding_boxes(css(".trays, .choices")) { expect box.y + box.height <= 620.0 }
+}
+
+test "the page survives a player who presses things at random" {
+  set_time_limit(120s)
+  tab = open_game(full_game(firings: 1))
+  tab.set_frame_rate(2)
+  tab.run_random_steps(40)
+  expect tab.count(css(".square")) == 24
+}
