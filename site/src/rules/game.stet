@@ -70,7 +70,7 @@ pub fn Game.lay(edit self, pick: Pick, square: Square) -> Bool {
     other == square or @panel.squares[other] == (old @panel).squares[other]
   }
 
-  claim @panel.cracks == old @panel.cracks
+  claim @panel.cracks == old @panel.cracks and @is_sold == old @is_sold
 
   if not @can_lay(pick, square) { return false }
   var tray = copy @trays[pick.tray]
@@ -94,16 +94,25 @@ pub fn Game.can_fire(self) -> Bool {
   @is_under_way() and @open_tray is none and @firings < max_firings
 }
 
+fn Game.next_dice(self) -> kiln.Dice {
+  var rng = random.stream(@seed, first_dice_stream + @firings)
+  kiln.roll_dice(edit rng)
+}
+
 // A full panel is offered one scoop as a touch-up between firings.
 pub fn Game.fire(edit self) -> Bool {
   claim result or identical(self, old self)
+
+  claim result == old @can_fire() and @is_sold == old @is_sold
+  claim if result {
+    @panel == kiln.fire(old @panel, old @next_dice(), (old @order).target().wanted)
+  }
 
   // You can sell after any firing.
   claim if result { @can_sell() }
 
   if not @can_fire() { return false }
-  var rng = random.stream(@seed, first_dice_stream + @firings)
-  dice = kiln.roll_dice(edit rng)
+  dice = @next_dice()
   fired = kiln.fire(@panel, dice, @order.target().wanted)
   @last_trials = kiln.trials(@panel, dice, fired)
   @panel = fired

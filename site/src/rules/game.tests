@@ -70,3 +70,23 @@ test "a player is never left with nothing to do" (order: Order, seed: Int, moves
     expect game.last_trials.all(trial => trial.has_cracked == (trial.roll < trial.difference))
   }
 }
+
+// These hold the numbers to what makes the game worth playing.
+test "care pays, and the right time to stop varies from game to game" {
+  set_time_limit(120s)
+  order = each(Order.all)
+  var careful_total = 0, careless_total = 0, best_stops = Set<Int>()
+  for seed in 0..100 {
+    var careful = Game(order, seed), careless = Game(order, seed)
+    players.fill_carefully(edit careful)
+    players.fill_carelessly(edit careless)
+    offers = players.offers_to_the_end(careful)
+    careful_total += offers[3]
+    careless_total += players.offers_to_the_end(careless)[3]
+    for at, dollars in offers {
+      if dollars == offers.max() { best_stops.add(at) }
+    }
+  }
+
+  expect careful_total > careless_total * 3 / 2 and best_stops.size >= 5
+}

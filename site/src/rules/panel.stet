@@ -47,6 +47,14 @@ pub fn Panel.strain(self, seam: Seam) -> Int {
 
 // Whether two squares both have glass, and share a seam that hasn't cracked.
 pub fn Panel.joins(self, a: Square, b: Square) -> Bool {
+  // The claims about pieces rest on this function, so this states it again from the seams' side.
+  claim if result { grid.are_adjacent(a, b) }
+  claim every seam in 0..seam_count {
+    if grid.ends(seam) == (a, b) or grid.ends(seam) == (b, a) {
+      result == not (@cracks[seam] or @squares[a] is none or @squares[b] is none)
+    }
+  }
+
   grid.are_adjacent(a, b)
     and @squares[a] is not none
     and @squares[b] is not none

@@ -77,3 +77,9 @@ pub fn appraise(panel: Panel, target: Target) -> Offer {
 pub const star_prices = [200, 320, 440]
 
 pub fn stars(dollars: Int) -> Size { star_prices.count(least => dollars >= least) }
+
+// A square's worth depends on its own glass alone, so nothing outside a piece adds to its price.
+pub proof fn worth_is_local(a: Panel, b: Panel, target: Target, square: Square) {
+  require a.squares[square] == b.squares[square]
+  claim cents(a, target, square) == cents(b, target, square)
+}
