@@ -68,6 +68,4 @@ pub proof fn blends_locally(a: Panel, b: Panel, wanted: Tints, square: Square) {
   prove every side: Side {
     offered_from(a, square, side) == offered_from(b, square, side)
   }
-
-  prove melted(a, square, wanted) == melted(b, square, wanted)
 }

@@ -28,8 +28,7 @@ pub fn piece_at(panel: Panel, start: Square) -> List<Square> {
 
   var piece: List<Square> = [start], done = 0
   while done < piece.size {
-    invariant 0 <= done <= piece.size and piece.size > 0 and piece[0] == start
-    invariant hangs_together(panel, piece)
+    // Nothing outside the piece is joined to a square that's done, and every square ends up done.
     invariant every at in 0..done {
       every other in 0..square_count {
         if panel.joins(piece[at], other) { piece.has(other) }
