@@ -1,4 +1,5 @@
 import test_tabs { css, open_tab, role }
+import ./page_helpers { color_on }
 
 with test_tabs
 
@@ -59,4 +60,13 @@ test "a laid scoop is painted on its square, and Undo puts it back with the othe
   tab.click("Undo")
   expect tab.color_at(css("#board > .painting"), 40.0, 40.0) == bare
   expect tab.texts(css(".scoop")) == dealt
+}
+
+test "a scoop that moves up its tray keeps its own color" {
+  tab = open_tab("/")
+  teal = color_on(tab, "#scoop-1-0 canvas", 300, 300)
+  tab.click(css("#scoop-1-0"))
+  tab.click(css("#square-0"))
+  rose = color_on(tab, "#scoop-1-0 canvas", 300, 300)
+  expect teal.g > teal.r + 40 and rose.r > rose.g + 40
 }

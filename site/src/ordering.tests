@@ -1,6 +1,6 @@
 import json
 import test_tabs { css, open_tab, wait }
-import ./page_helpers { fire, full_game, open_game, rose_row }
+import ./page_helpers { color_on, fire, full_game, open_game, rose_row }
 
 with test_tabs
 
@@ -43,4 +43,13 @@ test "the book keeps each order's best price, and not its latest" {
   tab.click("Sell")
   tab.click("Orders")
   expect tab.texts(css(".best"))[..2] == ["Your best: $274", "Not made yet"]
+}
+
+test "the order's picture and the sketch both change from a rose sky to a teal one" {
+  tab = open_tab("/")
+  canvases = ["#order canvas", "#board > .painting"]
+  expect canvases.map(canvas => color_on(tab, canvas, 550, 20)).all(sky => sky.r > sky.g + 40)
+  tab.click("Orders")
+  tab.click("Start Red Mesa")
+  expect canvases.map(canvas => color_on(tab, canvas, 550, 20)).all(sky => sky.g > sky.r + 40)
 }

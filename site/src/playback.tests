@@ -1,5 +1,6 @@
 import test_tabs { css, role, wait }
-import ./page_helpers { fire, full_game, open_game, rose_row }
+import ./paint/edges
+import ./page_helpers { color_on, fire, full_game, open_game, rose_row }
 
 with test_tabs
 
@@ -33,4 +34,17 @@ test "a reload in the middle of a bad firing doesn't undo it" {
   tab.click("One more firing")
   tab.reload()
   expect tab.texts(css(".firings .done")) == ["$55", "$52"]
+}
+
+test "a new crack shows in the glow, and in the picture that cools out of it" {
+  tab = open_game(rose_row())
+  tab.set_frame_rate(4)
+  fire(tab)
+  tab.click("One more firing")
+  wait(2s)
+  (cracked, held) = (edges.crack_line(1)[3], edges.crack_line(4)[3])
+  for canvas in ["#heat", ".result canvas"] {
+    expect color_on(tab, canvas, cracked.0, cracked.1).r < 110
+    expect color_on(tab, canvas, held.0, held.1).r > 180
+  }
 }

@@ -85,3 +85,19 @@ test "the gallery lists the newest sales first, and adds them all up" {
   tab.click("Show older panels")
   expect tab.count(css(".story")) == 10
 }
+
+fn picture_of(row: Str, seed: Int) -> List<u8> {
+  var game = game_with(panel_of([row]), seed: seed)
+  expect game.fire() and game.offer().dollars == 9
+  tab = open_game(game)
+  tab.click("Sell")
+  tab.click("Save picture")
+  expect becomes_true(30s, () => not tab.downloads().is_empty())
+  tab.downloads().last()?.body else panic("nothing was saved")
+}
+
+test "the saved picture follows the glass, even when the caption is the same" {
+  set_time_limit(120s)
+  picture = picture_of("rose1", 1)
+  expect picture == picture_of("rose1", 2) and picture != picture_of(". rose1", 3)
+}
