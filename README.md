@@ -24,14 +24,14 @@ There are six landscapes. Each sold panel hangs in your gallery, and can be save
 - You can sell after any firing. A sale pays the offer and records the whole panel, cracks included. A sold game can't be fired or sold again.
 - Laying a scoop changes only its own square, and the last firing leaves no glass unfired.
 
-The claims are in site/src/rules, and are about calls that return.
+These claims are in site/src/rules, and are about calls that return.
 
 ## What's only tested
 
 - That colors do flow, and by how much, and the sums behind a price. If pieces tie for largest, the buyer takes the dearest.
 - That the dice are fair, that a tray has to be finished, and that a player always has a move.
 - The risk of a lower offer, which the page estimates from 400 practice firings with other dice.
-- Everything on the page: its figures, its dice, and the painted picture, which is read back at a few points. It's proved that a square's shading takes no color from across one of its cracks, but the painting itself is only tested.
+- Everything on the page: its figures, its dice, and the painted picture, which is read back at a few points. It's proved that no neighbor across a crack is chosen to shade a square, but mixing and painting those colors is only tested.
 - Saving. A firing is saved before it's shown, so neither a reload nor Undo takes it back, and two tabs share one game.
 
 The sounds run in the tests, but nothing checks how they sound.
