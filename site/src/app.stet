@@ -4,16 +4,16 @@ import widgets/dialog
 import ./dragging
 import ./keys
 import ./ledger
-import ./views/help { Help }
-import ./views/order_book { OrderBook }
 import ./sound
 import ./studio
-import ./views/gallery { Gallery }
-import ./views/sold_card { SoldCard }
 import ./views/board { Board }
+import ./views/gallery { Gallery }
+import ./views/help { Help }
 import ./views/kiln_card { KilnCard }
+import ./views/order_book { OrderBook }
 import ./views/order_card { OrderCard }
 import ./views/prompt { Prompt }
+import ./views/sold_card { SoldCard }
 import ./views/trays { DraggedScoop, Trays }
 
 type PopupName = order_book | gallery | help

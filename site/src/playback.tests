@@ -1,6 +1,6 @@
 import test_tabs { css, role, wait }
-import ./paint/edges
 import ./page_helpers { color_on, fire, full_game, open_game, rose_row }
+import ./paint/edges
 
 with test_tabs
 

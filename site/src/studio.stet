@@ -3,12 +3,12 @@ import storage
 import extra/undo
 import ./ledger
 import ./playback
-import ./sound
-import ./rules/price
 import ./rules/game { Game, Pick }
 import ./rules/grid { Square }
 import ./rules/orders { Order }
 import ./rules/panel { Glass, Panel }
+import ./rules/price
+import ./sound
 
 var first_game = fresh_game(:lake)
 live saved = storage.slot<Game?>("game", none, on.outside_change: forget_moves())

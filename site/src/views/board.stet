@@ -1,18 +1,18 @@
 // The panel on its kiln shelf, with a button over each square and a mark on each strained seam.
 import browser
+import ../keys
 import ../paint/highlight
 import ../paint/pen { fresh_pen }
-import ../rules/shapes
+import ../playback
 import ../rules/grid { Seam, Square, seam_count, square_count }
 import ../rules/kiln
 import ../rules/orders
-import ../keys
+import ../rules/shapes
 import ../studio
-import ./scoop_heap { ScoopHeap }
-import ../playback
 import ./kiln_show { KilnShow }
 import ./on_seam { OnSeam }
 import ./painting { Painting }
+import ./scoop_heap { ScoopHeap }
 
 pub view Board() {
   <div class="shelf">
