@@ -1,6 +1,8 @@
-import test_tabs { css, role, wait }
-import ./page_helpers { color_on, fire, full_game, open_game, rose_row }
+import test_tabs { becomes_true, css, role, wait }
+import ./page_helpers { color_on, fire, full_game, game_with, open_game, rose_row }
 import ./paint/edges
+import ./rules/grid
+import ./rules/samples { panel_of }
 
 with test_tabs
 
@@ -47,4 +49,32 @@ test "a new crack shows in the glow, and in the picture that cools out of it" {
     expect color_on(tab, canvas, cracked.0, cracked.1).r < 110
     expect color_on(tab, canvas, held.0, held.1).r > 180
   }
+}
+
+test "every die that was rolled is shown on its own seam, and then in the log" {
+  var game = game_with(panel_of(["rose1 rose6 rose5", "rose6 rose1 rose1", "rose2 rose4 rose1"]))
+  tab = open_game(game)
+  tab.set_frame_rate(4)
+  tab.click("Fire the kiln")
+  expect game.fire() and becomes_true(5s, () => tab.count(css(".die.tumbling")) == 0)
+
+  // Two of the twelve seams have matching glass.
+  expect tab.count(css(".die")) == 10 and 0 < game.panel.crack_count() < 10
+  expect tab.count(css(".die.cracked")) == game.panel.crack_count()
+  for trial in game.last_trials {
+    reason = if trial.has_cracked { " below {trial.difference}" } else { "" }
+    expect tab.texts(css(".show [aria-label='Seam {grid.seam_name(trial.seam)}']"))
+      == ["{trial.roll}{reason}"]
+    (x, y) = edges.crack_line(trial.seam)[3]
+    expect (color_on(tab, "#heat", x, y).r < 110) == trial.has_cracked
+  }
+
+  tab.click("Skip")
+  tab.click(css(".log summary"))
+  lines = game.last_trials.map(trial => {
+    verdict = if trial.has_cracked { "cracked" } else { "held" }
+    "{grid.seam_name(trial.seam)}: difference {trial.difference}, rolled {trial.roll}, {verdict}"
+  })
+
+  expect tab.texts(css(".log li")).sorted() == lines.sorted()
 }

@@ -108,6 +108,22 @@ pub fn Game.fire(edit self) -> Bool {
     @panel == kiln.fire(old @panel, old @next_dice(), (old @order).target().wanted)
   }
 
+  // The dice that the player is shown are the ones that decided the cracks.
+  claim if result {
+    kiln.is_true_account(@last_trials, old @panel, old @next_dice(), @panel)
+  }
+
+  // So no die's verdict is at odds with its face, and no seam cracks without a die to show for it.
+  claim if result {
+    every trial in @last_trials { trial.has_cracked == (trial.roll < trial.difference) }
+  }
+
+  claim every seam in 0..seam_count {
+    if @panel.cracks[seam] != (old @panel).cracks[seam] {
+      any trial in @last_trials { trial.seam == seam and trial.has_cracked }
+    }
+  }
+
   // You can sell after any firing.
   claim if result { @can_sell() }
 

@@ -20,7 +20,11 @@ pub fn roll_dice(edit rng: Rng) -> Dice {
 }
 
 // The chance, in percent, that the next firing cracks this seam.
-pub fn risk(panel: Panel, seam: Seam) -> Int { panel.strain(seam) * 100 / die_faces }
+pub fn risk(panel: Panel, seam: Seam) -> Int {
+  claim result == if panel.cracks[seam] { 0 } else { 10 * (difference(panel, seam) else 0) }
+
+  panel.strain(seam) * 100 / die_faces
+}
 
 // The difference between a seam's two expansion numbers, if it has glass on both sides.
 spec fn difference(panel: Panel, seam: Seam) -> Int? {
@@ -75,10 +79,35 @@ pub proof fn cracks_stop_color(a: Panel, b: Panel, dice: Dice, wanted: Tints, sq
 // One die, on a seam where different numbers meet.
 pub data Trial is Json { key seam: Seam, difference: Int, roll: Roll, has_cracked: Bool }
 
+// Whether a seam is still whole, and has different numbers on its two sides.
+spec fn is_strained(panel: Panel, seam: Seam) -> Bool {
+  not panel.cracks[seam] and difference(panel, seam) is some(gap) and gap > 0
+}
+
+// A true account of a firing has one die for each strained seam, and no others. Each gives its own
+// seam's difference and roll, and says whether that seam cracked.
+pub spec fn is_true_account(shown: [Trial], before: Panel, dice: Dice, after: Panel) -> Bool {
+  (every seam in 0..seam_count {
+    shown.count(trial => trial.seam == seam) == if is_strained(before, seam) { 1 } else { 0 }
+  })
+    and every trial in shown {
+      trial.difference == difference(before, trial.seam)
+        and trial.roll == dice[trial.seam]
+        and trial.has_cracked == after.cracks[trial.seam]
+    }
+}
+
 // Lists the dice that mattered in a firing that turned `before` into `after`.
 pub fn trials(before: Panel, dice: Dice, after: Panel) -> List<Trial> {
+  claim is_true_account(result, before, dice, after)
+
   var found = List<Trial>()
   for seam in 0..seam_count {
+    invariant every other in 0..seam_count {
+      found.count(trial => trial.seam == other)
+        == if other < seam and is_strained(before, other) { 1 } else { 0 }
+    }
+
     difference = before.strain(seam)
     if difference > 0 {
       found.push(Trial { seam, difference, roll: dice[seam], has_cracked: after.cracks[seam] })
