@@ -124,8 +124,9 @@ pub fn Game.fire(edit self) -> Bool {
     }
   }
 
-  // You can sell after any firing.
+  // You can sell after any firing, for the offer that it adds to the list.
   claim if result { @can_sell() }
+  claim if result { @offers == old @offers + [@offer().dollars] }
 
   if not @can_fire() { return false }
   dice = @next_dice()
@@ -144,11 +145,20 @@ pub fn Game.can_sell(self) -> Bool {
   not @is_sold and @firings > 0 and not @panel.has_unfired_glass()
 }
 
-pub fn Game.offer(self) -> Offer { price.appraise(@panel, @order.target()) }
+pub fn Game.offer(self) -> Offer {
+  // The buyer prices this game's own panel, cracks and all, against the landscape that they
+  // ordered.
+  claim price.is_fair(result, @panel, @order.target())
+
+  price.appraise(@panel, @order.target())
+}
 
 pub data Sale is Json { order: Order, panel: Panel, firings: Firings, dollars: Int }
 
 pub fn Game.sale(self) -> Sale {
+  claim result.order == @order and result.panel == @panel and result.firings == @firings
+  claim result.dollars == @offer().dollars
+
   Sale { order: @order, panel: @panel, firings: @firings, dollars: @offer().dollars }
 }
 
@@ -158,6 +168,13 @@ pub fn Game.sell(edit self) -> Sale? {
   // The picture that's kept is the whole panel, cracks included.
   claim if result is some(sale) {
     sale.panel == old @panel and sale.dollars == old @offer().dollars
+  }
+
+  // A sold game still has all that was sold, since the page saves its picture from there.
+  claim if result is some(sale) {
+    sale == old @sale() and sale == @sale()
+  } else {
+    identical(self, old self)
   }
 
   // A panel is never sold twice, or fired after its sale.

@@ -14,3 +14,9 @@ test "the lake asks for a rose sky, plum peaks, a lemon sun, teal water and an i
   asked = [0, 7, 9, 16, 18].map(square => target.best_pigment(square, stock(:lake)))
   expect asked == [:rose, :plum, :lemon, :teal, :ink]
 }
+
+test "each order is priced against the landscape that's painted for it" {
+  order = each(Order.all)
+  expect order.target().wanted[..] == order.landscape().map(layer => layer.color)
+  expect Order.all.count(other => other.target() == order.target()) == 1
+}

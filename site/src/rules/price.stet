@@ -52,14 +52,26 @@ fn dollars_for(panel: Panel, target: Target, piece: [Square]) -> Int {
   piece.sum(square => cents(panel, target, square)) / 100
 }
 
+// What these squares are worth together, rounded down to a dollar. This is kept apart from
+// `dollars_for`, so that a slip there can't change the claims too.
+spec fn worth(panel: Panel, target: Target, squares: [Square]) -> Int {
+  squares.sum(square => cents(panel, target, square)) / 100
+}
+
+// A fair offer is the worth of one unbroken piece, and of nothing else. No piece is larger than
+// that one, and none of its size is dearer.
+pub spec fn is_fair(offer: Offer, panel: Panel, target: Target) -> Bool {
+  (is_piece(panel, offer.piece) or offer.piece.is_empty())
+    and offer.dollars == worth(panel, target, offer.piece)
+    and every piece in pieces.all_pieces(panel) {
+      piece.size < offer.piece.size
+        or (piece.size == offer.piece.size and worth(panel, target, piece) <= offer.dollars)
+    }
+}
+
 // If several pieces tie for the largest, the buyer takes the one that's worth most.
 pub fn appraise(panel: Panel, target: Target) -> Offer {
-  // The buyer prices one unbroken piece, and nothing else.
-  claim is_piece(panel, result.piece) or result.piece.is_empty()
-  claim result.dollars == dollars_for(panel, target, result.piece)
-
-  // No piece is larger.
-  claim every piece in pieces.all_pieces(panel) { piece.size <= result.piece.size }
+  claim is_fair(result, panel, target)
 
   // The player never pays the buyer.
   claim result.dollars >= 0
