@@ -9,10 +9,14 @@ import ./melted { Easel }
 import ./pen { Pen, closed_path, css, lighter, line_path, stroke }
 
 pub fn paint(pen: Pen, panel: Panel, order: Order) {
+  // Every crack is painted, and no whole seam is.
+  claim every seam in 0..seam_count { if panel.cracks[seam] { paint_crack(_, seam) called } }
+  claim before paint_crack(_, seam) { panel.cracks[seam] }
+
   layers = order.landscape().map(layer => closed_path(layer.outlines))
   paint_sketch(pen, layers, order)
 
-  easel = Easel.of(pen, layers) else return
+  easel = Easel.of(pen, layers) else panic("the browser has no canvas to spare")
   for square in 0..square_count {
     if edges.is_fired(panel, square) { easel.paint(panel, square) }
   }
