@@ -1,10 +1,15 @@
 // Reads back the pictures of a panel, wherever they're shown.
-import test_tabs { BrowserTab, css }
+import json
+import test_tabs { BrowserTab, becomes_true, css, open_tab, wait }
 import ./page_helpers { color_on, game_with, open_game }
 import ./paint/edges
+import ./png_reader { Bitmap }
+import ./rules/color { Color, Pigment }
 import ./rules/game { Game }
 import ./rules/grid { seam_count }
-import ./rules/samples { panel_of }
+import ./rules/panel { Glass }
+import ./rules/samples { cracked, panel_of, scoop_of }
+import ./rules/shapes { Point }
 
 with test_tabs
 
@@ -48,4 +53,90 @@ test "every crack is drawn, and no others: on loose glass, in the kiln, once fir
   tab.click("Sell")
   tab.click("Gallery")
   expect cracks_on(tab, ".wall canvas") == cracks
+}
+
+// Fires a panel once, sells it, and opens the file that the page saves.
+fn saved_picture(take game: Game) -> Bitmap {
+  expect game.fire()
+  tab = open_game(game)
+  tab.click("Sell")
+  download(tab, "Save picture")
+}
+
+fn download(tab: BrowserTab, button: Str) -> Bitmap {
+  earlier = tab.downloads().size
+  tab.click(button)
+  expect becomes_true(30s, () => tab.downloads().size > earlier)
+  png_reader.decode(tab.downloads()[earlier].body)
+}
+
+// In the file, the panel is 1,500 pixels wide, inside a border of 70.
+fn color_in(picture: Bitmap, point: Point) -> Color {
+  picture.color_at(
+    (70.0 + 2.5 * point.0).to_int_clamped(0, picture.width - 1),
+    (70.0 + 2.5 * point.1).to_int_clamped(0, picture.height - 1),
+  )
+}
+
+test "the saved picture has every crack from end to end, and no others" {
+  set_time_limit(120s)
+  cracks = each(even_seams, odd_seams)
+  picture = saved_picture(snow_game(cracks))
+
+  // A line's first and last points are corners, which other cracks touch.
+  for bend in 1..=6 {
+    dark = all_seams.filter(seam => color_in(picture, edges.crack_line(seam)[bend]).red < crack_red)
+    expect dark == cracks
+  }
+}
+
+test "the gallery saves the picture of the panel that's asked for, with its cracks" {
+  set_time_limit(120s)
+  tab = open_tab("/")
+  for seam in [3, 30] {
+    var game = game_with(snow_game([seam]).panel, seed: seam)
+    expect game.fire()
+    tab.store(:local, "game", json.encode(game))
+    tab.click("Sell")
+    wait(1s)
+  }
+
+  tab.click("Gallery")
+  older = download(tab, css(".wall li:last-child button"))
+  expect all_seams.filter(seam => color_in(older, edges.crack_line(seam)[3]).red < crack_red) == [3]
+}
+
+// C2 is rose and has cracked all round, and the rest is of another pigment.
+fn island_in(pigment: Str) -> Bitmap {
+  var panel = panel_of(List.filled(4, List.filled(6, "{pigment}1").join(" ")))
+  panel.squares[8] = Glass(scoop_of("rose1"))
+  saved_picture(game_with(cracked(panel, [(8, 2), (8, 9), (8, 14), (8, 7)])))
+}
+
+test "glass that has cracked all round is painted the same right up to its cracks, whatever is outside" {
+  set_time_limit(120s)
+  (in_ink, in_snow) = (island_in("ink"), island_in("snow"))
+  [top, right, bottom, left] = [2, 9, 14, 7].map(
+    other => edges.crack_line(grid.seam_between(8, other))
+  ) else panic("a square has four sides")
+  shore = top + right + bottom.reversed() + left.reversed()
+
+  // This leaves out only the pixels that are on a crack, or within its width of one.
+  steps: [Point] = [(-1.5, 0), (1.5, 0), (0, -1.5), (0, 1.5)]
+  var compared = 0
+  for across in 190..310 {
+    for down in 90..210 {
+      (x, y) = (F64(across), F64(down))
+      if steps.all(step => shapes.contains(shore, (x + step.0, y + step.1))) {
+        expect color_in(in_ink, (x, y)) == color_in(in_snow, (x, y))
+        compared += 1
+      }
+    }
+  }
+
+  expect compared > 9000
+  expect color_in(in_ink, (150, 150)).red < 80 and color_in(in_snow, (150, 150)).red > 200
+
+  // The buyer didn't pay for the island, but it's still in the picture.
+  expect color_in(in_ink, (250, 150)).gap(Pigment.rose.color) < 30 * 30
 }

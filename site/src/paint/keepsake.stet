@@ -24,6 +24,10 @@ pub fn download(sale: Sale) {
 }
 
 fn mounted(sale: Sale) -> OffscreenCanvas? {
+  // The picture that's kept is of the panel that was sold, cracks included.
+  claim before picture.paint(_, panel, order) { panel == sale.panel and order == sale.order }
+  claim if result is not none { picture.paint called }
+
   glass = spare_canvas(picture_width, picture_height)
   picture.paint(try fresh_pen(glass, shapes.width), sale.panel, sale.order)
 
