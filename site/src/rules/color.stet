@@ -44,6 +44,8 @@ fn mix_channel(from: Channel, to: Channel, share: Percent) -> Channel {
 
 // The square of the distance between two colors, which is 0 only if they're the same.
 pub fn Color.gap(self, other: Color) -> Size {
+  claim (result == 0) == (self == other)
+
   (red, green, blue) = (@red - other.red, @green - other.green, @blue - other.blue)
   red * red + green * green + blue * blue
 }

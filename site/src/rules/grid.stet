@@ -31,6 +31,11 @@ pub fn name(square: Square) -> Text {
 }
 
 pub fn are_adjacent(a: Square, b: Square) -> Bool {
+  // The claims about cracks rest on this function, so this states it again by the squares' numbers.
+  claim result
+    == (max(a, b) - min(a, b) == columns
+      or (max(a, b) - min(a, b) == 1 and max(a, b) % columns != 0))
+
   (column(a) - column(b)).abs() + (row(a) - row(b)).abs() == 1
 }
 

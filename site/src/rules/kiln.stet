@@ -3,7 +3,7 @@ import json { Json }
 import random { Rng }
 import ./grid { Seam, Square, seam_count, square_count }
 import ./melt
-import ./panel { Panel, Tints }
+import ./panel { Panel, Tints, layer_count }
 
 // The dice have ten faces, numbered from 0, so each point of difference is a 10% risk.
 pub const die_faces = 10
@@ -44,6 +44,20 @@ pub fn fire(panel: Panel, dice: Dice, wanted: Tints) -> Panel {
   // Matching glass never cracks.
   claim every seam in 0..seam_count {
     if difference(panel, seam) == 0 { result.cracks[seam] == panel.cracks[seam] }
+  }
+
+  // A firing neither adds nor loses glass, and changes no expansion number.
+  claim every square in 0..square_count {
+    result.squares[square]?.scoop == panel.squares[square]?.scoop
+  }
+
+  // It leaves no glass unfired, and moves no color away from the one that's wanted.
+  claim every square in 0..square_count {
+    if result.squares[square] is some(after) and panel.squares[square] is some(before) {
+      after.firings > 0 and every layer in 0..layer_count {
+        after.tints[layer].gap(wanted[layer]) <= before.tints[layer].gap(wanted[layer])
+      }
+    }
   }
 
   melt.blend(crack(panel, dice), wanted)

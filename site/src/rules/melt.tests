@@ -29,3 +29,8 @@ test "two wrong colors can mix toward the right one" {
   expect tints_at(blended, 0)[0].gap(amber) < Pigment.poppy.color.gap(amber)
   expect tints_at(blended, 1)[0].gap(amber) < Pigment.lemon.color.gap(amber)
 }
+
+test "color flows in from all four sides" {
+  blended = blend(panel_of([". ink1", "ink1 amber1 ink1", ". ink1"]), all_amber)
+  expect tints_at(blended, each(1, 6, 8, 13)) == [Color(72, 55, 59); layer_count]
+}
