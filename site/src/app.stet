@@ -4,6 +4,7 @@ import widgets/dialog
 import ./dragging
 import ./keys
 import ./ledger
+import ./rules/game { Game }
 import ./sound
 import ./studio
 import ./views/board { Board }
@@ -15,6 +16,11 @@ import ./views/order_card { OrderCard }
 import ./views/prompt { Prompt }
 import ./views/sold_card { SoldCard }
 import ./views/trays { DraggedScoop, Trays }
+
+// Whatever is pressed, the gallery and the earnings get only what a game's own sale gave.
+claim before ledger.record(_, sale) {
+  any Game.sell(_) returned sold { sold == sale }
+}
 
 type PopupName = order_book | gallery | help
 

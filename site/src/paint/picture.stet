@@ -10,7 +10,10 @@ import ./pen { Pen, closed_path, css, lighter, line_path, stroke }
 
 pub fn paint(pen: Pen, panel: Panel, order: Order) {
   // Every crack is painted, and no whole seam is.
-  claim every seam in 0..seam_count { if panel.cracks[seam] { paint_crack(_, seam) called } }
+  claim every seam in 0..seam_count {
+    if panel.cracks[seam] { paint_crack(_, seam) called }
+  }
+
   claim before paint_crack(_, seam) { panel.cracks[seam] }
 
   layers = order.landscape().map(layer => closed_path(layer.outlines))

@@ -34,6 +34,13 @@ pub type Game {
 }
   // The kiln never runs out while there's glass that it has yet to fire, which couldn't be sold.
   claim if @firings == max_firings { @trays.is_empty() and not @panel.has_unfired_glass() }
+  // A sold panel takes no more glass.
+  claim if @is_sold { @trays.is_empty() }
+  // The dice on show always agree with their own faces, and with the cracks in the panel.
+  claim every trial in @last_trials {
+    trial.has_cracked == (trial.roll < trial.difference)
+      and trial.has_cracked == @panel.cracks[trial.seam]
+  }
 
 pub Game is Json
 
@@ -65,12 +72,17 @@ pub fn Game.can_lay(self, pick: Pick, square: Square) -> Bool {
 // Laying a tray's first scoop drafts that tray, and the others are taken away.
 pub fn Game.lay(edit self, pick: Pick, square: Square) -> Bool {
   claim result or identical(self, old self)
+  claim result == old @can_lay(pick, square) and not (result and old @is_sold)
   claim if result { @panel.squares[square]?.scoop == old @scoop_at(pick) }
+
+  // New glass has to be fired before it's sold, so it can't dodge the dice.
+  claim if result { not @can_sell() }
   claim every other in 0..square_count {
     other == square or @panel.squares[other] == (old @panel).squares[other]
   }
 
-  claim @panel.cracks == old @panel.cracks and @is_sold == old @is_sold
+  claim @panel.cracks == old @panel.cracks
+  claim identical(self, Game { ..old self, panel: @panel, trays: @trays, open_tray: @open_tray })
 
   if not @can_lay(pick, square) { return false }
   var tray = copy @trays[pick.tray]
@@ -104,6 +116,11 @@ pub fn Game.fire(edit self) -> Bool {
   claim result or identical(self, old self)
 
   claim result == old @can_fire() and @is_sold == old @is_sold
+  claim @order == old @order and @seed == old @seed
+  claim if result { @firings == old @firings + 1 }
+
+  // Neither a sold panel nor one with a tray half laid goes into the kiln.
+  claim if result { not old @is_sold and old @open_tray is none }
   claim if result {
     @panel == kiln.fire(old @panel, old @next_dice(), (old @order).target().wanted)
   }
@@ -179,6 +196,7 @@ pub fn Game.sell(edit self) -> Sale? {
 
   // A panel is never sold twice, or fired after its sale.
   claim if result is not none { not @can_sell() and not @can_fire() }
+  claim if result is not none { not old @is_sold and @is_sold and @seed == old @seed }
 
   if not @can_sell() { return none }
   sale = @sale()

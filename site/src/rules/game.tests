@@ -1,3 +1,4 @@
+import json
 import ./players
 
 const first = Pick { tray: 0, position: 0 }
@@ -90,3 +91,20 @@ test "care pays, and the right time to stop varies from game to game" {
 
   expect careful_total > careless_total * 3 / 2 and best_stops.size >= 5
 }
+
+// A save that breaks one of Game's claims is dropped, so every real one has to pass them.
+test "a game reads back from its save after each firing, touch-up and sale" (
+  order: Order,
+  seed: Int,
+) {
+  var game = Game(order, seed)
+  players.fill_carelessly(edit game)
+  while game.fire() {
+    var sold = copy game
+    expect sold.sell() is not none and reads_back(sold) and reads_back(game)
+    _ = game.lay(first, game.firings)
+    expect reads_back(game)
+  }
+}
+
+fn reads_back(game: Game) -> Bool { json.try_decode<Game>(json.encode(game)) == game }
