@@ -1,5 +1,5 @@
-import test_tabs { css, open_blank_tab, open_tab }
-import ./page_helpers { game_with, open_game }
+import test_tabs { css, open_blank_tab, open_tab, wait }
+import ./page_helpers { fire, game_with, open_game, rose_row }
 import ./rules/samples { panel_of }
 
 with test_tabs
@@ -51,4 +51,31 @@ test "the sound stays off after a reload" {
   tab.click("Mute")
   tab.reload()
   expect tab.is_visible("Unmute")
+}
+
+test "one tab can sell while another still shows the firing, and the panel is paid for once" {
+  first = open_game(rose_row())
+  second = open_tab("/")
+  fire(first)
+  first.click("One more firing")
+  second.click("Sell")
+  first.click("Skip")
+  for tab in [first, second] {
+    expect tab.texts(css("#earned, #paid")) == ["$52 earned", "$52"]
+      and tab.count(css("#fire")) == 0
+  }
+}
+
+test "a tab that missed a sale can't get the same panel paid for again" {
+  tab = open_game(rose_row())
+  fire(tab)
+  unsold = tab.stored(:local, "game")
+  tab.click("Sell")
+  wait(1s)
+
+  // The other tab saves the game as it last saw it.
+  tab.store(:local, "game", unsold)
+  tab.click("Sell")
+  tab.click("Gallery")
+  expect tab.is_visible("1 panel sold, for $55")
 }
