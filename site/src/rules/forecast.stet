@@ -18,6 +18,11 @@ pub data Forecast { dollars_if_all_hold: Int, danger: Danger }
 
 // The danger is that the next offer will be less than `dollars_now`.
 pub fn next_firing(panel: Panel, target: Target, dollars_now: Int) -> Forecast {
+  // The player is never told that there's no danger while a seam could still crack.
+  claim if result.danger == :impossible {
+    every seam in 0..seam_count { kiln.risk(panel, seam) == 0 }
+  }
+
   Forecast {
     dollars_if_all_hold: price.appraise(melt.blend(panel, target.wanted), target).dollars,
     danger: danger(panel, target, dollars_now),

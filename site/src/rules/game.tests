@@ -51,6 +51,24 @@ test "each firing rolls new dice" {
   expect game.last_trials.map(trial => trial.roll) != survivors.map(trial => trial.roll)
 }
 
+// Each count should be about 200, give or take 13.
+test "in every firing, each seam's die is fair, and follows neither its last roll nor the die before it" {
+  firings = each(0..max_firings)
+  var faces = [[0; kiln.die_faces]; seam_count], repeats = [0; seam_count], twins = [0; seam_count]
+  for seed in 0..2000 {
+    game = Game { order: :lake, seed, trays: [], firings }
+    (dice, next) = (game.next_dice(), Game { ..game, firings: firings + 1 }.next_dice())
+    for seam, roll in dice {
+      faces[seam][roll] += 1
+      if roll == next[seam] { repeats[seam] += 1 }
+      if roll == dice[(seam + 1) % seam_count] { twins[seam] += 1 }
+    }
+  }
+
+  expect faces.all(counts => counts.all(count => 135 < count < 265))
+  expect [repeats, twins].all(counts => counts.all(count => 135 < count < 265))
+}
+
 test "the kiln runs out after seven firings" {
   expect players.offers_to_the_end(full_game()).size == 7
 }
