@@ -1,7 +1,8 @@
 import test_tabs { css, open_tab }
 import ./page_helpers { color_on, fire, full_game, game_with, open_game, rose_row }
 import ./paint/edges
-import ./rules/samples { panel_of }
+import ./rules/samples { cracked, panel_of }
+import ./rules/shapes { Point }
 
 with test_tabs
 
@@ -91,4 +92,33 @@ test "the outlook gives the next offer if all holds, and the risk of a worse one
   // 20%.
   expect tab.texts(css("#outlook dd")) == ["$78", "about 20%"]
   expect tab.is_visible("Risk of falling below $55")
+}
+
+test "the gold line goes round the piece that's priced, and nowhere else" {
+  tab = open_game(game_with(cracked(panel_of(["rose1 rose1 rose1", "rose1"]), [(0, 6)])))
+  fire(tab)
+
+  // The rim and the crack under A1 are edged. A seam inside the piece and the shard's foot aren't.
+  points: [Point] = [(150, 0.3), edges.crack_line(20)[3], (101.5, 50), edges.crack_line(26)[3]]
+  colors = points.map(((x, y)) => color_on(tab, "#priced", x, y))
+  expect colors.map(color => color.a == 255 and color.r > color.b + 50)
+    == [true, true, false, false]
+}
+
+test "a touch-up is painted over the old glass" {
+  var game = game_with(panel_of(["ink1 ink1 ink1 ink1 ink1 ink1"; 4]), seed: 2)
+  expect game.fire() and game.trays[0][0].pigment == :teal
+  tab = open_game(game)
+  expect color_on(tab, "#board > .painting", 250, 150).g < 70
+  tab.click(css("#scoop-0-0"))
+  tab.click(css("#square-8"))
+  expect color_on(tab, "#board > .painting", 250, 150).g > 110
+}
+
+test "another order's figures are for its own landscape" {
+  tab = open_game(game_with(panel_of(["teal1 teal1"]), order: :mesa))
+  fire(tab)
+
+  // The mesa's teal sky covers 94% of A1 and 89% of B1. That's 183% of $10, and next of $14.
+  expect tab.texts(css("#offer, #likeness, #outlook dd")) == ["$18", "91%", "$25", "none"]
 }

@@ -2,13 +2,14 @@
 import json
 import test_tabs { BrowserTab, TestColor, css, open_blank_tab }
 import ./rules/game { Game }
+import ./rules/orders { Order }
 import ./rules/panel { Panel }
 import ./rules/players
 import ./rules/samples { panel_of }
 
-// A game for the lake, with this glass already laid.
-pub fn game_with(panel: Panel, seed: Int = 1) -> Game {
-  text = json.fill(`{"order": "lake", "seed": ?, "panel": ?, "trays": []}`, seed, panel)
+// A game with this glass already laid.
+pub fn game_with(panel: Panel, seed: Int = 1, order: Order = :lake) -> Game {
+  text = json.fill(`{"order": ?, "seed": ?, "panel": ?, "trays": []}`, order.name, seed, panel)
   json.try_decode<Game>(text) else panic("that isn't a game")
 }
 

@@ -3,10 +3,13 @@ import json
 import test_tabs { BrowserTab, becomes_true, css, open_tab, wait }
 import ./page_helpers { color_on, game_with, open_game }
 import ./paint/edges
+import ./paint/picture { ideal_panel }
 import ./png_reader { Bitmap }
 import ./rules/color { Color, Pigment }
 import ./rules/game { Game }
 import ./rules/grid { seam_count }
+import ./rules/landscape
+import ./rules/orders { Order }
 import ./rules/panel { Glass }
 import ./rules/samples { cracked, panel_of, scoop_of }
 import ./rules/shapes { Point }
@@ -139,4 +142,31 @@ test "glass that has cracked all round is painted the same right up to its crack
 
   // The buyer didn't pay for the island, but it's still in the picture.
   expect color_in(in_ink, (250, 150)).gap(Pigment.rose.color) < 30 * 30
+}
+
+test "every picture of a panel has its own order's shapes" {
+  set_time_limit(120s)
+  tab = open_game(game_with(ideal_panel(:mesa), order: :mesa))
+  mesa = Order.mesa.landscape()
+  points: [Point] = [(150, 150), (250, 250), (450, 250), (350, 350)]
+  wanted = points.map(point => mesa[landscape.layer_at(mesa, point)].color)
+
+  tab.click("Fire the kiln")
+  expect are_alike(colors_on(tab, ".result canvas", points), wanted)
+  tab.click("Skip")
+  expect are_alike(colors_on(tab, "#board > .painting", points), wanted)
+  tab.click("Sell")
+  file = download(tab, "Save picture")
+  expect are_alike(points.map(point => color_in(file, point)), wanted)
+  tab.click("Gallery")
+  expect are_alike(colors_on(tab, ".wall canvas", points), wanted)
+}
+
+fn colors_on(tab: BrowserTab, canvas: Str, points: [Point]) -> List<Color> {
+  points.map(((x, y)) => color_on(tab, canvas, x, y)).map(color => Color(color.r, color.g, color.b))
+}
+
+// This allows for the glass's mottle and sheen.
+fn are_alike(seen: [Color], wanted: [Color]) -> Bool {
+  List.filled_by(wanted.size, at => seen[at].gap(wanted[at])).all(gap => gap < 40 * 40)
 }

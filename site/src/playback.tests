@@ -61,10 +61,13 @@ test "every die that was rolled is shown on its own seam, and then in the log" {
   // Two of the twelve seams have matching glass.
   expect tab.count(css(".die")) == 10 and 0 < game.panel.crack_count() < 10
   expect tab.count(css(".die.cracked")) == game.panel.crack_count()
+  squares = tab.bounding_boxes(css(".square"))
   for trial in game.last_trials {
     reason = if trial.has_cracked { " below {trial.difference}" } else { "" }
-    expect tab.texts(css(".show [aria-label='Seam {grid.seam_name(trial.seam)}']"))
-      == ["{trial.roll}{reason}"]
+    die = css(".show [aria-label='Seam {grid.seam_name(trial.seam)}']")
+    expect tab.texts(die) == ["{trial.roll}{reason}"]
+    (box, (a, b)) = (tab.bounding_box(die), grid.ends(trial.seam))
+    expect squares.filter(square => square.overlaps(box)) == [squares[a], squares[b]]
     (x, y) = edges.crack_line(trial.seam)[3]
     expect (color_on(tab, "#heat", x, y).r < 110) == trial.has_cracked
   }
