@@ -126,7 +126,4 @@ proof fn mean_is_local(a: Panel, b: Panel, squares: [Square], layer: Size) {
   }
 
   claim mean_color(a, squares, layer) == mean_color(b, squares, layer)
-
-  prove squares.map(square => tint_of(a, square, layer))
-    == squares.map(square => tint_of(b, square, layer))
 }
