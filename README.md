@@ -17,22 +17,36 @@ There are six landscapes. Each sold panel hangs in your gallery, and can be save
 
 ## What's proved
 
-- A seam cracks exactly when its roll is below the difference between its two expansion numbers. Matching glass never cracks, and neither a firing nor a new scoop heals a crack.
-- Colors never blend across a crack, even one from the same firing. What a square becomes depends only on the landscape, its own glass, and neighbors that no crack parts it from. Color can still go round a crack's end, by seams that hold.
-- Melting never moves a color away from the one that's wanted, and changes no expansion number.
-- The buyer prices one unbroken piece, and no piece is larger. A square's worth depends on no other square's glass, and no price is negative.
-- You can sell after any firing. A sale pays the offer and records the whole panel, cracks included. A sold game can't be fired or sold again.
-- Laying a scoop changes only its own square, and the last firing leaves no glass unfired.
+The claims are in site/src/rules, site/src/paint and site/src/app.stet. Most are about calls that return, so they don't rule out a panic.
 
-These claims are in site/src/rules, and are about calls that return.
+| What's proved | Where the proof stops |
+|-|-|
+| A seam cracks exactly when its roll is below the difference between its two expansion numbers. Matching glass never cracks, and no firing, scoop or sale heals a crack. | It holds for any dice, and doesn't say that they're fair. |
+| A firing lists one die for each whole seam where the numbers differ, and no others. Each has the roll that decided its seam, and says truly whether that cracked. | At the list that the page is given to show. |
+| A whole seam's risk is 10% for each point of difference, and the forecast never says "none" while a seam is at risk. | It says nothing of the forecast's other figures. |
+| Colors never blend across a crack, even one from the same firing. What a square becomes depends only on the landscape, its own glass, and neighbors that no crack parts it from. | Color can still go round a crack's end, by seams that hold. |
+| A firing never moves a color away from the one that's wanted, changes no expansion number, and leaves no glass unfired. | It doesn't say that colors move at all. |
+| The buyer pays for the squares of one unbroken piece of the game's own panel, as its cracks divide it. No piece is larger, and none of that size is dearer. A square's worth depends on no other square's glass, and no price is negative. | It doesn't say what one square is worth, or that an order's landscape is measured rightly. |
+| You can sell after any firing, for the offer that it listed. A sale records the whole panel, cracks included. A sold game can't be laid on, fired or sold again, and the page records only sales that a game made. | At one copy of a game. It leaves out storage, other tabs, and adding up the earnings. |
+| Laying a scoop changes no other square, and that glass has to be fired before a sale. | It doesn't say which scoops are dealt, or where they may go. |
+| The colors that a square is painted with depend only on its own glass, on neighbors that no crack parts it from, and on a diagonal square if no crack reaches the corner between them. | At those colors. It leaves out spreading them over the square, and cutting that to its outline. |
+| Painting a panel calls for a line on every cracked seam, and on no other. The saved picture is painted from the panel that was sold. | At those calls. It leaves out the pixels, and which panel each canvas on the page is given. |
+
+The claims about what the page calls also assume Stet's experimental model of a page.
+
+## What's checked as it runs
+
+- A saved game is tested as it's read. If its dice disagree with its cracks, it's sold but has trays, or it's out of firings with glass still to fire, the page starts a new one. A saved sale's price is taken on trust.
+- A failed guard, such as an index that's out of range, panics. So does painting when the browser has no spare canvas.
 
 ## What's only tested
 
-- That colors do flow, and by how much, and the sums behind a price. If pieces tie for largest, the buyer takes the dearest.
-- That the dice are fair, that a tray has to be finished, and that a player always has a move.
+- That colors do flow, and by how much, and what a square is worth.
+- That each seam's die is fair in each firing, that a tray has to be finished, and that a player always has a move.
 - The risk of a lower offer, which the page estimates from 400 practice firings with other dice.
-- Everything on the page: its figures, its dice, and the painted picture, which is read back at a few points. It's proved that no neighbor across a crack is chosen to shade a square, but mixing and painting those colors is only tested.
-- Saving. A firing is saved before it's shown, so neither a reload nor Undo takes it back, and two tabs share one game.
+- What the page shows: its figures, each die on its seam and in the log, and the gold line round the priced piece.
+- The pixels. All 38 seams are read back, both cracked and whole, from the board, the kiln, the gallery and the saved PNG. In the PNG, a square that has cracked all round is the same whatever lies outside it. The rest of a picture is read at a few points, and nothing reads the PNG's caption.
+- Saving. A firing is saved before it's shown, so neither Undo nor a reload takes it back, as long as the browser's storage has room. Two tabs share one game, and are paid for it once.
 
 The sounds run in the tests, but nothing checks how they sound.
 

@@ -37,6 +37,19 @@ test "a save that can't be read gives a new game" {
   expect tab.count(css(".scoop")) == 12
 }
 
+test "a save whose dice disagree with its cracks gives a new game" {
+  tab = open_game(rose_row())
+  fire(tab)
+  save = tab.stored(:local, "game") else panic("nothing was saved")
+  tab.store(
+    :local,
+    "game",
+    save.replace(`"roll":2,"has_cracked":false`, `"roll":0,"has_cracked":true`),
+  )
+  tab.reload()
+  expect tab.texts(css("#laid")) == ["0 of 24"]
+}
+
 test "the game goes on when the storage is full" {
   tab = open_tab("/")
   tab.set_storage_full(true)
