@@ -23,3 +23,29 @@ test "a killed browser loses neither the glass nor a firing" {
   kill_and_reopen(tab)
   expect tab.count(css(".expansion")) == 4 and tab.count(css(".firings .done")) == 1
 }
+
+// The order, the glass, the trays, the firings and the money.
+fn progress(tab: BrowserTab) -> List<Text> {
+  if tab.attribute("Show numbers", "aria-pressed") != "true" { tab.click("Show numbers") }
+  tab.texts(css("#order h2, .square, .risk, .scoop, .firings .done, .log, #paid, #earned"))
+}
+
+test "whatever the last move was, a killed browser comes back to the same game" {
+  set_time_limit(120s)
+  tab = open_tab("/")
+  turns: List<List<Text>> = [
+    [css("#scoop-0-0"), css("#square-0")],
+    [css("#square-5"), "Undo"],
+    [css("#scoop-0-0"), css("#square-1"), css("#square-2"), css("#square-3")],
+    ["Fire the kiln", "Skip"],
+    ["Sell"],
+    ["Next order"],
+    ["Orders", "Start Red Mesa"],
+  ]
+  for clicks in turns {
+    for target in clicks { tab.click(target) }
+    before = progress(tab)
+    kill_and_reopen(tab)
+    expect progress(tab) == before
+  }
+}
