@@ -35,7 +35,7 @@ test "whatever the last move was, a killed browser comes back to the same game" 
   tab = open_tab("/")
   turns: List<List<Text>> = [
     [css("#scoop-0-0"), css("#square-0")],
-    [css("#square-5"), "Undo"],
+    [css("#scoop-0-0"), css("#square-5"), "Undo"],
     [css("#scoop-0-0"), css("#square-1"), css("#square-2"), css("#square-3")],
     ["Fire the kiln", "Skip"],
     ["Sell"],

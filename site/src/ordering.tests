@@ -38,7 +38,7 @@ test "a panel that's scrapped in the kiln doesn't come back" {
 test "the book keeps each order's best price, and not its latest" {
   tab = open_game(full_game(firings: 3))
   tab.click("Sell")
-  tab.store(:local, "game", json.encode(rose_row()))
+  tab.store(:unsent, "game", json.encode(rose_row()))
   fire(tab)
   tab.click("Sell")
   tab.click("Orders")

@@ -1,6 +1,6 @@
 // Steps that the page's tests share.
 import json
-import test_tabs { BrowserTab, TestColor, css, open_blank_tab }
+import test_tabs { BrowserTab, TestColor, css, open_tab }
 import ./rules/game { Game }
 import ./rules/orders { Order }
 import ./rules/panel { Panel }
@@ -14,9 +14,9 @@ pub fn game_with(panel: Panel, seed: Int = 1, order: Order = :lake) -> Game {
 }
 
 pub fn open_game(game: Game) -> BrowserTab {
-  tab = open_blank_tab()
-  tab.store(:local, "game", json.encode(game))
-  tab.visit("/")
+  tab = open_tab("/")
+  tab.store(:unsent, "game", json.encode(game), is_heard: false)
+  tab.reload()
   tab
 }
 

@@ -99,7 +99,7 @@ test "the gallery saves the picture of the panel that's asked for, with its crac
   for seam in [3, 30] {
     var game = game_with(snow_game([seam]).panel, seed: seam)
     expect game.fire()
-    tab.store(:local, "game", json.encode(game))
+    tab.store(:unsent, "game", json.encode(game))
     tab.click("Sell")
     wait(1s)
   }

@@ -1,3 +1,4 @@
+import json
 import test_tabs { css, open_blank_tab, open_tab, wait }
 import ./page_helpers { fire, game_with, open_game, rose_row }
 import ./rules/samples { panel_of }
@@ -30,19 +31,28 @@ test "two tabs play the same game, and Undo can't erase the other's move" {
   expect first.count(css(".expansion")) == 2 and first.is_disabled("Undo")
 }
 
-test "a save that can't be read gives a new game" {
+test "a game that an earlier version of the page saved is carried on" {
   tab = open_blank_tab()
-  tab.store(:local, "game", `{"order": "moon"}`)
+  tab.store(:local, "game", json.encode(rose_row()))
   tab.visit("/")
+  fire(tab)
+  tab.reload()
+  expect tab.texts(css(".firings .done")) == ["$55"]
+}
+
+test "a save that can't be read gives a new game" {
+  tab = open_tab("/")
+  tab.store(:unsent, "game", `{"order": "moon"}`)
+  tab.reload()
   expect tab.count(css(".scoop")) == 12
 }
 
 test "a save whose dice disagree with its cracks gives a new game" {
   tab = open_game(rose_row())
   fire(tab)
-  save = tab.stored(:local, "game") else panic("nothing was saved")
+  save = tab.stored(:unsent, "game") else panic("nothing was saved")
   tab.store(
-    :local,
+    :unsent,
     "game",
     save.replace(`"roll":2,"has_cracked":false`, `"roll":0,"has_cracked":true`),
   )
@@ -82,12 +92,12 @@ test "one tab can sell while another still shows the firing, and the panel is pa
 test "a tab that missed a sale can't get the same panel paid for again" {
   tab = open_game(rose_row())
   fire(tab)
-  unsold = tab.stored(:local, "game")
+  unsold = tab.stored(:unsent, "game")
   tab.click("Sell")
   wait(1s)
 
   // The other tab saves the game as it last saw it.
-  tab.store(:local, "game", unsold)
+  tab.store(:unsent, "game", unsold)
   tab.click("Sell")
   tab.click("Gallery")
   expect tab.is_visible("1 panel sold, for $55")

@@ -73,7 +73,7 @@ test "the gallery lists the newest sales first, and adds them all up" {
     // A lone rose on A1 is 93% alike, so it fetches $9, or $13 if it's fired twice.
     var game = game_with(panel_of(["rose1"]), seed: seed)
     expect game.fire() and (seed < 9 or game.fire())
-    tab.store(:local, "game", json.encode(game))
+    tab.store(:unsent, "game", json.encode(game))
     tab.click("Sell")
     wait(1s)
   }

@@ -11,11 +11,18 @@ import ./rules/price
 import ./sound
 
 var first_game = fresh_game(:lake)
-live saved = storage.slot<Game?>("game", none, on.outside_change: forget_moves())
+
+// A browser that's killed can lose a minute of saves from any area but this one.
+live saved = storage.slot<Game?>("game", none, area: :unsent, on.outside_change: forget_moves())
+
+// Earlier versions of the page kept the game here. It's only read.
+live older_save = storage.slot<Game?>("game", none)
+
+live latest = @saved.value else @older_save.value else @first_game
 
 // A firing is saved before it's shown, so a reload can't dodge it. Until it has played out, the
 // page shows the game as it was, and takes no moves.
-pub live current = playback.firing?.before else @saved.value else @first_game
+pub live current = playback.firing?.before else @latest
 
 // The scoop that's been picked up, and the square that it's over.
 pub var held: Pick? = none
