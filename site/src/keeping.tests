@@ -1,6 +1,8 @@
 // A sale is saved twice, with the game and in the gallery, and either save can fail by itself.
+import json
 import test_tabs { css, wait }
 import ./page_helpers { fire, open_game, rose_row }
+import ./rules/game { Game, Pick }
 
 with test_tabs
 
@@ -17,4 +19,31 @@ test "a panel that hangs in the gallery can't be fired and sold over its first s
   if tab.count(css("button", text: "Sell")) > 0 { tab.click("Sell") }
   tab.click("Gallery")
   expect tab.texts(css(".story")) == ["1 firing, 0 cracks, sold for $55"]
+}
+
+// A game after each of its moves: its scoops, and then its firings with a touch-up between them.
+fn every_stage() -> List<Game> {
+  var game = Game(:mesa, 5)
+  var stages: List<Game> = [game]
+  while game.lay(Pick { tray: 0, position: 0 }, stages.size % 24) or game.fire() {
+    stages.push(game)
+  }
+
+  stages
+}
+
+test "whichever save of a sold game comes back, the page shows the sale that was made" {
+  set_time_limit(120s)
+  stages = every_stage()
+  sold = stages.first_where(game => game.firings == 3) else panic("it's fired seven times")
+  price = "${sold.offer().dollars}"
+  tab = open_game(sold)
+  glass = tab.texts(css(".expansion, .risk"))
+  tab.click("Sell")
+  tab.reload()
+  for stage in stages {
+    tab.store(:unsent, "game", json.encode(stage))
+    expect tab.texts(css("#earned, #paid")) == ["{price} earned", price]
+    expect tab.texts(css(".expansion, .risk")) == glass and tab.count(css("#fire, .scoop")) == 0
+  }
 }
