@@ -18,6 +18,8 @@ pub fn record(seed: Int, sale: Sale) {
   @entries.set("{seed}", Entry { sale, sold_at: Clock.now() })
 }
 
+pub fn sale_of(seed: Int) -> Sale? { @entries.all.get("{seed}")?.sale }
+
 pub fn best_price(order: Order) -> Int? {
   @newest_first.filter(sale => sale.order == order).map(sale => sale.dollars).max()
 }

@@ -110,15 +110,15 @@ test "the gallery saves the picture of the panel that's asked for, with its crac
 }
 
 // C2 is rose and has cracked all round, and the rest is of another pigment.
-fn island_in(pigment: Str) -> Bitmap {
+fn island_in(pigment: Str, seed: Int) -> Bitmap {
   var panel = panel_of(List.filled(4, List.filled(6, "{pigment}1").join(" ")))
   panel.squares[8] = Glass(scoop_of("rose1"))
-  saved_picture(game_with(cracked(panel, [(8, 2), (8, 9), (8, 14), (8, 7)])))
+  saved_picture(game_with(cracked(panel, [(8, 2), (8, 9), (8, 14), (8, 7)]), seed: seed))
 }
 
 test "glass that has cracked all round is painted the same right up to its cracks, whatever is outside" {
   set_time_limit(120s)
-  (in_ink, in_snow) = (island_in("ink"), island_in("snow"))
+  (in_ink, in_snow) = (island_in("ink", 1), island_in("snow", 2))
   [top, right, bottom, left] = [2, 9, 14, 7].map(
     other => edges.crack_line(grid.seam_between(8, other))
   ) else panic("a square has four sides")

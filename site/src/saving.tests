@@ -98,7 +98,7 @@ test "a tab that missed a sale can't get the same panel paid for again" {
 
   // The other tab saves the game as it last saw it.
   tab.store(:unsent, "game", unsold)
-  tab.click("Sell")
+  expect tab.texts(css(".choices button")) == ["Save picture", "Next order"]
   tab.click("Gallery")
   expect tab.is_visible("1 panel sold, for $55")
 }

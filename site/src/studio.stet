@@ -18,7 +18,14 @@ live saved = storage.slot<Game?>("game", none, area: :unsent, on.outside_change:
 // Earlier versions of the page kept the game here. It's only read.
 live older_save = storage.slot<Game?>("game", none)
 
-live latest = @saved.value else @older_save.value else @first_game
+live latest = settled(@saved.value else @older_save.value else @first_game)
+
+// A sale that's in the gallery stands, even if the game's own save has missed it.
+fn settled(game: Game) -> Game {
+  if game.is_sold { return game }
+  sale = ledger.sale_of(game.seed) else return game
+  Game.from_sale(sale, game.seed) else game
+}
 
 // A firing is saved before it's shown, so a reload can't dodge it. Until it has played out, the
 // page shows the game as it was, and takes no moves.

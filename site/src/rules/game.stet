@@ -204,3 +204,24 @@ pub fn Game.sell(edit self) -> Sale? {
   @trays = []
   sale
 }
+
+// Rebuilds a sold game from its sale. Returns none if it has loose glass, which no real sale does.
+pub fn Game.from_sale(sale: Sale, seed: Int) -> Game? {
+  claim (result is none) == sale.panel.has_unfired_glass()
+  claim if result is some(game) {
+    (game.order, game.seed, game.panel, game.firings)
+      == (sale.order, seed, sale.panel, sale.firings)
+  }
+
+  claim if result is some(game) { game.is_sold and not game.can_sell() and not game.can_fire() }
+
+  if sale.panel.has_unfired_glass() { return none }
+  Game {
+    order: sale.order,
+    seed,
+    panel: sale.panel,
+    trays: [],
+    firings: sale.firings,
+    is_sold: true,
+  }
+}
