@@ -47,3 +47,13 @@ test "whichever save of a sold game comes back, the page shows the sale that was
     expect tab.texts(css(".expansion, .risk")) == glass and tab.count(css("#fire, .scoop")) == 0
   }
 }
+
+test "a sale that never reached the gallery is put there when the page next opens" {
+  var game = rose_row()
+  expect game.fire() and game.sell() is not none
+  tab = open_game(game)
+  tab.click("Next order")
+  tab.reload()
+  tab.click("Gallery")
+  expect tab.texts(css(".story")) == ["1 firing, 0 cracks, sold for $55"]
+}
