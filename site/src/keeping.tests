@@ -57,3 +57,32 @@ test "a sale that never reached the gallery is put there when the page next open
   tab.click("Gallery")
   expect tab.texts(css(".story")) == ["1 firing, 0 cracks, sold for $55"]
 }
+
+test "a sale that's made with the storage full is kept, however late there's room for it" {
+  set_time_limit(120s)
+  clicks: List<Text> = ["Sell", "Next order", css("#scoop-0-0"), css("#square-0")]
+  room_after = each("Sell", "Next order", css("#square-0"))
+  tab = open_game(rose_row())
+  fire(tab)
+  tab.set_storage_full(true)
+  for target in clicks {
+    tab.click(target)
+    wait(12s)
+    if target == room_after { tab.set_storage_full(false) }
+  }
+
+  wait(10s)
+  tab.reload()
+  tab.click("Gallery")
+  expect tab.texts(css(".story")) == ["1 firing, 0 cracks, sold for $55"]
+}
+
+test "the page says that a picture hangs in the gallery only if it was saved there" {
+  is_full = each(false, true)
+  tab = open_game(rose_row())
+  fire(tab)
+  tab.set_storage_full(is_full)
+  tab.click("Sell")
+  expect (tab.stored_file("sales/6") is none) == is_full
+  expect tab.has_text(css("#prompt"), "hangs in your gallery") == not is_full
+}
