@@ -19,7 +19,8 @@ import ./views/trays { DraggedScoop, Trays }
 
 // Whatever is pressed, the gallery and the earnings get only what a game's own sale gave.
 claim before ledger.record(_, sale) {
-  any Game.sell(_) returned sold { sold == sale }
+  (any Game.sell(_) returned sold { sold == sale })
+    or (any Game.past_sale(_) returned sold { sold == sale })
 }
 
 type PopupName = order_book | gallery | help

@@ -106,6 +106,15 @@ pub fn sell() {
   move_to(next)
 }
 
+// The game may have been saved as sold when the gallery's save failed.
+task record_missed_sale {
+  run while not ledger.is_loading
+  restart on @latest
+
+  sale = @latest.past_sale() else return
+  if ledger.sale_of(@latest.seed) is none { ledger.record(@latest.seed, sale) }
+}
+
 pub fn start(order: Order) {
   playback.skip_to_end()
   forget_moves()

@@ -205,6 +205,14 @@ pub fn Game.sell(edit self) -> Sale? {
   sale
 }
 
+// The sale that this game has already made.
+pub fn Game.past_sale(self) -> Sale? {
+  claim (result is not none) == @is_sold
+  claim if result is some(sale) { sale == @sale() }
+
+  if @is_sold { @sale() } else { none }
+}
+
 // Rebuilds a sold game from its sale. Returns none if it has loose glass, which no real sale does.
 pub fn Game.from_sale(sale: Sale, seed: Int) -> Game? {
   claim (result is none) == sale.panel.has_unfired_glass()

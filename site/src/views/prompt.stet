@@ -1,5 +1,6 @@
 // The line under the panel that says what to do next, and the tools beside it.
 import icons { Icon }
+import ../ledger
 import ../playback
 import ../rules/game { Game }
 import ../rules/panel { Scoop, max_firings }
@@ -10,6 +11,8 @@ pub view Prompt() {
     <p id="prompt" role="status">
       if playback.is_playing {
         "Firing. A seam cracks if its die rolls below the difference."
+      } else if studio.current.is_sold and ledger.has_failed {
+        "Sold! This browser can't store your gallery just now, so save the picture."
       } else {
         {advice(studio.current, studio.held_scoop)}
       }
