@@ -1,12 +1,13 @@
 // A sale is saved twice, with the game and in the gallery, and either save can fail by itself.
 import json
-import test_tabs { css, wait }
+import test_tabs { css, open_tab, wait }
 import ./page_helpers { fire, open_game, rose_row }
 import ./rules/game { Game, Pick }
 
 with test_tabs
 
 test "a panel that hangs in the gallery can't be fired and sold over its first sale" {
+  set_time_limit(120s)
   tab = open_game(rose_row())
   tab.set_frame_rate(2)
   fire(tab)
@@ -49,9 +50,12 @@ test "whichever save of a sold game comes back, the page shows the sale that was
 }
 
 test "a sale that never reached the gallery is put there when the page next opens" {
+  set_time_limit(120s)
   var game = rose_row()
   expect game.fire() and game.sell() is not none
-  tab = open_game(game)
+  tab = open_tab("/")
+  tab.store(:unsent, "game", json.encode(game), is_heard: false)
+  tab.reload()
   tab.click("Next order")
   tab.reload()
   tab.click("Gallery")

@@ -15,8 +15,7 @@ pub fn game_with(panel: Panel, seed: Int = 1, order: Order = :lake) -> Game {
 
 pub fn open_game(game: Game) -> BrowserTab {
   tab = open_tab("/")
-  tab.store(:unsent, "game", json.encode(game), is_heard: false)
-  tab.reload()
+  tab.store(:unsent, "game", json.encode(game))
   tab
 }
 

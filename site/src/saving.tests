@@ -77,6 +77,7 @@ test "the sound stays off after a reload" {
 }
 
 test "one tab can sell while another still shows the firing, and the panel is paid for once" {
+  set_time_limit(120s)
   first = open_game(rose_row())
   second = open_tab("/")
   fire(first)

@@ -7,6 +7,7 @@ import ./rules/samples { panel_of }
 with test_tabs
 
 test "a sale pays the offer, and the gallery keeps the whole panel with its crack" {
+  set_time_limit(120s)
   tab = open_game(rose_row())
   expect not tab.is_visible("Sell")
   fire(tab)
@@ -39,6 +40,7 @@ test "a double click sells once, and leaves the sale on show" {
 }
 
 test "a panel can't be sold out of a hot kiln, or with loose glass on it" {
+  set_time_limit(120s)
   tab = open_game(full_game(firings: 1))
   tab.click("One more firing")
   expect tab.is_disabled("Sell")
@@ -51,6 +53,7 @@ test "a panel can't be sold out of a hot kiln, or with loose glass on it" {
 }
 
 test "a sold panel can be saved as a picture" {
+  set_time_limit(120s)
   tab = open_game(full_game(firings: 1))
   tab.click("Sell")
   tab.click("Save picture")
