@@ -1,5 +1,6 @@
 import test_tabs { css, open_tab, role }
-import ./page_helpers { color_on }
+import ./page_helpers { color_on, open_game }
+import ./rules/game { Game }
 
 with test_tabs
 
@@ -33,6 +34,11 @@ test "the squares that want the held color light up" {
   tab = open_tab("/")
   tab.click("plum 3")
   expect tab.texts(css(".suits")) == ["plum", "plum", "plum"]
+}
+
+test "the square under the aurora's tall fir wants ink, which is 60% alike, and not cobalt at 40%" {
+  tab = open_game(Game(:aurora, 1))
+  expect tab.name_of(css("#square-17")) == "F3: bare, wants ink"
 }
 
 test "a seam's risk shows before the scoop is laid" {
