@@ -1,6 +1,7 @@
 import ./color { Pigment }
 import ./melt
 import ./orders { Order }
+import ./panel { Glass, Scoop }
 import ./samples { all_amber, amber_target, cracked, panel_of }
 
 fn fired_once(panel: Panel) -> Panel { melt.blend(panel, all_amber) }
@@ -31,6 +32,19 @@ test "each layer counts for its share of a square" {
   expect likeness(panel_of(["amber1"]), target, 0) == 30
   expect likeness(panel_of(["teal1"]), target, 0) == 70
   expect mean_likeness(panel_of(["teal1 amber1"]), target, [0, 1]) == 85
+}
+
+test "no color in stock is more like a square than the one that the square asks for" {
+  (order, square) = (each(Order.all), each(0..square_count))
+  (target, stock) = (order.target(), orders.stock(order))
+  best = stock.map(pigment => likeness(lone(pigment, square), target, square)).max()
+  expect likeness(lone(target.best_pigment(square, stock), square), target, square) == best
+}
+
+fn lone(pigment: Pigment, square: Square) -> Panel {
+  var panel = Panel {}
+  panel.squares[square] = Glass(Scoop { pigment, expansion: 1 })
+  panel
 }
 
 // Lemon is off by (5, 68, 54), whose squares add up to 7,565. That's 44% of 16,900.
