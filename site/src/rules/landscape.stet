@@ -47,12 +47,25 @@ pub fn layer_at(landscape: Landscape, point: Point) -> Size {
   0
 }
 
-// Returns whichever of these pigments is nearest to the color of a square's main layer.
-pub fn Target.best_pigment(self, square: Square, stock: [Pigment]) -> Pigment {
-  var main = 0
-  for layer, share in @shares[square] {
-    if share > @shares[square][main] { main = layer }
+// Colors that are this far apart, such as amber and teal, are nothing alike.
+const unlike_gap = 130 * 130
+
+fn closeness(color: Color, wanted: Color) -> Percent {
+  100 - min(color.gap(wanted), unlike_gap) * 100 / unlike_gap
+}
+
+// How much these tints look like a square's part of the landscape, in percent.
+pub fn Target.likeness(self, square: Square, tints: Tints) -> Size {
+  var total = 0
+  for layer in 0..layer_count {
+    total += @shares[square][layer] * closeness(tints[layer], @wanted[layer])
   }
 
-  stock.min_by(pigment => pigment.color.gap(@wanted[main])) else panic("the stock is empty")
+  total / 100
+}
+
+// Returns whichever of these pigments looks most like a square.
+pub fn Target.best_pigment(self, square: Square, stock: [Pigment]) -> Pigment {
+  best = stock.max_by(pigment => @likeness(square, [pigment.color; layer_count]))
+  best else panic("the stock is empty")
 }

@@ -1,8 +1,7 @@
 // What the buyer will pay for a panel.
-import ./color { Color, Percent }
 import ./grid { Square, square_count }
 import ./landscape { Target }
-import ./panel { Firings, Panel, layer_count }
+import ./panel { Firings, Panel }
 import ./pieces { is_piece }
 
 pub data Offer { piece: List<Square>, dollars: Int }
@@ -20,22 +19,10 @@ pub table polish(firings: Firings) -> Size {
   else => 25
 }
 
-// Colors that are this far apart, such as amber and teal, are nothing alike.
-const unlike_gap = 130 * 130
-
-fn closeness(color: Color, wanted: Color) -> Percent {
-  100 - min(color.gap(wanted), unlike_gap) * 100 / unlike_gap
-}
-
 // How much a square looks like its part of the landscape, in percent.
 pub fn likeness(panel: Panel, target: Target, square: Square) -> Size {
   glass = panel.squares[square] else return 0
-  var total = 0
-  for layer in 0..layer_count {
-    total += target.shares[square][layer] * closeness(glass.tints[layer], target.wanted[layer])
-  }
-
-  total / 100
+  target.likeness(square, glass.tints)
 }
 
 pub fn mean_likeness(panel: Panel, target: Target, piece: [Square]) -> Int {
