@@ -75,6 +75,16 @@ pub fn Game.lay(edit self, pick: Pick, square: Square) -> Bool {
   claim result == old @can_lay(pick, square) and not (result and old @is_sold)
   claim if result { @panel.squares[square]?.scoop == old @scoop_at(pick) }
 
+  // New glass has only its own color, so none comes from what it covers or from across a crack.
+  claim if result and @panel.squares[square] is some(glass) {
+    every tint in glass.tints { tint == glass.scoop.pigment.color }
+  }
+
+  // No glass is covered while a square is still bare.
+  claim if result and (old @panel).squares[square] is not none {
+    every other in 0..square_count { (old @panel).squares[other] is not none }
+  }
+
   // New glass has to be fired before it's sold, so it can't dodge the dice.
   claim if result { not @can_sell() }
   claim every other in 0..square_count {
