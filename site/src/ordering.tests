@@ -1,6 +1,7 @@
 import json
 import test_tabs { css, open_tab, wait }
 import ./page_helpers { color_on, fire, full_game, open_game, rose_row }
+import ./rules/game { Game, Pick }
 
 with test_tabs
 
@@ -21,6 +22,15 @@ test "work isn't scrapped without asking" {
   tab.click("Keep working")
   tab.click("Close")
   expect tab.texts(css("#order h2, #laid")) == ["Sunset Lake", "6 of 24"]
+}
+
+test "a panel that can't be fired, with a tray half laid or no firings left, is asked about too" {
+  var started = Game(:lake, 1)
+  expect started.lay(Pick { tray: 0, position: 0 }, 0)
+  tab = open_game(each(started, full_game(firings: 7)))
+  tab.click("Orders")
+  tab.click("Start Red Mesa")
+  expect tab.is_visible("Scrap it")
 }
 
 test "a panel that's scrapped in the kiln doesn't come back" {
