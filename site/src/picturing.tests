@@ -109,6 +109,21 @@ test "the gallery saves the picture of the panel that's asked for, with its crac
   expect all_seams.filter(seam => color_in(older, edges.crack_line(seam)[3]).red < crack_red) == [3]
 }
 
+// Samples the strip under the panel, between two of the file's columns.
+fn caption_in(picture: Bitmap, from: Int, to: Int) -> List<Color> {
+  List.filled_by(to - from, across => picture.color_at(from + across, 1148))
+}
+
+test "the caption has the order's title on its left, and the sale's story on its right" {
+  set_time_limit(120s)
+  lake_for_9 = saved_picture(game_with(panel_of(["rose1"]), seed: 1))
+  lake_for_18 = saved_picture(game_with(panel_of(["rose1 rose1"]), seed: 2))
+  mesa_for_9 = saved_picture(game_with(panel_of(["teal1"]), seed: 3, order: :mesa))
+  (title, story) = (caption_in(lake_for_9, 0, 600), caption_in(lake_for_9, 600, 1640))
+  expect caption_in(lake_for_18, 0, 600) == title and caption_in(lake_for_18, 600, 1640) != story
+  expect caption_in(mesa_for_9, 0, 600) != title and caption_in(mesa_for_9, 600, 1640) == story
+}
+
 // C2 is rose and has cracked all round, and the rest is of another pigment.
 fn island_in(pigment: Str, seed: Int) -> Bitmap {
   var panel = panel_of(List.filled(4, List.filled(6, "{pigment}1").join(" ")))
