@@ -1,4 +1,5 @@
 import test_tabs { BrowserTab, css, open_tab }
+import ./page_helpers { fire }
 
 with test_tabs
 
@@ -22,4 +23,47 @@ test "Undo stops at a new deal" {
   tab.click("Undo")
   expect tab.texts(css("#laid")) == ["4 of 24"] and tab.texts(css(".scoop")) == second_deal
   expect tab.is_disabled("Undo")
+}
+
+// The glass, the trays and the firings.
+fn position(tab: BrowserTab) -> List<Text> {
+  if tab.attribute("Show numbers", "aria-pressed") != "true" { tab.click("Show numbers") }
+
+  // A square that's under the pointer would show the held scoop.
+  tab.hover(css("#prompt"))
+  tab.texts(css(".square, .tray, .firings .done"))
+}
+
+// Makes a move. If it shows new scoops or rolls the dice, Undo mustn't reach anything before it.
+// If it doesn't, Undo has to take it back, and it's then made again.
+fn check_undo(tab: BrowserTab, move: fn()) {
+  before = position(tab)
+  (scoops, firings) = (tab.count(css(".scoop")), tab.count(css(".firings .done")))
+  move()
+  after = position(tab)
+  shows_luck = tab.count(css(".scoop")) >= scoops or tab.count(css(".firings .done")) > firings
+  expect after != before and tab.is_disabled("Undo") == shows_luck
+  tab.press("ctrl+z")
+  expect position(tab) == if shows_luck { after } else { before }
+  if not shows_luck { move() }
+  expect position(tab) == after
+}
+
+test "through a whole game, Undo takes back just the moves that showed no new trays or dice" {
+  set_time_limit(120s)
+  fires_early = each(false, true)
+  tab = open_tab("/")
+  for square in 0..24 {
+    check_undo(tab, () => {
+      tab.click(css("#scoop-{square / 4 % 3}-0"))
+      tab.click(css("#square-{square}"))
+    })
+
+    if fires_early and square % 8 == 3 { check_undo(tab, () => fire(tab)) }
+  }
+
+  for square in 0..2 {
+    check_undo(tab, () => fire(tab))
+    check_undo(tab, () => lay(tab, square, square + 1))
+  }
 }
