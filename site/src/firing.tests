@@ -14,7 +14,6 @@ test "the kiln can't be fired empty, or in the middle of a tray" {
     tab.click(css("#square-{square}"))
   }
 
-  expect tab.is_enabled("Undo")
   fire(tab)
   expect tab.is_disabled("Undo") and tab.is_enabled("One more firing")
 }

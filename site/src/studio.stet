@@ -43,6 +43,9 @@ var history = undo.History<Game>.new()
 pub live can_undo = @history.can_undo()
 pub live held_scoop = if @held is some(pick) { @current.scoop_at(pick) } else { none }
 
+// Taking back a scoop that brought new trays would let the player draft with those in mind.
+pub live is_held_final = @held is some(pick) and @current.brings_trays(pick)
+
 // The panel as it would be if the held scoop were laid where it's aimed.
 pub live preview = previewed_panel()
 
@@ -76,7 +79,7 @@ pub fn lay(square: Square) {
   var next = copy @current
   if not next.lay(pick, square) { return }
   sound.pour()
-  @history.record(@current)
+  if @is_held_final { forget_moves() } else { @history.record(@current) }
   move_to(next)
 }
 

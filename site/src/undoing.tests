@@ -11,6 +11,21 @@ fn lay(tab: BrowserTab, from: Int, to: Int) {
   }
 }
 
+fn is_warned(tab: BrowserTab) -> Bool { tab.has_text(css("#prompt"), "can't be taken back") }
+
+test "a tray's last scoop comes with a warning, and until it's laid the whole tray can be undone" {
+  tab = open_tab("/")
+  dealt = tab.texts(css(".scoop"))
+  lay(tab, 0, 3)
+  expect is_warned(tab)
+  for _ in 0..3 {
+    tab.click("Undo")
+    expect not is_warned(tab)
+  }
+
+  expect tab.texts(css("#laid")) == ["0 of 24"] and tab.texts(css(".scoop")) == dealt
+}
+
 test "Undo stops at a new deal" {
   tab = open_tab("/")
   lay(tab, 0, 4)
@@ -23,6 +38,26 @@ test "Undo stops at a new deal" {
   tab.click("Undo")
   expect tab.texts(css("#laid")) == ["4 of 24"] and tab.texts(css(".scoop")) == second_deal
   expect tab.is_disabled("Undo")
+}
+
+test "the scoop that fills the panel can be undone, back to the sixth deal, and so can a touch-up" {
+  set_time_limit(120s)
+  tab = open_tab("/")
+  lay(tab, 0, 20)
+  sixth_deal = tab.texts(css(".scoop"))
+  lay(tab, 20, 23)
+  expect tab.has_text(css("#prompt"), "Lay ") and not is_warned(tab)
+  lay(tab, 23, 24)
+  for _ in 0..4 { tab.click("Undo") }
+  expect tab.is_disabled("Undo")
+  expect tab.texts(css("#laid")) == ["20 of 24"] and tab.texts(css(".scoop")) == sixth_deal
+
+  lay(tab, 20, 24)
+  fire(tab)
+  lay(tab, 0, 1)
+  expect tab.is_disabled("Sell")
+  tab.click("Undo")
+  expect tab.is_enabled("Sell")
 }
 
 // The glass, the trays and the firings.
@@ -56,6 +91,7 @@ test "through a whole game, Undo takes back just the moves that showed no new tr
   for square in 0..24 {
     check_undo(tab, () => {
       tab.click(css("#scoop-{square / 4 % 3}-0"))
+      expect is_warned(tab) == (square % 4 == 3 and square < 23)
       tab.click(css("#square-{square}"))
     })
 

@@ -69,6 +69,11 @@ pub fn Game.can_lay(self, pick: Pick, square: Square) -> Bool {
   @scoop_at(pick) is not none and (@panel.squares[square] is none or @panel.is_full())
 }
 
+// A tray's last scoop brings new trays, unless it leaves the panel full.
+pub fn Game.brings_trays(self, pick: Pick) -> Bool {
+  @trays.get(pick.tray)?.size == 1 and @panel.bare_count() > 1
+}
+
 // Laying a tray's first scoop drafts that tray, and the others are taken away.
 pub fn Game.lay(edit self, pick: Pick, square: Square) -> Bool {
   claim result or identical(self, old self)
@@ -83,6 +88,14 @@ pub fn Game.lay(edit self, pick: Pick, square: Square) -> Bool {
   // No glass is covered while a square is still bare.
   claim if result and (old @panel).squares[square] is not none {
     every other in 0..square_count { (old @panel).squares[other] is not none }
+  }
+
+  // Undo relies on `brings_trays`. Such a scoop does deal again, and no other shows a new scoop.
+  claim if result and old @brings_trays(pick) { @open_tray is none and @trays.size == tray_count }
+  claim if result and not old @brings_trays(pick) {
+    every tray in @trays {
+      every scoop in tray { (old @trays)[pick.tray].has(scoop) }
+    }
   }
 
   // New glass has to be fired before it's sold, so it can't dodge the dice.

@@ -22,6 +22,9 @@ pub view Help(on.close) {
         <p>
           "Each bare square names the color that it wants most. The right color often has the wrong number, and that's the puzzle."
         </p>
+        <p>
+          "Undo goes back as far as your choice of tray. A scoop that brings new trays can't be taken back, and neither can a firing."
+        </p>
       </section>
       <section>
         <h3>"2. Fire"</h3>

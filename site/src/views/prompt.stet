@@ -14,7 +14,7 @@ pub view Prompt() {
       } else if studio.current.is_sold and ledger.has_failed {
         "Sold! This browser can't store your gallery just now, so save the picture."
       } else {
-        {advice(studio.current, studio.held_scoop)}
+        {advice(studio.current, studio.held_scoop, studio.is_held_final)}
       }
     </p>
     if playback.is_playing {
@@ -46,10 +46,14 @@ view Tools() {
   </button>
 }
 
-fn advice(game: Game, held: Scoop?) -> Text {
+fn advice(game: Game, held: Scoop?, is_final: Bool) -> Text {
   if held is some(scoop) {
     if game.panel.is_full() {
       return "Cover any square with {scoop.name()}. Its polish starts over, and its cracks stay."
+    }
+
+    if is_final {
+      return "Lay {scoop.name()} on a bare square. It brings new trays, so it can't be taken back."
     }
 
     return "Lay {scoop.name()} on a bare square. The closer the numbers, the safer the seam."
