@@ -1,5 +1,5 @@
 import test_tabs { css, open_tab }
-import ./page_helpers { color_on, fire, full_game, game_with, open_game, rose_row }
+import ./page_helpers { color_on, fire, full_game, game_with, lay, open_game, rose_row }
 import ./paint/edges
 import ./rules/samples { cracked, panel_of }
 import ./rules/shapes { Point }
@@ -81,6 +81,34 @@ test "the seventh firing is the last" {
   fire(tab)
   expect tab.is_disabled("One more firing") and tab.count(css(".scoop")) == 0
   expect tab.has_text(css("#prompt"), "It's time to sell.")
+}
+
+test "the seventh firing waits for a full panel" {
+  set_time_limit(120s)
+  tab = open_tab("/")
+  lay(tab, 0, 4)
+  for _ in 0..6 { fire(tab) }
+  expect tab.is_disabled("One more firing")
+  tab.press("f")
+  expect tab.count(css(".show, #outlook")) == 0 and tab.count(css(".firings .done")) == 6
+  expect tab.has_text(css("#prompt"), "The last firing waits for a full panel.")
+  expect tab.is_enabled("Sell") and tab.count(css(".scoop")) == 12
+
+  lay(tab, 4, 20)
+  tab.press("f")
+  expect tab.is_disabled("One more firing") and tab.count(css(".show, #outlook")) == 0
+
+  // While a scoop is held, the line under the panel is about that.
+  lay(tab, 20, 23)
+  expect tab.has_text(css(".kiln"), "The last firing waits for a full panel.")
+
+  lay(tab, 23, 24)
+  expect tab.count(css("#outlook")) == 1 and not tab.has_text(css("main"), "waits for")
+  fire(tab)
+  expect tab.count(css(".firings .done")) == 7
+  offer = tab.texts(css("#offer"))
+  tab.click("Sell")
+  expect tab.texts(css("#paid")) == offer
 }
 
 test "the outlook gives the next offer if all holds, and the risk of a worse one" {

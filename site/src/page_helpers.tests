@@ -32,6 +32,14 @@ pub fn full_game(firings: Size = 0) -> Game {
   game
 }
 
+// Lays the left tray's scoops on these squares, in order.
+pub fn lay(tab: BrowserTab, from: Int, to: Int) {
+  for square in from..to {
+    if square == from or square % 4 == 0 { tab.click(css("#scoop-0-0")) }
+    tab.click(css("#square-{square}"))
+  }
+}
+
 pub fn fire(tab: BrowserTab) {
   tab.click(css("#fire"))
   tab.click("Skip")

@@ -1,15 +1,7 @@
 import test_tabs { BrowserTab, css, open_tab }
-import ./page_helpers { fire }
+import ./page_helpers { fire, lay }
 
 with test_tabs
-
-// Lays the left tray's scoops on these squares, in order.
-fn lay(tab: BrowserTab, from: Int, to: Int) {
-  for square in from..to {
-    if square == from or square % 4 == 0 { tab.click(css("#scoop-0-0")) }
-    tab.click(css("#square-{square}"))
-  }
-}
 
 fn is_warned(tab: BrowserTab) -> Bool { tab.has_text(css("#prompt"), "can't be taken back") }
 
