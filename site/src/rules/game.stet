@@ -142,6 +142,9 @@ pub fn Game.fire(edit self) -> Bool {
   claim @order == old @order and @seed == old @seed
   claim if result { @firings == old @firings + 1 }
 
+  // No firing leaves a square bare for good. An unfinished panel keeps its trays, and a firing.
+  claim if result and not @panel.is_full() { @trays == old @trays and @firings < max_firings }
+
   // Neither a sold panel nor one with a tray half laid goes into the kiln.
   claim if result { not old @is_sold and old @open_tray is none }
   claim if result {

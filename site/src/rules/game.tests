@@ -75,19 +75,40 @@ test "the kiln runs out after seven firings" {
 
 type Move = lay_tray(Square) | lay_one(Square) | fire
 
+fn make(edit game: Game, move: Move) {
+  match move {
+    :lay_tray(from) => for step in 0..8 { _ = game.lay(first, (from + step) % square_count) }
+    :lay_one(square) => _ = game.lay(first, square)
+    :fire => _ = game.fire()
+  }
+}
+
 test "a player is never left with nothing to do" (order: Order, seed: Int, moves: List<Move>) {
   var game = Game(order, seed)
   squares = List.filled_by(square_count, at => at)
   for move in moves {
-    match move {
-      :lay_tray(from) => for step in 0..8 { _ = game.lay(first, (from + step) % square_count) }
-      :lay_one(square) => _ = game.lay(first, square)
-      :fire => _ = game.fire()
-    }
-
+    make(edit game, move)
     expect game.can_fire() or game.can_sell() or squares.any(square => game.can_lay(first, square))
     expect game.last_trials.all(trial => trial.has_cracked == (trial.roll < trial.difference))
   }
+}
+
+test "however a game begins, its panel can still be filled, given all seven firings and sold" (
+  order: Order,
+  seed: Int,
+  moves: List<Move>,
+) {
+  var game = Game(order, seed)
+  for move in moves { make(edit game, move) }
+
+  // This player fires whenever the kiln allows it.
+  for square in 0..square_count {
+    while game.fire() { expect game.can_sell() }
+    if game.panel.squares[square] is none { expect game.lay(first, square) }
+  }
+
+  while game.fire() { expect game.can_sell() }
+  expect game.panel.is_full() and game.firings == 7 and game.sell() is not none
 }
 
 // These hold the numbers to what makes the game worth playing.
