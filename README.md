@@ -12,13 +12,12 @@ A game of drafting crushed glass, melting it into a landscape, and knowing when 
 1. **Is a piece "unbroken" if a crack runs only partway into it?** Here it is, and it's paid for in full. Most panels have such a crack after three firings. The buyer could take something off for each.
 2. **May color go round the end of a crack?** Here it may, through seams that hold, so a trace can reach the far side in three firings. Stopping that would also stop some blending across whole seams.
 3. **Should the kiln refuse to fire when the game can't be saved?** Here play goes on under a notice, so a reload takes back such a firing. Refusing would shut out anyone whose browser allows no storage.
-4. **May all seven firings be spent on an unfinished panel?** Here they may, and the trays then go without a warning. The last could be kept for a full panel.
 
 ## How to play
 
 1. **Draft.** Choose one of three trays, and lay all four of its scoops on the panel, by clicking, by dragging or with the keys. Each scoop has a color, and an expansion number from 1 to 6.
 2. **Fire.** A die numbered 0 to 9 tests each seam where the numbers differ, so each point of difference is a 10% risk. Then colors flow between neighbors, toward the landscape that the buyer wants.
-3. **Sell, or fire again.** Each firing makes the glass worth more, and tests the seams again. Before you fire a full panel again, you may cover one square with a new scoop. A panel gets seven firings at most.
+3. **Sell, or fire again.** Each firing makes the glass worth more, and tests the seams again. Before you fire a full panel again, you may cover one square with a new scoop. A panel gets seven firings at most, and the seventh waits for a full panel. Unfired glass can't be sold, so if you lay more after the sixth, you have to fill the panel to sell it.
 
 Undo takes back scoops as far as the choice of all three trays, and never to before trays or dice that you've seen. So a scoop that brings new trays is final, and the line under the panel says so while it's held. The scoop that fills the panel brings none, so it can be undone, as can a touch-up.
 

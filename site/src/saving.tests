@@ -40,6 +40,23 @@ test "a game that an earlier version of the page saved is carried on" {
   expect tab.texts(css(".firings .done")) == ["$55"]
 }
 
+// The page saved this when it still let all seven firings go on an unfinished panel.
+const spent_game: Str = embed "spent_game.json"
+
+test "a saved game that has spent seven firings on four squares still opens, and can be sold" {
+  tab = open_tab("/")
+  tab.store(:unsent, "game", spent_game, is_heard: false)
+  tab.reload()
+  expect [0, 7, 13, 14].map(at => tab.name_of(css("#square-{at}")))
+    == ["A1: rose 2", "B2: teal 1", "B3: teal 1", "C3: plum 3"]
+  expect tab.count(css(".expansion")) == 4
+  expect tab.texts(css("#offer, #piece, #likeness")) == ["$29", "2 of 24", "59%"]
+  expect tab.has_text(css("#prompt"), "It's time to sell.")
+  expect not tab.has_text(css("main"), "waits for")
+  tab.click("Sell")
+  expect tab.texts(css("#earned, #paid")) == ["$29 earned", "$29"]
+}
+
 test "a save that can't be read gives a new game" {
   tab = open_tab("/")
   tab.store(:unsent, "game", `{"order": "moon"}`)

@@ -125,8 +125,16 @@ pub fn Game.lay(edit self, pick: Pick, square: Square) -> Bool {
 
 pub fn Game.is_under_way(self) -> Bool { not @is_sold and @panel.bare_count() < square_count }
 
+// The last firing takes the trays away, so it's kept for a full panel.
+pub fn Game.is_last_firing_waiting(self) -> Bool {
+  @firings == max_firings - 1 and not @panel.is_full()
+}
+
 pub fn Game.can_fire(self) -> Bool {
-  @is_under_way() and @open_tray is none and @firings < max_firings
+  @is_under_way()
+    and @open_tray is none
+    and @firings < max_firings
+    and not @is_last_firing_waiting()
 }
 
 fn Game.next_dice(self) -> kiln.Dice {
@@ -144,6 +152,11 @@ pub fn Game.fire(edit self) -> Bool {
 
   // No firing leaves a square bare for good. An unfinished panel keeps its trays, and a firing.
   claim if result and not @panel.is_full() { @trays == old @trays and @firings < max_firings }
+
+  // Between trays, an unsold panel with any glass on it gets six firings, and a full one seven.
+  claim if old @is_under_way() and old @open_tray is none {
+    result == (old @firings < if old @panel.is_full() { 7 } else { 6 })
+  }
 
   // Neither a sold panel nor one with a tray half laid goes into the kiln.
   claim if result { not old @is_sold and old @open_tray is none }

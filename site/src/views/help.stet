@@ -51,7 +51,7 @@ pub view Help(on.close) {
       <section class="tips">
         <h3>"Good to know"</h3>
         <p>
-          "A panel gets {max_firings} firings at most. You may fire between trays, but a full panel is usually worth the wait."
+          "A panel gets {max_firings} firings at most, and the last of them waits for a full panel. You may fire between trays, but a full panel is usually worth the wait."
         </p>
         <p>
           "Once it's full, you may cover one square between firings, to calm a dangerous seam or to bring in a missing color."

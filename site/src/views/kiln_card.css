@@ -2,6 +2,8 @@
 
 .note { max-width: 9rem; color: var(--muted-foreground); font-size: 0.8rem; text-align: end }
 
+.waiting { color: var(--muted-foreground); font-size: 0.85rem }
+
 dl { display: grid; grid-template-columns: auto auto; gap: 0.15rem 0.7rem; font-size: 0.85rem }
 dt { color: var(--muted-foreground); font-weight: 400 }
 dd { font-weight: 700; text-align: end }

@@ -83,7 +83,9 @@ view Firings(offers: [Int]) {
 }
 
 view Outlook(game: Game) {
-  if game.can_fire() and game.offers.last() is some(dollars_now) {
+  if game.is_last_firing_waiting() {
+    <p class="waiting">"The last firing waits for a full panel."</p>
+  } else if game.can_fire() and game.offers.last() is some(dollars_now) {
     outlook = forecast.next_firing(game.panel, game.order.target(), dollars_now)
     <dl id="outlook">
       <dt>"Next offer, if every seam holds"</dt>

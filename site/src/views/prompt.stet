@@ -65,6 +65,11 @@ fn advice(game: Game, held: Scoop?, is_final: Bool) -> Text {
 
   if game.firings == max_firings { return "That was the kiln's last firing. It's time to sell." }
   if game.open_tray is not none { return "Pick the next scoop from your tray." }
+  if game.is_last_firing_waiting() {
+    choice = if game.can_sell() { "Sell now, or fill every square." } else { "Pick a scoop." }
+    return "The last firing waits for a full panel. {choice}"
+  }
+
   if not game.panel.is_full() {
     return "Pick a scoop from a tray. You'll have to lay all four from that tray."
   }
