@@ -1,7 +1,7 @@
 // A sale is saved twice, with the game and in the gallery, and either save can fail by itself.
 import json
 import test_tabs { css, open_tab, wait }
-import ./page_helpers { fire, open_game, rose_row }
+import ./page_helpers { fire, lay, open_game, rose_row }
 import ./rules/game { Game, Pick }
 
 with test_tabs
@@ -89,4 +89,24 @@ test "the page says that a picture hangs in the gallery only if it was saved the
   tab.click("Sell")
   expect (tab.stored_file("sales/6") is none) == is_full
   expect tab.has_text(css("#prompt"), "hangs in your gallery") == not is_full
+}
+
+test "a reload that brings back the next order also brings back the sale before it" {
+  set_time_limit(120s)
+  is_from_book = each(false, true)
+  tab = open_game(rose_row())
+  fire(tab)
+  tab.set_storage_full(true)
+  tab.click("Sell")
+  if is_from_book { tab.click("Orders") }
+  tab.click(if is_from_book { "Start Red Mesa" } else { "Next order" })
+  wait(6s)
+  tab.set_storage_full(false)
+  lay(tab, 0, 1)
+  wait(1s)
+  tab.reload()
+  title = if is_from_book { "Red Mesa" } else { "Poppy Field" }
+  expect tab.texts(css("#earned, #order h2, #laid")) == ["$55 earned", title, "1 of 24"]
+  tab.click("Gallery")
+  expect tab.texts(css(".story")) == ["1 firing, 0 cracks, sold for $55"]
 }
