@@ -1,6 +1,6 @@
 // A sale is saved twice, with the game and in the gallery, and either save can fail by itself.
 import json
-import test_tabs { css, open_tab, wait }
+import test_tabs { BrowserTab, css, open_tab, wait }
 import ./page_helpers { fire, lay, open_game, rose_row }
 import ./rules/game { Game, Pick }
 
@@ -109,4 +109,52 @@ test "a reload that brings back the next order also brings back the sale before 
   expect tab.texts(css("#earned, #order h2, #laid")) == ["$55 earned", title, "1 of 24"]
   tab.click("Gallery")
   expect tab.texts(css(".story")) == ["1 firing, 0 cracks, sold for $55"]
+}
+
+// The earnings, and the titles in the gallery, newest first.
+fn takings(tab: BrowserTab) -> List<Text> {
+  tab.click("Gallery")
+  titles = tab.texts(css(".wall h3")).map(title => title.replace(" ★★★", ""))
+  tab.click("Close")
+  tab.texts(css("#earned")) + titles
+}
+
+// The gallery is saved a moment after the game. So after each turn, another browser opens the worst
+// that could be left: the game as it's saved now, and the gallery as it was before that turn.
+test "whenever there's room and the page closes, the saved game comes back with every sale so far" {
+  set_time_limit(120s)
+  turns: List<List<Text>> = [
+    ["Sell"],
+    ["Next order"],
+    [css("#scoop-0-0")] + [0, 1, 2, 3].map(at => css("#square-{at}")) + [css("#fire"), "Skip"],
+    ["Sell"],
+    ["Orders", "Start Red Mesa"],
+  ]
+  room_from = each(0..turns.size)
+  tab = open_game(rose_row())
+  fire(tab)
+  reopened = open_tab("/", browser: "reopened")
+  var sold: List<Text> = [], files: List<Text> = ["sales/6"], earned = 0
+  for turn, clicks in turns {
+    tab.set_storage_full(turn < room_from)
+    gallery = files.map(key => (key, tab.stored_file(key)?.body))
+    for target in clicks { tab.click(target) }
+    if clicks == ["Sell"] {
+      sold.insert(0, tab.texts(css("#order h2"))[0])
+      earned += tab.texts(css("#paid"))[0][1..].to_int() else panic("that isn't a price")
+    }
+
+    if turn >= room_from {
+      save = tab.stored(:unsent, "game") else panic("nothing was saved")
+      files.push("sales/{json.parse(save).at("seed").int()}")
+      reopened.store(:unsent, "game", save, is_heard: false)
+      for key in files { reopened.store_file(key, none) }
+      for (key, body) in gallery { reopened.store_file(key, body) }
+      reopened.reload()
+      expect reopened.texts(css("#order h2, #laid")) == tab.texts(css("#order h2, #laid"))
+      expect takings(reopened) == ["${earned} earned"] + sold
+    }
+
+    wait(6s)
+  }
 }
