@@ -17,7 +17,10 @@ import ./views/prompt { Prompt }
 import ./views/sold_card { SoldCard }
 import ./views/trays { DraggedScoop, Trays }
 
-// Whatever is pressed, the gallery and the earnings get only what a game's own sale gave.
+// Whatever is pressed, the gallery and the earnings get only what a game's own sale gave, or what
+// was read back with a saved game.
+claim never uses ledger.recover except [studio.record_missed_sales]
+
 claim before ledger.record(_, sale) {
   (any Game.sell(_) returned sold { sold == sale })
     or (any Game.past_sale(_) returned sold { sold == sale })

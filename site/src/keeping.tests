@@ -120,14 +120,14 @@ fn takings(tab: BrowserTab) -> List<Text> {
 }
 
 // The gallery is saved a moment after the game. So after each turn, another browser opens the worst
-// that could be left: the game as it's saved now, and the gallery as it was before that turn.
+// that could be left: the game as it's saved now, and the gallery as it was before the last click.
 test "whenever there's room and the page closes, the saved game comes back with every sale so far" {
   set_time_limit(120s)
   turns: List<List<Text>> = [
     ["Sell"],
     ["Next order"],
-    [css("#scoop-0-0")] + [0, 1, 2, 3].map(at => css("#square-{at}")) + [css("#fire"), "Skip"],
-    ["Sell"],
+    [css("#scoop-0-0"), css("#square-0")],
+    [css("#square-1"), css("#square-2"), css("#square-3"), css("#fire"), "Skip", "Sell"],
     ["Orders", "Start Red Mesa"],
   ]
   room_from = each(0..turns.size)
@@ -137,9 +137,11 @@ test "whenever there's room and the page closes, the saved game comes back with 
   var sold: List<Text> = [], files: List<Text> = ["sales/6"], earned = 0
   for turn, clicks in turns {
     tab.set_storage_full(turn < room_from)
+    last = clicks[clicks.size - 1]
+    for target in clicks[..clicks.size - 1] { tab.click(target) }
     gallery = files.map(key => (key, tab.stored_file(key)?.body))
-    for target in clicks { tab.click(target) }
-    if clicks == ["Sell"] {
+    tab.click(last)
+    if last == "Sell" {
       sold.insert(0, tab.texts(css("#order h2"))[0])
       earned += tab.texts(css("#paid"))[0][1..].to_int() else panic("that isn't a price")
     }
@@ -157,4 +159,74 @@ test "whenever there's room and the page closes, the saved game comes back with 
 
     wait(6s)
   }
+}
+
+// The save of Poppy Field, from a page that closed before the rose row's sale reached the gallery.
+fn save_ahead_of_gallery() -> Text {
+  tab = open_game(rose_row())
+  fire(tab)
+  tab.set_storage_full(true)
+  tab.click("Sell")
+  tab.set_storage_full(false)
+  tab.click("Next order")
+  tab.stored(:unsent, "game") else panic("nothing was saved")
+}
+
+test "a sale that comes back with a game is paid once, however many tabs open it and play on" {
+  set_time_limit(120s)
+  save = save_ahead_of_gallery()
+  (first, second) = (open_tab("/", browser: "reopened"), open_tab("/", browser: "reopened"))
+  first.store(:unsent, "game", save)
+  lay(first, 0, 1)
+  lay(second, 1, 2)
+  wait(6s)
+  lay(first, 2, 3)
+
+  // Once the gallery has the sale, it no longer takes up room beside the game.
+  expect first.stored(:unsent, "game") is some(text) and not text.contains("sold_at")
+  second.reload()
+  for tab in [first, second] { expect takings(tab) == ["$55 earned", "Sunset Lake"] }
+}
+
+test "a sale that comes back while the storage is still full is shown, and goes with the next save" {
+  set_time_limit(120s)
+  save = save_ahead_of_gallery()
+  tab = open_tab("/", browser: "reopened")
+  tab.store(:unsent, "game", save, is_heard: false)
+  tab.set_storage_full(true)
+  tab.reload()
+  expect takings(tab) == ["$55 earned", "Sunset Lake"]
+  wait(6s)
+  expect tab.stored_file("sales/6") is none
+  tab.set_storage_full(false)
+  lay(tab, 0, 1)
+  tab.store_file("sales/6", none)
+  tab.reload()
+  expect tab.texts(css("#earned, #laid")) == ["$55 earned", "1 of 24"]
+}
+
+test "a sale that comes back with a game doesn't replace the one that's in the gallery" {
+  set_time_limit(120s)
+  save = save_ahead_of_gallery()
+  tab = open_tab("/", browser: "reopened")
+  tab.store(:unsent, "game", json.encode(rose_row()))
+  fire(tab)
+  fire(tab)
+  tab.click("Sell")
+  tab.store(:unsent, "game", save, is_heard: false)
+  for _ in 0..2 { tab.reload() }
+  expect tab.texts(css("#earned, #order h2")) == ["$52 earned", "Poppy Field"]
+}
+
+test "a sale that's waiting for room is saved as soon as another tab saves a later game" {
+  set_time_limit(120s)
+  first = open_game(rose_row())
+  fire(first)
+  second = open_tab("/")
+  first.set_storage_full(true)
+  first.click("Sell")
+  first.set_storage_full(false)
+  for target in ["Orders", "Start Red Mesa", "Scrap it"] { second.click(target) }
+  first.reload()
+  expect first.texts(css("#earned, #order h2")) == ["$55 earned", "Red Mesa"]
 }

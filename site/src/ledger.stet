@@ -4,11 +4,14 @@ import storage
 import ./rules/game { Sale }
 import ./rules/orders { Order }
 
-data Entry is Json { sale: Sale, sold_at: Moment }
+pub data Entry is Json { sale: Sale, sold_at: Moment }
 
 live entries = storage.records<Entry>("sales")
 
-pub live is_loading = @entries.is_loading
+// The sales that may not have reached the disk yet, by their keys in `entries`. One leaves only
+// when `entries` has it, and has nothing left to save.
+pub var unfiled = Map<Text, Entry>()
+
 pub live has_failed = @entries.has_failed
 
 pub live newest_first =
@@ -18,16 +21,27 @@ pub live earned = @newest_first.sum(sale => sale.dollars)
 
 // A sale is filed under its game's seed, so two tabs can't both be paid for one panel.
 pub fn record(seed: Int, sale: Sale) {
-  save_until_kept("{seed}", Entry { sale, sold_at: Clock.now() })
+  _ = @unfiled.get_or_insert("{seed}", Entry { sale, sold_at: Clock.now() })
+  save_until_kept()
 }
 
-action save_until_kept(key: Text, entry: Entry) {
-  overlap if running
+// Takes over the sales that were `unfiled` in another tab, or on an earlier visit.
+pub fn recover(sales: Map<Text, Entry>) {
+  for key, entry in sales { _ = @unfiled.get_or_insert(key, entry) }
+  save_until_kept()
+}
 
+pub action save_until_kept() {
+  restart if running
+
+  await until not @entries.is_loading
   loop {
-    @entries.set(key, entry)
+    if @entries.is_saved { @unfiled.retain((key, _) => not @entries.all.has(key)) }
+    if @unfiled.is_empty() { return }
+
+    // A sale that's already in the gallery stands.
+    for key, entry in @unfiled { @entries.set(key, @entries.all.get(key) else entry) }
     await sleep(5s)
-    if @entries.is_saved { return }
   }
 }
 

@@ -1,4 +1,6 @@
 // The game that's being played, and what the player is in the middle of doing with it.
+import format { Flat }
+import json { Json }
 import storage
 import extra/undo
 import ./ledger
@@ -12,13 +14,22 @@ import ./sound
 
 var first_game = fresh_game(:lake)
 
+// The gallery is saved apart from the game, and may fall behind. So the sales that it may lack go
+// in the same write as the game, which then can't come back without them. A plain Game, as earlier
+// versions of the page saved it, reads as a Save with no such sales.
+data Save is Json { game: Flat<Game>, unfiled_sales: Map<Text, ledger.Entry> = Map() }
+
 // A browser that's killed can lose a minute of saves from any area but this one.
-live saved = storage.slot<Game?>("game", none, area: :unsent, on.outside_change: forget_moves())
+live saved = storage.slot<Save?>("game", none, area: :unsent, on.outside_change: forget_moves())
+
+// Another tab's save has no sale that's known only here, so those go to the gallery at once. The
+// slot hears no other tab while its own save is failing, so this listens by itself.
+live other_tabs = storage.watch("game", on.outside_change: ledger.save_until_kept())
 
 // Earlier versions of the page kept the game here. It's only read.
 live older_save = storage.slot<Game?>("game", none)
 
-live latest = settled(@saved.value else @older_save.value else @first_game)
+live latest = settled(@saved.value?.game.value else @older_save.value else @first_game)
 
 // A sale that's in the gallery stands, even if the game's own save has missed it.
 fn settled(game: Game) -> Game {
@@ -109,13 +120,14 @@ pub fn sell() {
   move_to(next)
 }
 
-// The game may have been saved as sold when the gallery's save failed.
-task record_missed_sale {
-  run while not ledger.is_loading
-  restart on @latest
+// This doesn't wait for the gallery to load, since the next move will replace the save.
+task record_missed_sales {
+  restart on @saved.value, @latest
 
-  sale = @latest.past_sale() else return
-  if ledger.sale_of(@latest.seed) is none { ledger.record(@latest.seed, sale) }
+  if @saved.value is some(save) { ledger.recover(save.unfiled_sales) }
+
+  // Earlier versions of the page saved a sold game without its sale.
+  if @latest.past_sale() is some(sale) { ledger.record(@latest.seed, sale) }
 }
 
 pub fn start(order: Order) {
@@ -128,7 +140,7 @@ pub fn start(order: Order) {
 // An open tray's next scoop is picked up for the player, which saves a click.
 fn move_to(take next: Game) {
   @held = next.open_tray.map(tray => Pick { tray, position: 0 })
-  @saved.set(next)
+  @saved.set(Save { game: Flat(next), unfiled_sales: ledger.unfiled })
 }
 
 // Forgets the moves that led here, so that Undo can't go back past this point.
