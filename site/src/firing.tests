@@ -121,6 +121,13 @@ test "the outlook gives the next offer if all holds, and the risk of a worse one
   expect tab.is_visible("Risk of falling below $55")
 }
 
+test "at an offer of $0, the outlook has no line about falling" {
+  tab = open_game(game_with(panel_of(["snow1 snow2"]), order: :aurora))
+  fire(tab)
+  expect tab.texts(css(".log summary")) == ["Last firing: 1 die, 0 cracks"]
+  expect tab.texts(css("#offer, #outlook > *")) == ["$0", "Next offer, if every seam holds", "$0"]
+}
+
 test "the gold line goes round the piece that's priced, and nowhere else" {
   tab = open_game(game_with(cracked(panel_of(["rose1 rose1 rose1", "rose1"]), [(0, 6)])))
   fire(tab)
