@@ -14,10 +14,13 @@ const rehearsals = 400
 // A chance in percent is rounded to the nearest 5. `slight` is one that would round to 0.
 pub type Danger = impossible | slight | about(percent: Int)
 
-pub data Forecast { dollars_if_all_hold: Int, danger: Danger }
+pub data Forecast { dollars_if_all_hold: Int, danger: Danger? }
 
 // The danger is that the next offer will be less than `dollars_now`.
 pub fn next_firing(panel: Panel, target: Target, dollars_now: Int) -> Forecast {
+  // No offer is negative, so there's a danger to speak of just when there's something to lose.
+  claim (result.danger is not none) == (dollars_now > 0)
+
   // The player is never told that there's no danger while a seam could still crack.
   claim if result.danger == :impossible {
     every seam in 0..seam_count { kiln.risk(panel, seam) == 0 }

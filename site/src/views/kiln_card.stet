@@ -90,8 +90,10 @@ view Outlook(game: Game) {
     <dl id="outlook">
       <dt>"Next offer, if every seam holds"</dt>
       <dd>"${outlook.dollars_if_all_hold}"</dd>
-      <dt>"Risk of falling below ${dollars_now}"</dt>
-      <dd class.grave={outlook.danger is :about(30..=100)}>{describe(outlook.danger)}</dd>
+      if outlook.danger is some(danger) {
+        <dt>"Risk of falling below ${dollars_now}"</dt>
+        <dd class.grave={danger is :about(30..=100)}>{describe(danger)}</dd>
+      }
     </dl>
   }
 }
