@@ -28,7 +28,7 @@ pub fn next_firing(panel: Panel, target: Target, dollars_now: Int) -> Forecast {
 
   Forecast {
     dollars_if_all_hold: price.appraise(melt.blend(panel, target.wanted), target).dollars,
-    danger: danger(panel, target, dollars_now),
+    danger: if dollars_now > 0 { danger(panel, target, dollars_now) } else { none },
   }
 }
 

@@ -19,3 +19,9 @@ test "if one seam holds a panel together, the danger is that seam's risk" {
 test "a 1% danger is slight, and not impossible" {
   expect after_one_firing(["amber1 amber2", "amber1 amber2"]).danger == :slight
 }
+
+test "an offer of $0 has no danger, whatever its seams, but one of $1 has" {
+  panel = panel_of([each("amber1 amber1", "amber1 amber6")])
+  expect next_firing(panel, amber_target, 0).danger is none
+  expect next_firing(panel, amber_target, 1).danger is not none
+}
