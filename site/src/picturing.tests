@@ -1,12 +1,14 @@
 // Reads back the pictures of a panel, wherever they're shown.
 import json
 import test_tabs { BrowserTab, becomes_true, css, open_tab, wait }
-import ./page_helpers { color_on, game_with, open_game }
+import time
+import ./ledger { Entry }
+import ./page_helpers { color_on, fire, game_with, open_game, rose_row }
 import ./paint/edges
 import ./paint/picture { ideal_panel }
 import ./png_reader { Bitmap }
 import ./rules/color { Color, Pigment }
-import ./rules/game { Game }
+import ./rules/game { Game, Sale }
 import ./rules/grid { seam_count }
 import ./rules/landscape
 import ./rules/orders { Order }
@@ -122,6 +124,42 @@ test "the caption has the order's title on its left, and the sale's story on its
   (title, story) = (caption_in(lake_for_9, 0, 600), caption_in(lake_for_9, 600, 1640))
   expect caption_in(lake_for_18, 0, 600) == title and caption_in(lake_for_18, 600, 1640) != story
   expect caption_in(mesa_for_9, 0, 600) != title and caption_in(mesa_for_9, 600, 1640) == story
+}
+
+// Hangs a sale first in the gallery, and saves its picture from there.
+fn picture_in_gallery(tab: BrowserTab, sale: Sale) -> Bitmap {
+  sold_at = time.parse("2030-01-01T00:00:00Z") else panic("that isn't a time")
+  tab.store_file("sales/1", json.encode(Entry { sale, sold_at }).bytes)
+  download(tab, css(".wall li:first-child button"))
+}
+
+// No test can read the words in a picture. So this one compares the caption with that of another
+// sale, which the gallery tells in the right words, and then changes one fact of that at a time.
+test "the rose row's caption is Sunset Lake, with 2 firings, 1 crack and $52" {
+  set_time_limit(120s)
+  tab = open_game(rose_row())
+  for _ in 0..2 { fire(tab) }
+  tab.click("Sell")
+  picture = download(tab, "Save picture")
+  (title, story) = (caption_in(picture, 0, 600), caption_in(picture, 600, 1640))
+
+  tab.click("Gallery")
+  panel = cracked(panel_of(["ink1 ink6 ink1"]), [(0, 1)])
+  alike = Sale { order: :lake, panel, firings: 2, dollars: 52 }
+  expect caption_in(picture_in_gallery(tab, alike), 0, 1640) == title + story
+  expect tab.texts(css(".wall h3"))[0].starts_with("Sunset Lake ")
+  expect tab.texts(css(".story")) == ["2 firings, 1 crack, sold for $52"; 2]
+
+  for sale in [
+    Sale { ..alike, order: :mesa },
+    Sale { ..alike, firings: 1 },
+    Sale { ..alike, panel: cracked(panel, [(1, 2)]) },
+    Sale { ..alike, dollars: 55 },
+  ] {
+    other = picture_in_gallery(tab, sale)
+    expect (caption_in(other, 0, 600) == title) == (sale.order == :lake)
+    expect (caption_in(other, 600, 1640) == story) == (sale.order != :lake)
+  }
 }
 
 // C2 is rose and has cracked all round, and the rest is of another pigment.

@@ -17,6 +17,8 @@ pub fn story(sale: Sale) -> Text {
 }
 
 pub fn download(sale: Sale) {
+  claim before mounted(shown) { shown == sale }
+
   canvas = mounted(sale) else panic("the browser has no canvas to spare")
   png = await canvas.convert_to_blob(type: "image/png")
   name = sale.order.title.lower_ascii().replace(" ", "-")
@@ -28,6 +30,13 @@ fn mounted(sale: Sale) -> OffscreenCanvas? {
   claim before picture.paint(_, panel, order) { panel == sale.panel and order == sale.order }
   claim if result is not none { picture.paint called }
 
+  // Its caption is that sale's own title on the left, and its own story on the right.
+  claim before write(_, text, side) {
+    text == if side == :left { sale.order.title } else { "{story(sale)} · One More Firing" }
+  }
+
+  claim if result is not none { write(_, _, :left) called and write(_, _, :right) called }
+
   glass = spare_canvas(picture_width, picture_height)
   picture.paint(try fresh_pen(glass, shapes.width), sale.panel, sale.order)
 
@@ -37,13 +46,20 @@ fn mounted(sale: Sale) -> OffscreenCanvas? {
   pen.fill_rect(0, 0, card.width, card.height)
   pen.draw_image(glass, border, border)
 
-  baseline = border + picture_height + caption_height + 8
   pen.fill_style = "#ffd98a"
   pen.font = "52px Georgia, serif"
-  pen.fill_text(sale.order.title, border, baseline)
+  write(pen, sale.order.title, :left)
   pen.fill_style = "#c8b6a6"
   pen.font = "italic 32px Georgia, serif"
-  pen.text_align = :right
-  pen.fill_text("{story(sale)} · One More Firing", border + picture_width, baseline)
+  write(pen, "{story(sale)} · One More Firing", :right)
   card
+}
+
+type Side = left | right
+
+// Writes at one end of the strip under the picture.
+fn write(pen: OffscreenCanvasRenderingContext2D, text: Str, side: Side) {
+  baseline = border + picture_height + caption_height + 8
+  pen.text_align = if side == :left { :left } else { :right }
+  pen.fill_text(text, if side == :left { border } else { border + picture_width }, baseline)
 }
