@@ -7,21 +7,33 @@ A game of drafting crushed glass, melting it into a landscape, and knowing when 
     stet test       # runs the tests, of which the page's need Chromium
     stet release    # writes the site to site/dist
 
-## Questions for the owner
-
-1. **Is a piece "unbroken" if a crack runs only partway into it?** Here it is, and it's paid for in full. Most panels have such a crack after three firings. The buyer could take something off for each.
-2. **May color go round the end of a crack?** Here it may, through seams that hold, so a trace can reach the far side in three firings. Stopping that would also stop some blending across whole seams.
-3. **Should the kiln refuse to fire when the game can't be saved?** Here play goes on under a notice, so a reload takes back such a firing. Refusing would shut out anyone whose browser allows no storage.
-
 ## How to play
 
 1. **Draft.** Choose one of three trays, and lay all four of its scoops on the panel, by clicking, by dragging or with the keys. Each scoop has a color, and an expansion number from 1 to 6.
 2. **Fire.** A die numbered 0 to 9 tests each seam where the numbers differ, so each point of difference is a 10% risk. Then colors flow between neighbors, toward the landscape that the buyer wants.
 3. **Sell, or fire again.** Each firing makes the glass worth more, and tests the seams again. Before you fire a full panel again, you may cover one square with a new scoop. A panel gets seven firings at most, and the seventh waits for a full panel. Unfired glass can't be sold, so if you lay more after the sixth, you have to fill the panel to sell it.
 
-Undo takes back scoops as far as the choice of all three trays, and never to before trays or dice that you've seen. So a scoop that brings new trays is final, and the line under the panel says so while it's held. The scoop that fills the panel brings none, so it can be undone, as can a touch-up.
+Undo takes back scoops as far as the choice of all three trays. A firing is final. So is a scoop that brings new trays, and the line under the panel says so while it's held. The scoop that fills the panel brings none, so it can be undone, as can a touch-up.
 
 There are six landscapes. Each sold panel hangs in your gallery, and can be saved as a PNG. The game and the gallery are kept in your browser. "How to play", on the page, has the prices and the keys.
+
+## Rules
+
+These always hold:
+
+- Undo never takes you back to before trays or dice that you've seen.
+- You always have a move, and you can sell after any firing.
+- A saved game never gets ahead of your gallery: no earlier sale is missing or paid twice.
+
+These settle what SPEC.md leaves open:
+
+- A piece is unbroken while whole seams hold it together, and a crack partway into it costs nothing.
+- Color may go round a crack's end, by seams that hold.
+- The forecast shows only when the kiln can be fired, and has no line about falling when the offer is $0.
+- An older save that has spent all seven firings on an unfinished panel still opens, and can be sold.
+- Play goes on without storage, and the kiln fires under a notice when the game can't be saved. A reload then goes back to the last saved game, and loses any sale since then that couldn't be saved either.
+- A saved sale's price is taken on trust.
+- Two tabs share one game, but if both move within a few milliseconds, one move may be lost.
 
 ## What's proved
 
@@ -31,31 +43,35 @@ The claims are in site/src/rules, site/src/paint and site/src/app.stet. Most are
 |-|-|
 | A seam cracks exactly when its roll is below the difference between its two expansion numbers. Matching glass never cracks, and no firing, scoop or sale heals a crack. | It holds for any dice, and doesn't say that they're fair. |
 | A firing lists one die for each whole seam where the numbers differ, and no others. Each has the roll that decided its seam, and says truly whether that cracked. | At the list that the page is given to show. |
-| A whole seam's risk is 10% for each point of difference, and the forecast never says "none" while a seam is at risk. | It says nothing of the forecast's other figures. The page says "slight" even where no crack could lower the offer. |
+| A whole seam's risk is 10% for each point of difference, and the forecast never says "none" while a seam is at risk. It gives a risk of falling just when the offer is above $0. | It says nothing of the forecast's figures. Above $0, the page says "slight" even where no crack could lower the offer. |
 | Colors never blend across a crack, even one from the same firing. What a square becomes depends only on the landscape, its own glass, and neighbors that no crack parts it from. | Color can still go round a crack's end, by seams that hold. |
 | A firing never moves a color away from the one that's wanted, changes no expansion number, and leaves no glass unfired. | It doesn't say that colors move at all. |
 | The buyer pays for the squares of one unbroken piece of the game's own panel, as its cracks divide it. No piece is larger, and none of that size is dearer. A square's worth depends on no other square's glass, and no price is negative. | It doesn't say what one square is worth, or that an order's landscape is measured rightly. |
-| You can sell after any firing, for the offer that it listed. A sale records the whole panel, cracks included. A sold game can't be laid on, fired or sold again, and the page records only the sale of a game that it has just sold, or that was saved as sold. | At one copy of a game. It doesn't say that every sale gets recorded, and leaves out storage, other tabs, and adding up the earnings. |
+| You can sell after any firing, for the offer that it listed. A sale records the whole panel, cracks included. A sold game can't be laid on, fired or sold again, and the page records only the sale of a game that it has just sold, or that was saved as sold. | At one copy of a game. The gallery also takes, on trust, the sales that come back with a saved game. It doesn't say that every sale gets recorded, and leaves out storage, other tabs, and adding up the earnings. |
 | Laying a scoop changes no other square, and covers no glass while a square is bare. The new glass has only its own color, and has to be fired before a sale. | It doesn't say which scoops are dealt, or that any can be laid. |
+| A scoop that the rules mark as bringing new trays does bring three, and no other scoop shows one that wasn't on its own tray. | At that mark. That Undo stops there, and at a firing, is only tested. |
+| Between trays, an unsold panel with glass on it can be fired six times, and a seventh just when it's full. Firing an unfinished panel leaves its trays as they were. | It doesn't say that there's always a tray to fill the panel from. |
 | The colors that a square is painted with depend only on its own glass, on neighbors that no crack parts it from, and on a diagonal square if no crack reaches the corner between them. | At those colors. It leaves out spreading them over the square, and cutting that to its outline. |
 | Painting a panel calls for a line on every cracked seam, and on no other. The saved picture is painted from the panel that was sold. | At those calls. It leaves out the pixels, and which panel each canvas on the page is given. |
+| The saved picture's caption has its own sale's title on the left, and that sale's story on the right. | At the calls that write them. That the story gives the firings, cracks and price, and which sale each button saves, are only tested. |
 
 The claims about what the page calls also assume Stet's experimental model of a page.
 
 ## What's checked as it runs
 
-- A saved game is tested as it's read. If its dice disagree with its cracks, it's sold but has trays, or it's out of firings with glass still to fire, the page drops it. A saved sale's price is taken on trust.
+- A saved game is tested as it's read. If its dice disagree with its cracks, it's sold but has trays, or it's out of firings with glass still to fire, the page drops it.
 - A failed guard, such as an index that's out of range, panics. So does painting when the browser has no spare canvas.
 
 ## What's only tested
 
 - That colors do flow, and by how much, and what a square is worth. Every square of every order asks for the color in stock that's most like it.
-- That each seam's die is fair in each firing, that a tray has to be finished, and that a player always has a move.
+- That each seam's die is fair in each firing, that a tray has to be finished, that a player always has a move, and that any new game can be filled, fired seven times and sold.
+- Undo and its warning, after every move of a whole game.
 - The risk of a lower offer, which the page estimates from 400 practice firings with other dice.
 - What the page shows: its figures, each die on its seam and in the log, and the gold line round the priced piece.
-- The pixels. All 38 seams are read back, both cracked and whole, from the board, the kiln, the gallery and the saved PNG. In the PNG, a square that has cracked all round is the same whatever lies outside it. The rest of a picture is read at a few points, and the PNG's caption is only seen to change with the order and the price.
-- Saving. A firing is saved before it's shown, so neither Undo nor a reload takes it back, as long as the browser's storage has room. The game is kept where it outlasts a killed browser. Two tabs share one game, and are paid for it once, but if both move within a few milliseconds, one move is lost.
-- Keeping a sale. Once it's in the gallery it stands, even if the game's own save missed it. If the gallery's save fails, the page says so, and tries again every five seconds and when it next opens on the sold game. The sale is lost if the page is closed before there's room, unless the sold game is still the one that's saved.
+- The pixels. All 38 seams are read back, both cracked and whole, from the board, the kiln, the gallery and the saved PNG. In the PNG, a square that has cracked all round is the same whatever lies outside it. The rest of a picture is read at a few points, and the PNG's caption is seen to change with each of the order, the firings, the cracks and the price. No test reads its letters.
+- Saving. A firing is saved before it's shown, so neither Undo nor a reload takes it back, as long as the browser's storage has room. The game is kept where it outlasts a killed browser. Two tabs share one game, and are paid for it once.
+- Keeping a sale. Once it's in the gallery it stands, even if the game's own save missed it. If the gallery's save fails, the page says so, and tries again at each move and every five seconds. Until the gallery has it, the sale is also saved with the game, in the same write, and comes back with it. A sale that could be saved nowhere is known only to its own tab, and goes if that's closed.
 
 The sounds run in the tests, but nothing checks how they sound.
 

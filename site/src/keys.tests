@@ -36,6 +36,11 @@ test "the help gives the prices, and the keys do nothing behind it" {
   tab.click("How to play")
   expect tab.has_text(css("#worths"), "$10 after one firing")
   expect tab.has_text(css("#worths"), "$14, $17, $20, $22, $24, $25.")
+  expect tab.has_text(css("dialog"), "A scoop that brings new trays can't be taken back")
+  expect tab.has_text(
+    css("dialog"),
+    "7 firings at most, and the last of them waits for a full panel",
+  )
   tab.press("f")
   tab.press("escape")
   expect tab.count(css("dialog, .die")) == 0

@@ -86,6 +86,16 @@ test "the game goes on when the storage is full" {
   expect tab.texts(css(".expansion")) == ["2", "1"]
 }
 
+test "the kiln fires under a notice when the game can't be saved, and a reload takes that back" {
+  tab = open_game(rose_row())
+  expect not tab.has_text(css("body"), "saved")
+  tab.set_storage_full(true)
+  fire(tab)
+  expect tab.texts(css("#offer")) == ["$55"] and tab.has_text(css("body"), "saved")
+  tab.reload()
+  expect tab.texts(css("#laid, .firings .done")) == ["6 of 24"]
+}
+
 test "the sound stays off after a reload" {
   tab = open_tab("/")
   tab.click("Mute")

@@ -57,7 +57,7 @@ pub view Help(on.close) {
           "Once it's full, you may cover one square between firings, to calm a dangerous seam or to bring in a missing color."
         </p>
         <p>
-          "Only cracks that go all the way round some glass break it off. A chain of matching numbers holds a panel together."
+          "Only cracks that go all the way round some glass break it off. One that goes partway costs nothing, and color can flow round its end. A chain of matching numbers holds a panel together."
         </p>
         <p>"On a keyboard, the arrows move over the panel, and Enter lays the scoop."</p>
       </section>
