@@ -15,7 +15,17 @@ A game of drafting crushed glass, melting it into a landscape, and knowing when 
 
 Undo takes back scoops as far as the choice of all three trays. A firing is final. So is a scoop that brings new trays, and the line under the panel says so while it's held. The scoop that fills the panel brings none, so it can be undone, as can a touch-up.
 
-There are six landscapes. Each sold panel hangs in your gallery, and can be saved as a PNG. The game and the gallery are kept in your browser. "How to play", on the page, has the prices and the keys.
+### Supplies
+
+Your sales fill a purse, which buys two supplies for the scoop that you're holding, from a tray or as a touch-up. **Stain** changes its color to any other that the order's trays can hold, and **flux** changes its number. You may use both. Once it's laid, it's ordinary glass.
+
+A panel's first supply costs $5, its second $10, its third $15, and so on, whichever kind each is. You pay when you lay the scoop, and can't choose more than the purse will pay for. Until then you can change your mind for nothing: choose the scoop's own color or number to remove a supply, or put the scoop down to remove both.
+
+Undo refunds what the scoop cost, and returns it as it was dealt. Scrapping a panel refunds nothing. Offers, stars and "Your best" go by the price alone, and a sale's card, its line in the gallery and its caption add what its supplies cost.
+
+### The gallery
+
+There are six landscapes. Each sold panel hangs in your gallery, and can be saved as a PNG. The game, the purse and the gallery are kept in your browser. "How to play", on the page, has the prices and the keys.
 
 ## Rules
 
@@ -24,6 +34,9 @@ These always hold:
 - Undo never takes you back to before trays or dice that you've seen.
 - You always have a move, and you can sell after any firing.
 - A saved game never gets ahead of your gallery: no earlier sale is missing or paid twice.
+- Your purse is exactly your sales less your supplies, and never below $0.
+- Every supply in a panel that you have, sold or not, is paid for once. No Undo, reload, second tab or failed save gives you one free, or charges you twice.
+- Treated glass cracks, blends and is priced exactly like dealt glass of that color and number. Supplies never change which trays are dealt, or what a seam's die rolls.
 
 These settle what SPEC.md leaves open:
 
@@ -32,6 +45,8 @@ These settle what SPEC.md leaves open:
 - The forecast shows only when the kiln can be fired, and has no line about falling when the offer is $0.
 - An older save that has spent all seven firings on an unfinished panel still opens, and can be sold.
 - Play goes on without storage, and the kiln fires under a notice when the game can't be saved. A reload then goes back to the last saved game, and loses any sale since then that couldn't be saved either.
+- Sales and games from before there were supplies count in full, as having used none.
+- The next supply's price counts those that you've chosen for the scoop in your hand.
 - A saved sale's price is taken on trust.
 - Two tabs share one game, but if both move within a few milliseconds, one move may be lost.
 
