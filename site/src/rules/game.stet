@@ -6,6 +6,7 @@ import ./kiln { Trial }
 import ./orders { Order }
 import ./panel { Firings, Glass, Panel, Scoop, max_expansion, max_firings }
 import ./price { Offer }
+import ./supplies
 
 pub const tray_count = 3
 const scoops_per_tray = 4
@@ -31,6 +32,8 @@ pub type Game {
   pub readonly offers: List<Int> = [],
   pub readonly last_trials: List<Trial> = [],
   pub readonly is_sold: Bool = false,
+  // How many stains and fluxes have gone into the panel, counting any that a touch-up has covered.
+  pub readonly supplies_used: Size = 0,
 }
   // The kiln never runs out while there's glass that it has yet to fire, which couldn't be sold.
   claim if @firings == max_firings { @trays.is_empty() and not @panel.has_unfired_glass() }
@@ -74,11 +77,34 @@ pub fn Game.brings_trays(self, pick: Pick) -> Bool {
   @trays.get(pick.tray)?.size == 1 and @panel.bare_count() > 1
 }
 
-// Laying a tray's first scoop drafts that tray, and the others are taken away.
-pub fn Game.lay(edit self, pick: Pick, square: Square) -> Bool {
+pub fn Game.supply_bill(self) -> Int { supplies.bill(@supplies_used) }
+
+// What it would add to the bill to lay one scoop as another.
+pub fn Game.treatment_cost(self, dealt: Scoop, treated: Scoop) -> Int {
+  supplies.bill(@supplies_used + supplies.needed(dealt, treated)) - @supply_bill()
+}
+
+pub fn Game.can_treat(self, pick: Pick, treated: Scoop, purse: Size) -> Bool {
+  dealt = @scoop_at(pick) else return false
+  (treated.pigment == dealt.pigment or orders.stock(@order).has(treated.pigment))
+    and @treatment_cost(dealt, treated) <= purse
+}
+
+// Laying a tray's first scoop drafts that tray, and the others are taken away. To use supplies,
+// pass the scoop as they've made it, and the dollars that there are to spend.
+pub fn Game.lay(
+  edit self,
+  pick: Pick,
+  square: Square,
+  treated: Scoop? = none,
+  purse: Size = 0,
+) -> Bool {
+  spec is_allowed = if treated is some(scoop) { old @can_treat(pick, scoop, purse) } else { true }
   claim result or identical(self, old self)
-  claim result == old @can_lay(pick, square) and not (result and old @is_sold)
-  claim if result { @panel.squares[square]?.scoop == old @scoop_at(pick) }
+  claim result == (old @can_lay(pick, square) and is_allowed) and not (result and old @is_sold)
+  claim if result {
+    @panel.squares[square]?.scoop == if treated is none { old @scoop_at(pick) } else { treated }
+  }
 
   // New glass has only its own color, so none comes from what it covers or from across a crack.
   claim if result and @panel.squares[square] is some(glass) {
@@ -105,11 +131,21 @@ pub fn Game.lay(edit self, pick: Pick, square: Square) -> Bool {
   }
 
   claim @panel.cracks == old @panel.cracks
-  claim identical(self, Game { ..old self, panel: @panel, trays: @trays, open_tray: @open_tray })
+  claim identical(self, Game {
+    ..old self,
+    panel: @panel,
+    trays: @trays,
+    open_tray: @open_tray,
+    supplies_used: @supplies_used,
+  })
 
   if not @can_lay(pick, square) { return false }
+  if treated is some(scoop) and not @can_treat(pick, scoop, purse) { return false }
   var tray = copy @trays[pick.tray]
-  @panel.squares[square] = Glass(tray.remove(pick.position))
+  dealt = tray.remove(pick.position)
+  laid = treated else dealt
+  @panel.squares[square] = Glass(laid)
+  @supplies_used += supplies.needed(dealt, laid)
 
   if tray.is_empty() {
     @open_tray = none
@@ -209,13 +245,30 @@ pub fn Game.offer(self) -> Offer {
   price.appraise(@panel, @order.target())
 }
 
-pub data Sale is Json { order: Order, panel: Panel, firings: Firings, dollars: Int }
+pub data Sale is Json {
+  order: Order,
+  panel: Panel,
+  firings: Firings,
+  dollars: Int,
+  supplies_used: Size = 0,
+}
+
+pub fn Sale.supply_bill(self) -> Int { supplies.bill(@supplies_used) }
+
+// This is negative for a loss.
+pub fn Sale.profit(self) -> Int { @dollars - @supply_bill() }
 
 pub fn Game.sale(self) -> Sale {
   claim result.order == @order and result.panel == @panel and result.firings == @firings
   claim result.dollars == @offer().dollars
 
-  Sale { order: @order, panel: @panel, firings: @firings, dollars: @offer().dollars }
+  Sale {
+    order: @order,
+    panel: @panel,
+    firings: @firings,
+    dollars: @offer().dollars,
+    supplies_used: @supplies_used,
+  }
 }
 
 pub fn Game.sell(edit self) -> Sale? {
@@ -270,5 +323,6 @@ pub fn Game.from_sale(sale: Sale, seed: Int) -> Game? {
     trays: [],
     firings: sale.firings,
     is_sold: true,
+    supplies_used: sale.supplies_used,
   }
 }

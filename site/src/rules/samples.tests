@@ -1,5 +1,7 @@
-// Panels for the tests to share.
+// Panels and games for the tests to share.
+import json
 import ./color { Pigment }
+import ./game { Game }
 import ./grid { Square, square_count }
 import ./landscape { Target }
 import ./panel { Glass, Panel, Scoop, Tints, layer_count }
@@ -41,4 +43,12 @@ pub fn tints_at(panel: Panel, square: Square) -> Tints {
 pub fn cracked(take panel: Panel, pairs: [(Square, Square)]) -> Panel {
   for (a, b) in pairs { panel.cracks[grid.seam_between(a, b)] = true }
   panel
+}
+
+// A bare Sunset Lake, whose left tray holds rose 1, teal 1, rose 6 and teal 5.
+pub fn bench_game() -> Game {
+  var trays = copy Game(:lake, 77).trays
+  trays[0] = ["rose1", "teal1", "rose6", "teal5"].map(word => scoop_of(word))
+  text = json.fill(`{"order": "lake", "seed": 77, "trays": ?}`, trays)
+  json.try_decode<Game>(text) else panic("that isn't a game")
 }
