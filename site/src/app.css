@@ -14,10 +14,12 @@ h1 { color: var(--gold); font-size: 1.75rem; text-shadow: 0 0 22px rgb(255 130 4
 
 .tagline { color: var(--muted-foreground); font: italic 1rem var(--font-heading) }
 
-nav { display: flex; align-items: center; gap: 0; margin-inline-start: auto }
+nav { display: flex; align-items: center; gap: 0 }
 nav button { padding-inline: 0.6rem }
 
-#earned { margin-inline-end: 0.6rem; color: var(--gold); white-space: nowrap }
+.money { display: flex; gap: 0.9rem; margin-inline-start: auto; color: var(--gold); white-space: nowrap }
+
+#purse { font-weight: 700 }
 
 main { display: grid; grid-template-columns: minmax(0, 1fr) var(--aside-width); gap: 1.25rem }
 
@@ -31,8 +33,10 @@ aside { gap: 0.75rem }
 
 @media (max-width: 900px) {
   .studio { max-width: var(--bench-width); padding-inline: 0.6rem }
-  header { gap: 0 }
-  h1 { font-size: 1.3rem }
-  nav span, #earned { display: none }
+  header { display: grid; grid-template-columns: 1fr auto; gap: 0; padding-block: 0.4rem }
+  h1 { font-size: 1.3rem; line-height: 1.2 }
+  .money { grid-row: 2; gap: 0.6rem; margin: 0; font-size: 0.8rem }
+  nav { grid-area: 1 / 2 / span 2 }
+  nav span { display: none }
   main { grid-template-columns: minmax(0, 1fr); gap: 0.75rem }
 }

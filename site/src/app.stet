@@ -62,8 +62,11 @@ view Masthead() {
   <header>
     <h1>"One More Firing"</h1>
     <p class="tagline">"Melt glass into a landscape, and sell it before it cracks."</p>
-    <nav>
+    <div class="money">
       <p id="earned">"${ledger.earned.with_commas()} earned"</p>
+      <p id="purse">"${studio.to_spend.with_commas()} to spend"</p>
+    </div>
+    <nav>
       <Opener label="Orders" name={:order_book}><Icon name={icons.scroll_text}/></Opener>
       <Opener label="Gallery" name={:gallery}><Icon name={icons.images}/></Opener>
       <Opener label="How to play" name={:help}><Icon name={icons.book_open}/></Opener>

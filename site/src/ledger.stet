@@ -19,6 +19,8 @@ pub live newest_first =
 
 pub live earned = @newest_first.sum(sale => sale.dollars)
 
+pub live profits = Map.of(@entries.all.map((key, entry) => (key, entry.sale.profit())), it => it)
+
 // A sale is filed under its game's seed, so two tabs can't both be paid for one panel.
 pub fn record(seed: Int, sale: Sale) {
   _ = @unfiled.get_or_insert("{seed}", Entry { sale, sold_at: Clock.now() })

@@ -1,11 +1,13 @@
 // Steps that the page's tests share.
 import json
 import test_tabs { BrowserTab, TestColor, css, open_tab }
-import ./rules/game { Game }
+import time
+import ./ledger { Entry }
+import ./rules/game { Game, Sale }
 import ./rules/orders { Order }
 import ./rules/panel { Panel }
 import ./rules/players
-import ./rules/samples { panel_of }
+import ./rules/samples { bench_game, panel_of }
 
 // A game with this glass already laid.
 pub fn game_with(panel: Panel, seed: Int = 1, order: Order = :lake) -> Game {
@@ -18,6 +20,20 @@ pub fn open_game(game: Game) -> BrowserTab {
   tab.store(:unsent, "game", json.encode(game))
   tab
 }
+
+// Opens a game in a browser that has one earlier sale, with no supplies in it.
+pub fn open_bench(earned: Int = 55, game: Game = bench_game()) -> BrowserTab {
+  var earlier = rose_row()
+  expect earlier.fire()
+  sale = Sale { ..earlier.sale(), dollars: earned }
+  sold_at = time.parse("2027-01-01T00:00:00Z") else panic("that isn't a time")
+  tab = open_tab("/")
+  tab.store_file("sales/{earlier.seed}", json.encode(Entry { sale, sold_at }).bytes)
+  tab.store(:unsent, "game", json.encode(game))
+  tab
+}
+
+pub fn money(tab: BrowserTab) -> List<Text> { tab.texts(css("#earned, #purse")) }
 
 // A row of rose across the sky, whose squares have likenesses of 93, 92, 94, 94, 92 and 94. With
 // this seed, B1–C1 rolls 2 and then 0, and E1–F1 rolls 1 and then 2.

@@ -10,6 +10,7 @@ import ./rules/grid { Square }
 import ./rules/orders { Order }
 import ./rules/panel { Glass, Panel }
 import ./rules/price
+import ./rules/purse { Bill }
 import ./sound
 
 var first_game = fresh_game(:lake)
@@ -17,7 +18,13 @@ var first_game = fresh_game(:lake)
 // The gallery is saved apart from the game, and may fall behind. So the sales that it may lack go
 // in the same write as the game, which then can't come back without them. A plain Game, as earlier
 // versions of the page saved it, reads as a Save with no such sales.
-data Save is Json { game: Flat<Game>, unfiled_sales: Map<Text, ledger.Entry> = Map() }
+data Save is Json {
+  game: Flat<Game>,
+  unfiled_sales: Map<Text, ledger.Entry> = Map(),
+  // A panel's bill is added in the write that replaces its game, so one or the other is always
+  // kept.
+  scrapped: List<Bill> = [],
+}
 
 // A browser that's killed can lose a minute of saves from any area but this one.
 live saved = storage.slot<Save?>("game", none, area: :unsent, on.outside_change: forget_moves())
@@ -37,6 +44,12 @@ fn settled(game: Game) -> Game {
   sale = ledger.sale_of(game.seed) else return game
   Game.from_sale(sale, game.seed) else game
 }
+
+live scrapped = @saved.value?.scrapped else []
+live balance = purse.balance(ledger.profits, @scrapped, @latest)
+
+// The balance can be negative while the gallery is loading.
+pub live to_spend: Size = max(@balance, 0)
 
 // A firing is saved before it's shown, so a reload can't dodge it. Until it has played out, the
 // page shows the game as it was, and takes no moves.
@@ -134,13 +147,17 @@ pub fn start(order: Order) {
   playback.skip_to_end()
   forget_moves()
   @shows_numbers = true
-  move_to(fresh_game(order))
+  move_to(fresh_game(order), bills: purse.after_leaving(@scrapped, @latest))
 }
 
 // An open tray's next scoop is picked up for the player, which saves a click.
-fn move_to(take next: Game) {
+fn move_to(take next: Game, take bills: List<Bill>? = none) {
   @held = next.open_tray.map(tray => Pick { tray, position: 0 })
-  @saved.set(Save { game: Flat(next), unfiled_sales: ledger.unfiled })
+  @saved.set(Save {
+    game: Flat(next),
+    unfiled_sales: ledger.unfiled,
+    scrapped: bills else @scrapped,
+  })
 }
 
 // Forgets the moves that led here, so that Undo can't go back past this point.

@@ -1,7 +1,7 @@
 // Panels and games for the tests to share.
 import json
 import ./color { Pigment }
-import ./game { Game }
+import ./game { Game, Pick }
 import ./grid { Square, square_count }
 import ./landscape { Target }
 import ./panel { Glass, Panel, Scoop, Tints, layer_count }
@@ -51,4 +51,14 @@ pub fn bench_game() -> Game {
   trays[0] = ["rose1", "teal1", "rose6", "teal5"].map(word => scoop_of(word))
   text = json.fill(`{"order": "lake", "seed": 77, "trays": ?}`, trays)
   json.try_decode<Game>(text) else panic("that isn't a game")
+}
+
+// That game, with its left tray laid as four of rose 1, for $50.
+pub fn treated_game() -> Game {
+  var game = bench_game()
+  for square in 0..4 {
+    expect game.lay(Pick { tray: 0, position: 0 }, square, treated: scoop_of("rose1"), purse: 55)
+  }
+
+  game
 }

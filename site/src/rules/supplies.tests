@@ -1,5 +1,4 @@
 import json
-import ./color { Pigment }
 import ./game { Game, Pick, Sale }
 import ./grid { square_count }
 import ./orders { Order }

@@ -30,9 +30,16 @@ pub view OrderBook(on.close) {
 }
 
 fn confirm_scrapping() -> Bool {
+  bill = studio.current.supply_bill()
+  loss = if bill > 0 {
+    " The ${bill.with_commas()} that you spent on its supplies will be lost."
+  } else {
+    ""
+  }
+
   await dialog.confirm(
     "Scrap the panel that you're working on?",
-    detail: "It won't be sold, or kept in your gallery.",
+    detail: "It won't be sold, or kept in your gallery.{loss}",
     accept: "Scrap it",
     decline: "Keep working",
     is_destructive: true,

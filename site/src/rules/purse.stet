@@ -1,0 +1,29 @@
+// What the player has to spend. It's never saved, but is worked out from the panels themselves, so
+// no save can have a panel's supplies without their cost.
+import json { Json }
+import ./game { Game }
+
+// What one panel's supplies cost. A panel is known by its game's seed.
+pub data Bill is Json { seed: Int, dollars: Int }
+
+// Each sale's price less its supplies, under its game's seed.
+pub type Profits = Map<Text, Int>
+
+fn bill_for(game: Game) -> Bill { Bill { seed: game.seed, dollars: game.supply_bill() } }
+
+// A panel that's been sold has paid out of its profit, even if another tab has scrapped it.
+fn charge(bill: Bill, profits: Profits) -> Int {
+  if profits.has("{bill.seed}") { 0 } else { bill.dollars }
+}
+
+// The sales, less the supplies of every panel: sold, scrapped or on the bench.
+pub fn balance(profits: Profits, scrapped: [Bill], game: Game) -> Int {
+  profits.values().sum()
+    - scrapped.sum(bill => charge(bill, profits))
+    - charge(bill_for(game), profits)
+}
+
+// The bills of the scrapped panels, once this game has left the bench.
+pub fn after_leaving(scrapped: [Bill], game: Game) -> List<Bill> {
+  if game.is_sold or game.supplies_used == 0 { scrapped } else { scrapped + [bill_for(game)] }
+}
