@@ -1,6 +1,6 @@
-/* The bench is as wide as it can be while the panel and its trays both fit the window's height. */
+/* The bench is as wide as it can be while the panel, the trays and the supplies all fit the window's height. */
 .studio {
-  --bench-width: clamp(36rem, (100dvh - 15.2rem) * 1.5, 64rem);
+  --bench-width: clamp(36rem, (100dvh - 20.6rem) * 1.5, 64rem);
   --aside-width: 20rem;
   max-width: calc(var(--bench-width) + var(--aside-width) + 3.25rem);
   margin-inline: auto;
@@ -8,16 +8,17 @@
   background: none;
 }
 
-header { display: flex; align-items: center; gap: 1rem; min-height: 3.75rem }
+header { container-type: inline-size; display: flex; align-items: center; gap: 1rem; min-height: 3.75rem }
 
 h1 { color: var(--gold); font-size: 1.75rem; text-shadow: 0 0 22px rgb(255 130 40 / 0.55); white-space: nowrap }
 
-.tagline { color: var(--muted-foreground); font: italic 1rem var(--font-heading) }
+.tagline { color: var(--muted-foreground); font: italic 0.9rem / 1.2 var(--font-heading) }
 
 nav { display: flex; align-items: center; gap: 0 }
 nav button { padding-inline: 0.6rem }
 
-.money { display: flex; gap: 0.9rem; margin-inline-start: auto; color: var(--gold); white-space: nowrap }
+.money { display: flex; gap: 0.9rem; margin-inline-start: auto; color: var(--gold) }
+.money p { white-space: nowrap }
 
 #purse { font-weight: 700 }
 
@@ -27,7 +28,7 @@ main { display: grid; grid-template-columns: minmax(0, 1fr) var(--aside-width); 
 .bench { gap: 0.3rem }
 aside { gap: 0.75rem }
 
-@media (max-width: 1150px) {
+@container (max-width: 64rem) {
   .tagline { display: none }
 }
 

@@ -15,6 +15,7 @@ import ./views/order_book { OrderBook }
 import ./views/order_card { OrderCard }
 import ./views/prompt { Prompt }
 import ./views/sold_card { SoldCard }
+import ./views/supply_shelf { SupplyShelf }
 import ./views/trays { DraggedScoop, Trays }
 
 // Whatever is pressed, the gallery and the earnings get only what a game's own sale gave, or what
@@ -40,7 +41,14 @@ view Page() {
   >
     <Masthead/>
     <main>
-      <div class="bench"><Board/><Prompt/><Trays/></div>
+      <div class="bench">
+        <Board/>
+        <Prompt/>
+        if not studio.current.trays.is_empty() {
+          <Trays/>
+          <SupplyShelf/>
+        }
+      </div>
       <aside>
         <OrderCard/>
         if studio.current.is_sold { <SoldCard/> } else { <KilnCard/> }

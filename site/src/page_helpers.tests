@@ -56,6 +56,16 @@ pub fn lay(tab: BrowserTab, from: Int, to: Int) {
   }
 }
 
+// Lays the bench's left tray on these squares as rose 1, which costs $0, $5, $10 and then $35.
+pub fn play_bench(tab: BrowserTab, from: Int, to: Int) {
+  supplies: List<List<Text>> = [[], ["Stain rose"], ["Flux 1"], ["Stain rose", "Flux 1"]]
+  for square in from..to {
+    if square == from { tab.click(css("#scoop-0-0")) }
+    for supply in supplies[square] { tab.click(supply) }
+    tab.click(css("#square-{square}"))
+  }
+}
+
 pub fn fire(tab: BrowserTab) {
   tab.click(css("#fire"))
   tab.click("Skip")

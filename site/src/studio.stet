@@ -8,9 +8,10 @@ import ./playback
 import ./rules/game { Game, Pick }
 import ./rules/grid { Square }
 import ./rules/orders { Order }
-import ./rules/panel { Glass, Panel }
+import ./rules/panel { Glass, Panel, Scoop }
 import ./rules/price
 import ./rules/purse { Bill }
+import ./rules/supplies
 import ./sound
 
 var first_game = fresh_game(:lake)
@@ -59,13 +60,22 @@ pub live current = playback.firing?.before else @latest
 pub var held: Pick? = none
 pub var aimed_at: Square? = none
 
+// What the supplies that have been chosen make of the held scoop. Nothing is paid until it's laid.
+var treated: Scoop? = none
+
 // The numbers are put away after a firing, so that the picture can be seen.
 pub var shows_numbers = true
 
 var history = undo.History<Game>.new()
 
 pub live can_undo = @history.can_undo()
-pub live held_scoop = if @held is some(pick) { @current.scoop_at(pick) } else { none }
+
+live held_as_dealt = if @held is some(pick) { @current.scoop_at(pick) } else { none }
+
+// Another tab's sale at a loss can leave too little for the supplies that were chosen.
+pub live held_scoop = if @treated is some(scoop) and can_treat(scoop) { scoop } else { @held_as_dealt }
+pub live supplies_chosen = @held_as_dealt.map(dealt => supplies.needed(dealt, @held_scoop else dealt)) else 0
+pub live held_cost = @current.cost_of_more(@supplies_chosen)
 
 // Taking back a scoop that brought new trays would let the player draft with those in mind.
 pub live is_held_final = @held is some(pick) and @current.brings_trays(pick)
@@ -88,11 +98,24 @@ pub fn toggle_numbers() { @shows_numbers = not @shows_numbers }
 
 pub fn pick_up(pick: Pick) {
   if playback.is_playing { return }
-  @held = pick
+  if @held != pick { hold(pick) }
   @shows_numbers = true
 }
 
-pub fn put_down() { @held = none }
+pub fn put_down() { hold(none) }
+
+fn hold(pick: Pick?) {
+  @held = pick
+  @treated = none
+}
+
+pub fn can_treat(scoop: Scoop) -> Bool {
+  @held is some(pick) and @current.can_treat(pick, scoop, @to_spend)
+}
+
+pub fn treat(scoop: Scoop) {
+  if can_treat(scoop) { @treated = scoop }
+}
 
 pub fn aim_at(square: Square?) { @aimed_at = square }
 
@@ -101,7 +124,7 @@ pub fn can_lay_on(square: Square) -> Bool { @held is some(pick) and @current.can
 pub fn lay(square: Square) {
   pick = @held else return
   var next = copy @current
-  if not next.lay(pick, square) { return }
+  if not next.lay(pick, square, treated: @held_scoop, purse: @to_spend) { return }
   sound.pour()
   if @is_held_final { forget_moves() } else { @history.record(@current) }
   move_to(next)
@@ -152,7 +175,7 @@ pub fn start(order: Order) {
 
 // An open tray's next scoop is picked up for the player, which saves a click.
 fn move_to(take next: Game, take bills: List<Bill>? = none) {
-  @held = next.open_tray.map(tray => Pick { tray, position: 0 })
+  hold(next.open_tray.map(tray => Pick { tray, position: 0 }))
   @saved.set(Save {
     game: Flat(next),
     unfiled_sales: ledger.unfiled,
@@ -163,5 +186,5 @@ fn move_to(take next: Game, take bills: List<Bill>? = none) {
 // Forgets the moves that led here, so that Undo can't go back past this point.
 fn forget_moves() {
   @history.clear()
-  @held = none
+  put_down()
 }

@@ -79,15 +79,15 @@ pub fn Game.brings_trays(self, pick: Pick) -> Bool {
 
 pub fn Game.supply_bill(self) -> Int { supplies.bill(@supplies_used) }
 
-// What it would add to the bill to lay one scoop as another.
-pub fn Game.treatment_cost(self, dealt: Scoop, treated: Scoop) -> Int {
-  supplies.bill(@supplies_used + supplies.needed(dealt, treated)) - @supply_bill()
+// What this many more supplies would add to the bill.
+pub fn Game.cost_of_more(self, count: Size) -> Int {
+  supplies.bill(@supplies_used + count) - @supply_bill()
 }
 
 pub fn Game.can_treat(self, pick: Pick, treated: Scoop, purse: Size) -> Bool {
   dealt = @scoop_at(pick) else return false
   (treated.pigment == dealt.pigment or orders.stock(@order).has(treated.pigment))
-    and @treatment_cost(dealt, treated) <= purse
+    and @cost_of_more(supplies.needed(dealt, treated)) <= purse
 }
 
 // Laying a tray's first scoop drafts that tray, and the others are taken away. To use supplies,

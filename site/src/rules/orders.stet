@@ -31,6 +31,11 @@ pub table stock(order: Order) -> List<Pigment> {
   :aurora     => [:ink, :ink, :ink, :plum, :teal, :fern, :fern, :cobalt, :cobalt, :snow, :snow]
 }
 
+// Each color that an order's trays can hold, once.
+pub fn pigments(order: Order) -> List<Pigment> {
+  Pigment.all.filter(pigment => stock(order).has(pigment))
+}
+
 pub fn Order.landscape(self) -> Landscape {
   match self {
     :lake => scenery.sunset_lake()

@@ -7,16 +7,17 @@ import ../rules/shapes { square_size }
 
 // A heap of grains, with its expansion number on top.
 pub view ScoopHeap(scoop: Scoop) {
-  <span class="heap">
-    <canvas
-      key={scoop.pigment.name}
-      width="160"
-      height="160"
-      aria-hidden="true"
-      on.mount={paint(element, scoop.pigment)}
-    ></canvas>
-    <b>"{scoop.expansion}"</b>
-  </span>
+  <span class="heap"><Heap pigment={scoop.pigment}/><b>"{scoop.expansion}"</b></span>
+}
+
+pub view Heap(pigment: Pigment) {
+  <canvas
+    key={pigment.name}
+    width="160"
+    height="160"
+    aria-hidden="true"
+    on.mount={paint(element, pigment)}
+  ></canvas>
 }
 
 fn paint(canvas: HTMLCanvasElement, pigment: Pigment) {

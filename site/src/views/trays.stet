@@ -19,7 +19,7 @@ pub view Trays() {
         aria-label="Tray {tray + 1}"
       >
         for position, scoop in scoops key position {
-          <ScoopButton scoop={scoop} pick={Pick { tray, position }}/>
+          <ScoopButton dealt={scoop} pick={Pick { tray, position }}/>
         }
       </div>
     }
@@ -40,11 +40,13 @@ pub view DraggedScoop() {
 
 // The empty on.pointermove makes the button hold on to the pointer. The page hears the moves and
 // the drop, so that a drag ends even if its button has gone.
-view ScoopButton(scoop: Scoop, pick: Pick) {
+view ScoopButton(dealt: Scoop, pick: Pick) {
+  live scoop = if studio.held == pick and studio.held_scoop is some(held) { held } else { dealt }
+
   <button
     id="scoop-{pick.tray}-{pick.position}"
     class="plain scoop"
-    aria-label={scoop.name()}
+    aria-label={@scoop.name()}
     aria-pressed={studio.held == pick}
     on.pointerdown={dragging.begin(pick, event)}
     on.pointermove={}
@@ -55,7 +57,7 @@ view ScoopButton(scoop: Scoop, pick: Pick) {
       if is_from_keyboard { keys.focus_board() }
     }
   >
-    <ScoopHeap scoop={scoop}/>
-    {scoop.pigment.name}
+    <ScoopHeap scoop={@scoop}/>
+    {@scoop.pigment.name}
   </button>
 }
