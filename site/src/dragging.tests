@@ -1,4 +1,5 @@
 import test_tabs { BrowserTab, css, open_tab }
+import ./page_helpers { money, open_bench }
 
 with test_tabs
 
@@ -23,6 +24,30 @@ test "a scoop that's dropped beside the panel isn't laid" {
   tab = open_tab("/")
   drag(tab, "plum 3", "#square-6", x: -8.0)
   expect tab.texts(css("#laid")) == ["0 of 24"] and tab.count(css(".dragged")) == 0
+}
+
+test "dragging the held scoop keeps its supplies, and dragging another drops them" {
+  tab = open_bench()
+  for target in [css("#scoop-0-3"), "Stain ink", "Flux 2"] { tab.click(target) }
+  drag(tab, css("#scoop-0-3"), "#square-6", x: -8.0)
+  drag(tab, css("#scoop-0-3"), "#square-0")
+  expect tab.name_of(css("#square-0")) == "A1: ink 2"
+  tab.click("Stain plum")
+  drag(tab, css("#scoop-0-1"), "#square-1")
+  expect tab.name_of(css("#square-1")) == "B1: teal 1" and money(tab)[1] == "$40 to spend"
+}
+
+test "on a phone, a scoop can be treated by taps and dragged by a finger" {
+  tab = open_bench()
+  tab.resize(390, 800)
+  for target in [css("#scoop-0-3"), "Stain ink", "Flux 2"] { tab.tap(target) }
+  tab.finger_down(css("#scoop-0-3"), 20.0, 20.0)
+  tab.finger_move(css("#prompt"), 20.0, 5.0)
+  expect tab.texts(css(".dragged")) == ["2"]
+  tab.finger_move(css("#square-7"), 20.0, 20.0)
+  tab.finger_up()
+  expect tab.name_of(css("#square-7")) == "B2: ink 2"
+  expect money(tab) == ["$55 earned", "$40 to spend"]
 }
 
 test "a finger's drag that's interrupted lays nothing, and taps still work" {

@@ -2,14 +2,18 @@
 import widgets/shortcuts { Command }
 import ./rules/game { Pick }
 import ./rules/grid { Side, Square }
+import ./rules/orders
+import ./rules/panel { Scoop, max_expansion }
 import ./studio
 
-pub type Shortcut = tray(Size) | put_down | fire | undo | numbers
+pub type Shortcut = tray(Size) | stain | flux | put_down | fire | undo | numbers
 
 pub const commands: List<Command<Shortcut>> = [
   Command { id: :tray(0), label: "Next scoop on the left tray", keys: "1" },
   Command { id: :tray(1), label: "Next scoop on the middle tray", keys: "2" },
   Command { id: :tray(2), label: "Next scoop on the right tray", keys: "3" },
+  Command { id: :stain, label: "Stain it the next color", keys: "s" },
+  Command { id: :flux, label: "Flux it to the next number", keys: "x" },
   Command { id: :put_down, label: "Put the scoop down", keys: "escape" },
   Command { id: :fire, label: "Fire the kiln", keys: "f" },
   Command { id: :undo, label: "Undo", keys: "mod+z" },
@@ -25,6 +29,8 @@ pub fn press(event: KeyEvent) {
   shortcut = @listener.press(event, commands) else return
   match shortcut {
     :tray(tray) => pick_next(tray)
+    :stain => stain_next()
+    :flux => flux_next()
     :put_down => studio.put_down()
     // A key that's held down mustn't use up the firings.
     :fire => if not event.repeat { studio.fire() }
@@ -44,6 +50,18 @@ fn pick_next(tray: Size) {
 
   studio.pick_up(Pick { tray, position })
   focus_board()
+}
+
+fn stain_next() {
+  scoop = studio.held_scoop else return
+  pigments = orders.pigments(studio.current.order)
+  next = pigments.find(scoop.pigment).map(at => (at + 1) % pigments.size) else 0
+  studio.treat(Scoop { ..scoop, pigment: pigments[next] })
+}
+
+fn flux_next() {
+  scoop = studio.held_scoop else return
+  studio.treat(Scoop { ..scoop, expansion: scoop.expansion % max_expansion + 1 })
 }
 
 pub fn focus_board() { Window.focus("square-{@cursor}") }

@@ -1,5 +1,5 @@
 import test_tabs { css, open_tab }
-import ./page_helpers { open_game, rose_row }
+import ./page_helpers { money, open_bench, open_game, rose_row }
 
 with test_tabs
 
@@ -15,6 +15,31 @@ test "a tray can be drafted, laid and fired with the keyboard alone" {
     == ["B1: teal 1", "B3: plum 3", "A3: teal 1"]
   tab.press("f")
   expect tab.count(css(".die")) == 2
+}
+
+test "S and X step through the stains and the fluxes, as far as the purse allows" {
+  set_time_limit(120s)
+  tab = open_bench(earned: 19)
+  for key in ["s", "1", "s", "x", "x"] { tab.press(key) }
+  expect tab.name_of(css("#scoop-0-0")) == "plum 3"
+
+  // Round to rose again, which takes the stain off.
+  for key in ["s", "s", "s", "s", "s", "enter", "right"] { tab.press(key) }
+  expect tab.name_of(css("#square-0")) == "A1: rose 3" and tab.texts(css(".risk")) == ["20%"]
+  for key in ["x", "x", "s"] { tab.press(key) }
+  expect tab.count(css(".risk")) == 0
+  tab.press("enter")
+  expect tab.name_of(css("#square-1")) == "B1: teal 3" and money(tab)[1] == "$4 to spend"
+}
+
+test "a supply's button can be pressed with a key, which leads back to the panel" {
+  tab = open_bench()
+  tab.press("1")
+  tab.press_in("Stain ink", "space")
+  tab.press_in("Flux 4", "enter")
+  expect tab.texts(css("#laid")) == ["0 of 24"]
+  tab.press("enter")
+  expect tab.name_of(css("#square-0")) == "A1: ink 4"
 }
 
 test "Escape puts a scoop down, and a tray that's gone has nothing to pick" {

@@ -15,8 +15,8 @@ p { display: flex; flex: 1 0 100%; flex-wrap: wrap; align-content: start; gap: 0
 #shortage { color: var(--ember) }
 
 .stains, .fluxes { display: flex; align-items: center; gap: 2px; min-width: 0 }
-.stains { flex: 8 1 0 }
-.fluxes { flex: 6 1 0 }
+.stains { flex: 5 1 0 }
+.fluxes { flex: 4 1 0 }
 
 h3 { flex: none; margin-inline-end: 0.25rem; font-family: inherit }
 
