@@ -12,7 +12,7 @@ import ./rules/game { Game, Sale }
 import ./rules/grid { seam_count }
 import ./rules/landscape
 import ./rules/orders { Order }
-import ./rules/panel { Glass }
+import ./rules/panel { Glass, Panel }
 import ./rules/samples { cracked, panel_of, scoop_of }
 import ./rules/shapes { Point }
 
@@ -155,11 +155,29 @@ test "the rose row's caption is Sunset Lake, with 2 firings, 1 crack and $52" {
     Sale { ..alike, firings: 1 },
     Sale { ..alike, panel: cracked(panel, [(1, 2)]) },
     Sale { ..alike, dollars: 55 },
+    Sale { ..alike, supplies_used: 4 },
   ] {
     other = picture_in_gallery(tab, sale)
     expect (caption_in(other, 0, 600) == title) == (sale.order == :lake)
     expect (caption_in(other, 600, 1640) == story) == (sale.order != :lake)
   }
+}
+
+test "the longest caption stays clear of every title" {
+  set_time_limit(120s)
+  order = each(Order.all)
+  tab = open_game(rose_row())
+  fire(tab)
+  for target in ["Sell", "Gallery"] { tab.click(target) }
+  panel = Panel { cracks: [true; seam_count] }
+  picture =
+    picture_in_gallery(tab, Sale { order, panel, firings: 7, dollars: 600, supplies_used: 60 })
+  is_inked = List.filled_by(picture.width, x => {
+    List.filled_by(100, down => picture.color_at(x, 1100 + down)).any(color => color.red > 60)
+  })
+
+  expect is_inked[70..555].has(true) and is_inked[595..1570].has(true)
+  expect not is_inked[555..595].has(true)
 }
 
 // C2 is rose and has cracked all round, and the rest is of another pigment.

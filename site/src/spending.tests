@@ -1,6 +1,6 @@
 // The purse, and what it remembers.
 import test_tabs { css, open_tab }
-import ./page_helpers { fire, money, open_bench, open_game, rose_row }
+import ./page_helpers { fire, lay, money, open_bench, open_game, rose_row }
 import ./rules/samples { treated_game }
 
 with test_tabs
@@ -10,8 +10,40 @@ test "a sale fills the purse, and the panel on the bench is charged to it" {
   expect money(tab) == ["$0 earned", "$0 to spend"]
   fire(tab)
   tab.click("Sell")
-  expect money(tab) == ["$55 earned", "$55 to spend"]
+  expect money(tab) == ["$55 earned", "$55 to spend"] and tab.count(css("#outcome")) == 0
   expect money(open_bench(game: treated_game())) == ["$55 earned", "$5 to spend"]
+}
+
+test "a sale gives its supplies and its loss, and the next order starts again at $5" {
+  set_time_limit(120s)
+  tab = open_bench(game: treated_game())
+  fire(tab)
+  expect tab.is_visible("No seam needed a roll in the last firing.")
+  expect tab.texts(css("#offer")) == ["$37"]
+  tab.click("Sell")
+  expect money(tab) == ["$92 earned", "$42 to spend"] and tab.count(css(".tray")) == 0
+  expect tab.texts(css("#paid, #outcome span")) == ["$37", "Supplies $50", "Loss $13"]
+  tab.click("Gallery")
+  expect tab.texts(css(".story"))
+    == ["1 firing, 0 cracks, sold for $37, supplies $50", "1 firing, 0 cracks, sold for $55"]
+  for target in ["Close", "Next order"] { tab.click(target) }
+  expect tab.texts(css("#purse, #next-price")) == ["$42 to spend", "Next supply: $5"]
+}
+
+test "a sale gives its profit, and the order's best goes by the price alone" {
+  set_time_limit(120s)
+  tab = open_bench(earned: 5)
+  lay(tab, 0, 1)
+  for target in ["Stain rose", css("#square-1"), css("#square-12"), css("#square-23")] {
+    tab.click(target)
+  }
+
+  fire(tab)
+  tab.click("Sell")
+  expect tab.texts(css("#paid, #outcome span")) == ["$18", "Supplies $5", "Profit $13"]
+  expect money(tab) == ["$23 earned", "$18 to spend"]
+  tab.click("Orders")
+  expect tab.texts(css(".best"))[0] == "Your best: $18"
 }
 
 test "scrapping a panel refunds nothing, and the question says how much will be lost" {
@@ -22,15 +54,25 @@ test "scrapping a panel refunds nothing, and the question says how much will be 
   tab.click("Scrap it")
   expect money(tab) == ["$55 earned", "$5 to spend"]
   tab.reload()
-  expect money(tab) == ["$55 earned", "$5 to spend"] and money(open_tab("/")) == money(tab)
-
-  for target in [css("#scoop-0-0"), css("#square-0"), "Orders", "Start Poppy Field"] {
-    tab.click(target)
+  second = open_tab("/")
+  for it in [tab, second] {
+    expect money(it) + it.texts(css("#next-price"))
+      == ["$55 earned", "$5 to spend", "Next supply: $5"]
   }
 
+  second.click(css("#scoop-0-0"))
+  second.press("x")
+  second.click(css("#square-0"))
+  for it in [tab, second] { expect money(it) == ["$55 earned", "$0 to spend"] }
+
+  for target in ["Orders", "Start Poppy Field", "Scrap it"] { tab.click(target) }
+  for it in [tab, second] { expect money(it) == ["$55 earned", "$0 to spend"] }
+}
+
+test "the question doesn't speak of supplies if the panel has none" {
+  tab = open_game(rose_row())
+  for target in ["Orders", "Start Red Mesa"] { tab.click(target) }
   expect not tab.has_text(css("dialog.confirm"), "supplies")
-  tab.click("Scrap it")
-  expect money(tab) == ["$55 earned", "$5 to spend"]
 }
 
 // The page saved these before it had supplies: a game, and then two sales.

@@ -10,10 +10,20 @@ const picture_height = 1000
 const border = 70
 const caption_height = 80
 
+// The caption's two ends are narrowed to these widths if need be, so they can't meet in any font.
+const title_width = 480
+const story_width = picture_width - title_width - 50
+
 pub fn story(sale: Sale) -> Text {
   firings = sale.firings.with_noun("firing", "firings")
   cracks = sale.panel.crack_count().with_noun("crack", "cracks")
-  "{firings}, {cracks}, sold for ${sale.dollars}"
+  supplies = if sale.supplies_used > 0 {
+    ", supplies ${sale.supply_bill().with_commas()}"
+  } else {
+    ""
+  }
+
+  "{firings}, {cracks}, sold for ${sale.dollars}{supplies}"
 }
 
 pub fn download(sale: Sale) {
@@ -61,5 +71,11 @@ type Side = left | right
 fn write(pen: OffscreenCanvasRenderingContext2D, text: Str, side: Side) {
   baseline = border + picture_height + caption_height + 8
   pen.text_align = if side == :left { :left } else { :right }
-  pen.fill_text(text, if side == :left { border } else { border + picture_width }, baseline)
+  (x, width) = if side == :left {
+    (border, title_width)
+  } else {
+    (border + picture_width, story_width)
+  }
+
+  pen.fill_text(text, x, baseline, max_width: width)
 }

@@ -14,3 +14,13 @@ test "a story gives its own sale's firings, cracks and price" (
   expect words[2..4] == ["{count}", if count == 1 { "crack," } else { "cracks," }]
   expect words[4..] == ["sold", "for", "${dollars}"]
 }
+
+test "a story adds the cost of supplies, if there were any" {
+  sale = Sale { order: :lake, panel: Panel {}, firings: 1, dollars: 37 }
+  expect [0, 1, 4, 60].map(supplies_used => story(Sale { ..sale, supplies_used })) == [
+    "1 firing, 0 cracks, sold for $37",
+    "1 firing, 0 cracks, sold for $37, supplies $5",
+    "1 firing, 0 cracks, sold for $37, supplies $50",
+    "1 firing, 0 cracks, sold for $37, supplies $9,150",
+  ]
+}

@@ -23,6 +23,15 @@ pub view SoldCard() {
       </div>
       <Stars dollars={@sale.dollars}/>
     </div>
+    if @sale.supplies_used > 0 {
+      <p id="outcome">
+        <span>"Supplies " <b>"${@sale.supply_bill().with_commas()}"</b></span>
+        <span class.loss={@sale.profit() < 0}>
+          if @sale.profit() < 0 { "Loss " } else { "Profit " }
+          <b>"${@sale.profit().abs().with_commas()}"</b>
+        </span>
+      </p>
+    }
     <q id="remark">{remark(price.stars(@sale.dollars))}</q>
     <div class="choices">
       <button on.click={await keepsake.download(@sale)}>
