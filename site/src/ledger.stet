@@ -14,6 +14,10 @@ pub var unfiled = Map<Text, Entry>()
 
 pub live has_failed = @entries.has_failed
 
+// Whether every sale that's been saved has been read.
+pub live is_complete =
+  not @entries.is_loading and not @entries.is_unavailable and @entries.unreadable.is_empty()
+
 pub live newest_first =
   @entries.all.values().sorted_by(entry => -entry.sold_at.ms()).map(entry => entry.sale)
 

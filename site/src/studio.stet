@@ -37,7 +37,16 @@ live other_tabs = storage.watch("game", on.outside_change: ledger.save_until_kep
 // Earlier versions of the page kept the game here. It's only read.
 live older_save = storage.slot<Game?>("game", none)
 
-live latest = settled(@saved.value?.game.value else @older_save.value else @first_game)
+live kept_game = @saved.value?.game.value else @older_save.value else @first_game
+live scrapped = @saved.value?.scrapped else []
+
+live latest = settled(
+  if ledger.is_complete {
+    purse.affordable(ledger.profits, @scrapped, @kept_game)
+  } else {
+    @kept_game
+  }
+)
 
 // A sale that's in the gallery stands, even if the game's own save has missed it.
 fn settled(game: Game) -> Game {
@@ -46,7 +55,6 @@ fn settled(game: Game) -> Game {
   Game.from_sale(sale, game.seed) else game
 }
 
-live scrapped = @saved.value?.scrapped else []
 live balance = purse.balance(ledger.profits, @scrapped, @latest)
 
 // The balance can be negative while the gallery is loading.
@@ -73,8 +81,15 @@ pub live can_undo = @history.can_undo()
 live held_as_dealt = if @held is some(pick) { @current.scoop_at(pick) } else { none }
 
 // Another tab's sale at a loss can leave too little for the supplies that were chosen.
-pub live held_scoop = if @treated is some(scoop) and can_treat(scoop) { scoop } else { @held_as_dealt }
-pub live supplies_chosen = @held_as_dealt.map(dealt => supplies.needed(dealt, @held_scoop else dealt)) else 0
+pub live held_scoop = if @treated is some(scoop) and can_treat(scoop) {
+  scoop
+} else {
+  @held_as_dealt
+}
+
+pub live supplies_chosen =
+  @held_as_dealt.map(dealt => supplies.needed(dealt, @held_scoop else dealt)) else 0
+
 pub live held_cost = @current.cost_of_more(@supplies_chosen)
 
 // Taking back a scoop that brought new trays would let the player draft with those in mind.

@@ -27,3 +27,15 @@ pub fn balance(profits: Profits, scrapped: [Bill], game: Game) -> Int {
 pub fn after_leaving(scrapped: [Bill], game: Game) -> List<Bill> {
   if game.is_sold or game.supplies_used == 0 { scrapped } else { scrapped + [bill_for(game)] }
 }
+
+// A save that has fallen behind can hold supplies that Undo has since refunded, and whose money has
+// gone into a later panel. The player left this panel for that one, so it gives way to a bare one,
+// which is the same in every tab.
+pub fn affordable(profits: Profits, scrapped: [Bill], game: Game) -> Game {
+  has_bill = not game.is_sold and charge(bill_for(game), profits) > 0
+  if has_bill and balance(profits, scrapped, game) < 0 {
+    Game(game.order, game.seed + 1)
+  } else {
+    game
+  }
+}

@@ -69,6 +69,9 @@ fn charge() -> Text {
 fn shortage(next_price: Int) -> Text? {
   (purse, cost) = (studio.to_spend, studio.held_cost)
   if studio.supplies_chosen == 2 or cost + next_price <= purse { return none }
-  if cost > 0 { return "You can't afford another with the ${purse - cost} left." }
+  if cost > 0 {
+    return "You can't afford another with the ${purse - cost} left."
+  }
+
   "You can't afford one with ${purse}. Sell a panel to earn more."
 }

@@ -1,0 +1,113 @@
+// A supply is paid for once, whichever saves fail.
+import test_tabs { BrowserTab, css, wait }
+import ./page_helpers { fire, lay, money, open_bench, play_bench }
+
+with test_tabs
+
+fn stories(tab: BrowserTab) -> List<Text> {
+  tab.click("Gallery")
+  lines = tab.texts(css(".story"))
+  tab.click("Close")
+  lines
+}
+
+test "after a sale with the storage full, the purse pays for just the supplies that come back" {
+  set_time_limit(120s)
+  is_filed = each(false, true)
+  tab = open_bench()
+  play_bench(tab, 0, 2)
+  tab.set_storage_full(true)
+  play_bench(tab, 2, 4)
+  fire(tab)
+  tab.click("Sell")
+  expect money(tab) == ["$92 earned", "$42 to spend"]
+  tab.set_storage_full(not is_filed)
+  wait(6s)
+  tab.reload()
+  if is_filed {
+    expect money(tab) == ["$92 earned", "$42 to spend"]
+    expect tab.texts(css("#outcome span")) == ["Supplies $50", "Loss $13"]
+    expect stories(tab)[0] == "1 firing, 0 cracks, sold for $37, supplies $50"
+  } else {
+    expect money(tab) + tab.texts(css("#laid")) == ["$55 earned", "$50 to spend", "2 of 24"]
+  }
+}
+
+test "a scrapping that wasn't saved brings the panel back, and it's paid for once either way" {
+  set_time_limit(120s)
+  is_saved_later = each(false, true)
+  tab = open_bench()
+  play_bench(tab, 0, 3)
+  tab.set_storage_full(true)
+  for target in ["Orders", "Start Red Mesa", "Scrap it"] { tab.click(target) }
+  expect money(tab) == ["$55 earned", "$40 to spend"]
+  tab.set_storage_full(false)
+  if is_saved_later { lay(tab, 0, 1) }
+  tab.reload()
+  expect tab.texts(css("#purse, #laid"))
+    == ["$40 to spend", if is_saved_later { "1 of 24" } else { "3 of 24" }]
+}
+
+// Scraps the panel for Red Mesa, lays a tray of that with a flux on each scoop, for $50, and sells
+// it. Returns its price. No two squares touch, so that's $10 at most.
+fn sell_mesa_at_a_loss(tab: BrowserTab) -> Int {
+  for target in ["Orders", "Start Red Mesa"] { tab.click(target) }
+  if tab.count(css("dialog.confirm")) > 0 { tab.click("Scrap it") }
+  tab.click(css("#scoop-0-0"))
+  for square in [0, 2, 4, 13] {
+    tab.press("x")
+    tab.click(css("#square-{square}"))
+  }
+
+  fire(tab)
+  tab.click("Sell")
+  expect tab.texts(css("#outcome span"))[0] == "Supplies $50"
+  tab.texts(css("#paid"))[0][1..].to_int() else panic("that isn't a price")
+}
+
+test "a saved panel whose refund was spent on a later sale comes back only if it can be paid for" {
+  set_time_limit(120s)
+  earned = each(50, 65)
+  tab = open_bench(earned: earned)
+  play_bench(tab, 0, 3)
+  tab.set_storage_full(true)
+  for _ in 0..2 { tab.click("Undo") }
+  price = sell_mesa_at_a_loss(tab)
+  tab.set_storage_full(false)
+  wait(6s)
+  tab.reload()
+  expect tab.texts(css("#earned, #purse, #laid")) == [
+    "${earned + price} earned",
+    "${price} to spend",
+    if earned == 50 { "0 of 24" } else { "3 of 24" },
+  ]
+
+  lay(tab, 8, 9)
+  tab.reload()
+  expect tab.texts(css("#purse, #laid"))
+    == ["${price} to spend", if earned == 50 { "1 of 24" } else { "4 of 24" }]
+}
+
+test "a panel that was paid for by a sale that the gallery has yet to get comes back with it" {
+  set_time_limit(120s)
+  tab = open_bench(earned: 50)
+  tab.set_storage_full(true)
+  play_bench(tab, 0, 4)
+  fire(tab)
+  for target in ["Sell", "Next order", css("#scoop-0-0")] { tab.click(target) }
+  tab.press("x")
+  tab.set_storage_full(false)
+  tab.click(css("#square-0"))
+  tab.set_storage_full(true)
+  tab.store_file("sales/77", none)
+  tab.reload()
+  expect tab.texts(css("#earned, #purse, #laid")) == ["$87 earned", "$32 to spend", "1 of 24"]
+}
+
+test "a panel isn't given up while a sale that may have paid for it can't be read" {
+  tab = open_bench()
+  play_bench(tab, 0, 3)
+  tab.store_file("sales/6", "spoiled".bytes)
+  tab.reload()
+  expect tab.texts(css("#purse, #laid")) == ["$0 to spend", "3 of 24"]
+}
