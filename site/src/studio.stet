@@ -30,9 +30,11 @@ data Save is Json {
 // A browser that's killed can lose a minute of saves from any area but this one.
 live saved = storage.slot<Save?>("game", none, area: :unsent, on.outside_change: forget_moves())
 
-// Another tab's save has no sale that's known only here, so those go to the gallery at once. The
-// slot hears no other tab while its own save is failing, so this listens by itself.
-live other_tabs = storage.watch("game", on.outside_change: ledger.save_until_kept())
+// The slot hears no other tab while its own save is failing, so this listens by itself.
+live other_tabs = storage.watch("game", on.outside_change: hear_other_tab())
+
+// What the storage held when this tab's save last failed.
+var stored_at_failure: Text? = none
 
 // Earlier versions of the page kept the game here. It's only read.
 live older_save = storage.slot<Game?>("game", none)
@@ -50,15 +52,18 @@ live latest = settled(
 
 // A sale that's in the gallery stands, even if the game's own save has missed it.
 fn settled(game: Game) -> Game {
-  if game.is_sold { return game }
   sale = ledger.sale_of(game.seed) else return game
+  if game.is_sold and game.supplies_used == sale.supplies_used { return game }
   Game.from_sale(sale, game.seed) else game
 }
 
 live balance = purse.balance(ledger.profits, @scrapped, @latest)
 
-// The balance can be negative while the gallery is loading.
+// The balance can be negative while the gallery is loading. So it can if two tabs that couldn't
+// save have each sold a panel that was bought with the same money. No sale may be lost, so that's
+// owed.
 pub live to_spend: Size = max(@balance, 0)
+pub live owed = if ledger.is_complete { max(-@balance, 0) } else { 0 }
 
 // A firing is saved before it's shown, so a reload can't dodge it. Until it has played out, the
 // page shows the game as it was, and takes no moves.
@@ -191,12 +196,31 @@ pub fn start(order: Order) {
 // An open tray's next scoop is picked up for the player, which saves a click.
 fn move_to(take next: Game, take bills: List<Bill>? = none) {
   hold(next.open_tray.map(tray => Pick { tray, position: 0 }))
-  @saved.set(Save {
-    game: Flat(next),
-    unfiled_sales: ledger.unfiled,
-    scrapped: bills else @scrapped,
-  })
+  keep(Save { game: Flat(next), unfiled_sales: ledger.unfiled, scrapped: bills else @scrapped })
 }
+
+fn keep(take save: Save) {
+  @saved.set(save)
+  if @saved.has_failed { @stored_at_failure = Storage.get(:unsent, "game") }
+}
+
+fn hear_other_tab() {
+  // Its save has no sale that's known only here, so those go to the gallery at once.
+  ledger.save_until_kept()
+
+  // If the two tabs have spent differently, this one's unsaved moves give way. Otherwise each could
+  // spend the same money, and this one's next save would erase what the other has paid.
+  if not @saved.has_failed { return }
+  text = Storage.get(:unsent, "game") else return
+  theirs = json.try_decode<Save>(text) else return
+  if text != @stored_at_failure and theirs.bills() != @saved.value?.bills() {
+    forget_moves()
+    keep(theirs)
+  }
+}
+
+// What's been spent on the panels that haven't been sold.
+fn Save.bills(self) -> List<Bill> { purse.after_leaving(@scrapped, @game.value) }
 
 // Forgets the moves that led here, so that Undo can't go back past this point.
 fn forget_moves() {

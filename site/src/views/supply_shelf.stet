@@ -67,6 +67,10 @@ fn charge() -> Text {
 
 // Why no more can be chosen, if the reason is money.
 fn shortage(next_price: Int) -> Text? {
+  if studio.owed > 0 {
+    return "You owe ${studio.owed} for supplies, out of your next sales."
+  }
+
   (purse, cost) = (studio.to_spend, studio.held_cost)
   if studio.supplies_chosen == 2 or cost + next_price <= purse { return none }
   if cost > 0 {
