@@ -66,6 +66,7 @@ test "the help gives the prices, and the keys do nothing behind it" {
     css("dialog"),
     "7 firings at most, and the last of them waits for a full panel",
   )
+  expect tab.has_text(css("#about-supplies"), "costs $5, its second $10, its third $15")
   tab.press("f")
   tab.press("escape")
   expect tab.count(css("dialog, .die")) == 0

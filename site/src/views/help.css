@@ -8,5 +8,4 @@ b { color: white }
 
 @media (min-width: 800px) {
   .steps { grid-template-columns: repeat(3, 1fr) }
-  .tips { grid-column: span 2 }
 }

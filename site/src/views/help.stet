@@ -3,6 +3,7 @@ import widgets/shortcuts
 import ../keys
 import ../rules/panel { max_expansion, max_firings }
 import ../rules/price
+import ../rules/supplies { next_price }
 import ./popup { Popup }
 
 pub view Help(on.close) {
@@ -48,7 +49,19 @@ pub view Help(on.close) {
           "A perfect square is worth ${price.polish(1)} after one firing, and more as it gains polish: {later_worths}. One that's half right gets half."
         </p>
       </section>
-      <section class="tips">
+      <section id="about-supplies">
+        <h3>"Stain and flux"</h3>
+        <p>
+          "Your sales buy supplies for the scoop that you're holding. "
+          <b>"Stain changes its color, and flux its number."</b>
+          " You may use both, and once it's laid, it's ordinary glass."
+        </p>
+        <p>
+          "A panel's first supply costs ${next_price(0)}, its second ${next_price(1)}, its third ${next_price(2)}, and so on. You pay when you lay the scoop. Until then, choosing its own color or number takes that supply off."
+        </p>
+        <p>"Undo refunds what a scoop cost. Scrapping a panel refunds nothing."</p>
+      </section>
+      <section>
         <h3>"Good to know"</h3>
         <p>
           "A panel gets {max_firings} firings at most, and the last of them waits for a full panel. You may fire between trays, but a full panel is usually worth the wait."
