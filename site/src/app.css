@@ -36,7 +36,7 @@ aside { gap: 0.75rem }
   .studio { max-width: var(--bench-width); padding-inline: 0.6rem }
   header { display: grid; grid-template-columns: 1fr auto; gap: 0; padding-block: 0.4rem }
   h1 { font-size: 1.3rem; line-height: 1.2 }
-  .money { grid-row: 2; gap: 0.6rem; margin: 0; font-size: 0.8rem }
+  .money { grid-row: 2; flex-wrap: wrap; gap: 0 0.6rem; margin: 0; font-size: 0.8rem }
   nav { grid-area: 1 / 2 / span 2 }
   nav span { display: none }
   main { grid-template-columns: minmax(0, 1fr); gap: 0.75rem }

@@ -30,6 +30,12 @@ test "the page fits a small phone, and a firing brings the panel into sight" {
   expect tab.bounding_box(css("#board")).y >= 0.0
 }
 
+test "a large purse doesn't push the buttons off a small phone" {
+  tab = open_bench(earned: 12_345)
+  tab.resize(320, 480)
+  expect not tab.overflows_horizontally(css("html, header"))
+}
+
 test "a small laptop shows the trays and the kiln's buttons without scrolling" {
   tab = open_game(full_game(firings: 2))
   tab.resize(1280, 620)
