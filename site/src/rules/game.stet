@@ -106,6 +106,24 @@ pub fn Game.lay(
     @panel.squares[square]?.scoop == if treated is none { old @scoop_at(pick) } else { treated }
   }
 
+  // Each change of color or number is one supply, and a stain is a color that the order stocks.
+  claim if result and old @scoop_at(pick) is some(dealt) and @panel.squares[square] is some(glass) {
+    @supplies_used - old @supplies_used
+        == (if glass.scoop.pigment == dealt.pigment { 0 } else { 1 })
+          + (if glass.scoop.expansion == dealt.expansion { 0 } else { 1 })
+      and (glass.scoop.pigment == dealt.pigment or orders.stock(@order).has(glass.scoop.pigment))
+  }
+
+  // No scoop costs more than there is to spend, and one that's as it was dealt is never refused
+  // for its price.
+  claim 0 <= @supply_bill() - old @supply_bill() <= purse
+  claim if treated is none or treated == old @scoop_at(pick) {
+    result == old @can_lay(pick, square)
+  }
+
+  // Treated or not, it's ordinary new glass, with no mark for the kiln or the buyer to go by.
+  claim if result and @panel.squares[square] is some(glass) { glass == Glass(glass.scoop) }
+
   // New glass has only its own color, so none comes from what it covers or from across a crack.
   claim if result and @panel.squares[square] is some(glass) {
     every tint in glass.tints { tint == glass.scoop.pigment.color }
@@ -159,6 +177,32 @@ pub fn Game.lay(
   true
 }
 
+// Supplies change nothing about the trays that follow a scoop, or the next firing's dice.
+pub proof fn supplies_change_no_luck(
+  game: Game,
+  pick: Pick,
+  square: Square,
+  scoop: Scoop,
+  purse: Size,
+) {
+  claim if after_laying(game, pick, square, scoop, purse) is some(treated) {
+    after_laying(game, pick, square, none, 0) is some(plain)
+      and treated.trays == plain.trays
+      and treated.next_dice() == plain.next_dice()
+  }
+}
+
+spec fn after_laying(
+  game: Game,
+  pick: Pick,
+  square: Square,
+  treated: Scoop?,
+  purse: Size,
+) -> Game? {
+  var next = game
+  if next.lay(pick, square, treated: treated, purse: purse) { next } else { none }
+}
+
 pub fn Game.is_under_way(self) -> Bool { not @is_sold and @panel.bare_count() < square_count }
 
 // The last firing takes the trays away, so it's kept for a full panel.
@@ -183,7 +227,7 @@ pub fn Game.fire(edit self) -> Bool {
   claim result or identical(self, old self)
 
   claim result == old @can_fire() and @is_sold == old @is_sold
-  claim @order == old @order and @seed == old @seed
+  claim @order == old @order and @seed == old @seed and @supplies_used == old @supplies_used
   claim if result { @firings == old @firings + 1 }
 
   // No firing leaves a square bare for good. An unfinished panel keeps its trays, and a firing.
@@ -260,7 +304,7 @@ pub fn Sale.profit(self) -> Int { @dollars - @supply_bill() }
 
 pub fn Game.sale(self) -> Sale {
   claim result.order == @order and result.panel == @panel and result.firings == @firings
-  claim result.dollars == @offer().dollars
+  claim result.dollars == @offer().dollars and result.supplies_used == @supplies_used
 
   Sale {
     order: @order,
@@ -286,6 +330,8 @@ pub fn Game.sell(edit self) -> Sale? {
     identical(self, old self)
   }
 
+  claim @supplies_used == old @supplies_used
+
   // A panel is never sold twice, or fired after its sale.
   claim if result is not none { not @can_sell() and not @can_fire() }
   claim if result is not none { not old @is_sold and @is_sold and @seed == old @seed }
@@ -309,8 +355,8 @@ pub fn Game.past_sale(self) -> Sale? {
 pub fn Game.from_sale(sale: Sale, seed: Int) -> Game? {
   claim (result is none) == sale.panel.has_unfired_glass()
   claim if result is some(game) {
-    (game.order, game.seed, game.panel, game.firings)
-      == (sale.order, seed, sale.panel, sale.firings)
+    (game.order, game.seed, game.panel, game.firings, game.supplies_used)
+      == (sale.order, seed, sale.panel, sale.firings, sale.supplies_used)
   }
 
   claim if result is some(game) { game.is_sold and not game.can_sell() and not game.can_fire() }

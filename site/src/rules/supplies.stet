@@ -17,5 +17,12 @@ pub fn needed(dealt: Scoop, treated: Scoop) -> Size {
   stains + fluxes
 }
 
+// A panel's first supply costs $5, its second $10, and so on, and its bill is the sum of those.
+pub proof fn prices_add_up(used: Size, one_more: Size) {
+  require one_more == used + 1
+  claim bill(0) == 0 and next_price(used) == 5 * one_more
+  claim bill(one_more) == bill(used) + next_price(used)
+}
+
 expect [0, 1, 2, 4].map(used => next_price(used)) == [5, 10, 15, 25]
 expect [0, 1, 2, 4, 60].map(used => bill(used)) == [0, 5, 15, 50, 9150]
