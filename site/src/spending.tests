@@ -46,6 +46,22 @@ test "a sale gives its profit, and the order's best goes by the price alone" {
   expect tab.texts(css(".best"))[0] == "Your best: $18"
 }
 
+test "a masterpiece can have both supplies on all 24 scoops and six touch-ups, for $9,150" {
+  set_time_limit(120s)
+  tab = open_bench(earned: 9150)
+  for turn in 0..30 {
+    if turn >= 24 { fire(tab) }
+    for key in ["1", "s", "x"] { tab.press(key) }
+    tab.click(css("#square-{turn % 24}"))
+  }
+
+  expect money(tab) == ["$9,150 earned", "$0 to spend"]
+  fire(tab)
+  tab.click("Sell")
+  expect tab.texts(css("#outcome span"))[0] == "Supplies $9,150"
+  expect money(tab)[1] == "{tab.texts(css("#paid"))[0]} to spend"
+}
+
 test "scrapping a panel refunds nothing, and the question says how much will be lost" {
   set_time_limit(120s)
   tab = open_bench(game: treated_game())
