@@ -38,6 +38,7 @@ pub fn affordable(profits: Profits, scrapped: [Bill], game: Game) -> Game {
   }
 
   claim if game.supplies_used == 0 or balance(profits, scrapped, game) >= 0 { result == game }
+  claim if game.is_sold or profits.has("{game.seed}") { result == game }
 
   has_bill = not game.is_sold and charge(bill_for(game), profits) > 0
   if has_bill and balance(profits, scrapped, game) < 0 {
