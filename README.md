@@ -21,6 +21,8 @@ Your sales fill a purse, which buys two supplies for the scoop that you're holdi
 
 A panel's first supply costs $5, its second $10, its third $15, and so on, whichever kind each is. You pay when you lay the scoop, and can't choose more than the purse will pay for. Until then you can change your mind for nothing: choose the scoop's own color or number to remove a supply, or put the scoop down to remove both.
 
+The supplies are under the trays. On a keyboard, S steps through the stains and X through the fluxes.
+
 Undo refunds what the scoop cost, and returns it as it was dealt. Scrapping a panel refunds nothing. Offers, stars and "Your best" go by the price alone, and a sale's card, its line in the gallery and its caption add what its supplies cost.
 
 ### The gallery
@@ -34,7 +36,7 @@ These always hold:
 - Undo never takes you back to before trays or dice that you've seen.
 - You always have a move, and you can sell after any firing.
 - A saved game never gets ahead of your gallery: no earlier sale is missing or paid twice.
-- Your purse is exactly your sales less your supplies, and never below $0.
+- Your purse is exactly your sales less your supplies, and never below $0. The one exception to "exactly" is the last rule below.
 - Every supply in a panel that you have, sold or not, is paid for once. No Undo, reload, second tab or failed save gives you one free, or charges you twice.
 - Treated glass cracks, blends and is priced exactly like dealt glass of that color and number. Supplies never change which trays are dealt, or what a seam's die rolls.
 
@@ -47,8 +49,11 @@ These settle what SPEC.md leaves open:
 - Play goes on without storage, and the kiln fires under a notice when the game can't be saved. A reload then goes back to the last saved game, and loses any sale since then that couldn't be saved either.
 - Sales and games from before there were supplies count in full, as having used none.
 - The next supply's price counts those that you've chosen for the scoop in your hand.
-- A saved sale's price is taken on trust.
-- Two tabs share one game, but if both move within a few milliseconds, one move may be lost.
+- A move that's lost to a failed save takes its cost with it. If a panel comes back with supplies that you had undone, and their money has gone into a later sale, you get a bare panel in its place.
+- A saved sale's price is taken on trust, as is its count of supplies.
+- The cost of scrapped panels is saved with the game, so a save that can't be read forgets it.
+- Two tabs share one game, but if both move within a few milliseconds, one move may be lost. A tab whose own save is failing keeps its unsaved moves, unless another tab saves a game that has spent differently. Then it follows that one.
+- Two tabs that can save nothing can't see each other, so each can sell a panel that was bought with the same money. No sale may be lost, so both stand, and this is the one exception to an exact purse: it shows $0, and the page says what you owe out of your next sales.
 
 ## What's proved
 
@@ -64,11 +69,14 @@ The claims are in site/src/rules, site/src/paint and site/src/app.stet. Most are
 | The buyer pays for the squares of one unbroken piece of the game's own panel, as its cracks divide it. No piece is larger, and none of that size is dearer. A square's worth depends on no other square's glass, and no price is negative. | It doesn't say what one square is worth, or that an order's landscape is measured rightly. |
 | You can sell after any firing, for the offer that it listed. A sale records the whole panel, cracks included. A sold game can't be laid on, fired or sold again, and the page records only the sale of a game that it has just sold, or that was saved as sold. | At one copy of a game. The gallery also takes, on trust, the sales that come back with a saved game. It doesn't say that every sale gets recorded, and leaves out storage, other tabs, and adding up the earnings. |
 | Laying a scoop changes no other square, and covers no glass while a square is bare. The new glass has only its own color, and has to be fired before a sale. | It doesn't say which scoops are dealt, or that any can be laid. |
+| Each change of a scoop's color or number counts as one supply, and a stain is a color that the order stocks. A panel's supplies cost $5, $10, $15 and so on. No scoop costs more than the purse that the rules are given, and an untreated one is free. Firing and selling keep the count, and the sale records it. | That the page gives the rules your real purse, and that they accept every treatment that it can pay for, are only tested. |
+| A treated scoop is laid as ordinary glass of its new color and number. The trays that follow it, and the next firing's dice, are the same as if it were untreated. | At one scoop. A whole game of them is only tested. |
+| The balance behind the purse moves by just the change in the panel's bill, and starting another order doesn't move it. Filing a sale's profit adds just its price. A saved panel that it can't pay for is given up, and no other is. | At the sales and bills that it's given. Collecting those from storage and other tabs, and Undo's refund, are only tested. It doesn't say that the balance is never negative. |
 | A scoop that the rules mark as bringing new trays does bring three, and no other scoop shows one that wasn't on its own tray. | At that mark. That Undo stops there, and at a firing, is only tested. |
 | Between trays, an unsold panel with glass on it can be fired six times, and a seventh just when it's full. Firing an unfinished panel leaves its trays as they were. | It doesn't say that there's always a tray to fill the panel from. |
 | The colors that a square is painted with depend only on its own glass, on neighbors that no crack parts it from, and on a diagonal square if no crack reaches the corner between them. | At those colors. It leaves out spreading them over the square, and cutting that to its outline. |
 | Painting a panel calls for a line on every cracked seam, and on no other. The saved picture is painted from the panel that was sold. | At those calls. It leaves out the pixels, and which panel each canvas on the page is given. |
-| The saved picture's caption has its own sale's title on the left, and that sale's story on the right. | At the calls that write them. That the story gives the firings, cracks and price, and which sale each button saves, are only tested. |
+| The saved picture's caption has its own sale's title on the left, and that sale's story on the right. | At the calls that write them. That the story gives the firings, cracks, price and supplies, and which sale each button saves, are only tested. |
 
 The claims about what the page calls also assume Stet's experimental model of a page.
 
@@ -84,9 +92,10 @@ The claims about what the page calls also assume Stet's experimental model of a 
 - Undo and its warning, after every move of a whole game.
 - The risk of a lower offer, which the page estimates from 400 practice firings with other dice.
 - What the page shows: its figures, each die on its seam and in the log, and the gold line round the priced piece.
-- The pixels. All 38 seams are read back, both cracked and whole, from the board, the kiln, the gallery and the saved PNG. In the PNG, a square that has cracked all round is the same whatever lies outside it. The rest of a picture is read at a few points, and the PNG's caption is seen to change with each of the order, the firings, the cracks and the price. No test reads its letters.
+- The pixels. All 38 seams are read back, both cracked and whole, from the board, the kiln, the gallery and the saved PNG. In the PNG, a square that has cracked all round is the same whatever lies outside it. The rest of a picture is read at a few points, and the PNG's caption is seen to change with each of the order, the firings, the cracks, the price and the supplies. The longest stays clear of every title. No test reads its letters.
 - Saving. A firing is saved before it's shown, so neither Undo nor a reload takes it back, as long as the browser's storage has room. The game is kept where it outlasts a killed browser. Two tabs share one game, and are paid for it once.
 - Keeping a sale. Once it's in the gallery it stands, even if the game's own save missed it. If the gallery's save fails, the page says so, and tries again at each move and every five seconds. Until the gallery has it, the sale is also saved with the game, in the same write, and comes back with it. A sale that could be saved nowhere is known only to its own tab, and goes if that's closed.
+- Supplies on the page: choosing them by mouse, touch and keys, their prices, Undo, and that they fit 1280 by 800 and a phone without moving the panel. Paying for them once, through full storage, reloads and two tabs. Saves that the page wrote before it had supplies.
 
 The sounds run in the tests, but nothing checks how they sound.
 
@@ -101,8 +110,11 @@ The sounds run in the tests, but nothing checks how they sound.
 
 A landscape is eight layers of shapes, and each square of glass keeps a tint for every layer. In a firing, a tint takes in a neighbor's only if that brings it nearer to its layer's color. So the sun and the trees come out of the player's own glass, and stop short at a crack.
 
+The purse is never saved. A game and its sale each count their own supplies, a scrapped panel's bill is saved in the write that replaces its game, and rules/purse.stet adds them up.
+
 The page uses Stet's look, icons, dialogs, shortcuts and extra/undo. It leaves out these parts:
 
 - extra/sortable, which reorders lists. A scoop is dropped on a square of a canvas.
-- widgets/list_keys, which moves along one axis. The panel has two.
+- widgets/list_keys, which moves along one axis. The panel has two, and each supply has a key of its own.
+- widgets/menus. The stains and fluxes stay in sight, with their price, and take one press each.
 - widgets/toasts and widgets/tooltips. The one line of advice under the panel does their job, on a touch screen too.
