@@ -25,6 +25,12 @@ The supplies are under the trays. On a keyboard, S steps through the stains and 
 
 Undo refunds what the scoop cost, and returns it as it was dealt. Scrapping a panel refunds nothing. Offers, stars and "Your best" go by the price alone, and a sale's card, its line in the gallery and its caption add what its supplies cost.
 
+### Starting over
+
+"Start over", beside the order's title, clears the panel and brings back the three trays that it began with, just as they were dealt. You keep the order, and have a new panel with all seven firings and nothing to undo. It works on any unsold panel with glass on it, except while a firing is being shown.
+
+It asks first, and says what you'd lose in supplies. Nothing is refunded, and the first supply costs $5 again. "Next order" and the order book deal a fresh opening.
+
 ### The gallery
 
 There are six landscapes. Each sold panel hangs in your gallery, and can be saved as a PNG. The game, the purse and the gallery are kept in your browser. "How to play", on the page, has the prices and the keys.
@@ -39,6 +45,8 @@ These always hold:
 - Your purse is exactly your sales less your supplies, and never below $0. The one exception to "exactly" is the last rule below.
 - Every supply in a panel that you have, sold or not, is paid for once. No Undo, reload, second tab or failed save gives you one free, or charges you twice.
 - Treated glass cracks, blends and is priced exactly like dealt glass of that color and number. Supplies never change which trays are dealt, or what a seam's die rolls.
+- Starting over always gives you the same order, on a bare panel, with the three trays that it began with.
+- No panel is started over unless you've agreed to it.
 
 These settle what SPEC.md leaves open:
 
@@ -47,6 +55,9 @@ These settle what SPEC.md leaves open:
 - The forecast shows only when the kiln can be fired, and has no line about falling when the offer is $0.
 - An older save that has spent all seven firings on an unfinished panel still opens, and can be sold.
 - Play goes on without storage, and the kiln fires under a notice when the game can't be saved. A reload then goes back to the last saved game, and loses any sale since then that couldn't be saved either.
+- Starting over brings back only the first three trays. The later trays and the dice are new, so it can't be used to learn them.
+- For the purse, a panel that's started over is a scrapped one. Its supplies stay paid for, and aren't counted in the new panel's sale.
+- The question about starting over goes away if another tab sells, replaces or empties the panel. If that tab only plays on, the question stays, and keeps its sum up to date.
 - Sales and games from before there were supplies count in full, as having used none.
 - The next supply's price counts those that you've chosen for the scoop in your hand.
 - A move that's lost to a failed save takes its cost with it. If a panel comes back with supplies that you had undone, and their money has gone into a later sale, you get a bare panel in its place.
