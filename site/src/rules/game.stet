@@ -34,6 +34,9 @@ pub type Game {
   pub readonly is_sold: Bool = false,
   // How many stains and fluxes have gone into the panel, counting any that a touch-up has covered.
   pub readonly supplies_used: Size = 0,
+  // The seed that dealt the first three trays, if they were kept from a panel that was started
+  // over.
+  opening_seed: Int? = none,
 }
   // The kiln never runs out while there's glass that it has yet to fire, which couldn't be sold.
   claim if @firings == max_firings { @trays.is_empty() and not @panel.has_unfired_glass() }
@@ -49,6 +52,16 @@ pub Game is Json
 
 pub fn Game.new(order: Order, seed: Int) -> Game {
   Game { order, seed, trays: deal(order, seed, 0, scoops_per_tray) }
+}
+
+// The three trays that the panel began with.
+fn Game.opening(self) -> List<Tray> { deal(@order, @opening_seed else @seed, 0, scoops_per_tray) }
+
+// A bare panel with this one's order and opening. It needs a new seed, since a panel's bill and its
+// sale are filed under that, and the player has seen the old one's later trays and dice.
+pub fn Game.started_over(self, seed: Int) -> Game? {
+  if not @is_under_way() { return none }
+  Game { order: @order, seed, trays: @opening(), opening_seed: @opening_seed else @seed }
 }
 
 fn deal(order: Order, seed: Int, stream: Int, size: Size) -> List<Tray> {

@@ -147,3 +147,40 @@ test "a game reads back from its save after each firing, touch-up and sale" (
 }
 
 fn reads_back(game: Game) -> Bool { json.try_decode<Game>(json.encode(game)) == game }
+
+// Lays a scoop or fires, this many times or until the kiln runs out.
+fn play(edit game: Game, moves: Size) {
+  for move in 0..moves { _ = game.lay(first, move % square_count) or game.fire() }
+}
+
+type Moves = Int where 1 <= it <= 40
+
+test "however far a panel gets, and however often it's saved and started over, its opening returns" (
+  order: Order,
+  seeds: [u32; 4],
+  moves: [Moves; 3],
+) {
+  var game = Game(order, seeds[0])
+  dealt = copy game.trays
+  for round, count in moves {
+    play(edit game, count)
+    saved = json.decode<Game>(json.encode(game))
+    game = saved.started_over(seeds[round + 1]) else panic("it has glass, and isn't sold")
+    expect game == Game { order, seed: seeds[round + 1], trays: dealt, opening_seed: seeds[0] }
+  }
+}
+
+test "a bare panel or a sold one can't be started over" {
+  var game = full_game()
+  expect game.fire() and game.sell() is not none
+  expect game.started_over(8) is none and Game(:lake, 7).started_over(8) is none
+}
+
+test "the same moves after starting over meet other trays and other dice" {
+  var game = Game(:lake, 7)
+  play(edit game, 4)
+  var again = game.started_over(8) else panic("it has glass, and isn't sold")
+  play(edit again, 4)
+  expect again.panel == game.panel and again.trays != game.trays
+  expect again.next_dice() != game.next_dice()
+}
