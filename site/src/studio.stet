@@ -83,6 +83,8 @@ var history = undo.History<Game>.new()
 
 pub live can_undo = @history.can_undo()
 
+pub live can_start_over = @current.is_under_way() and not playback.is_playing
+
 live held_as_dealt = if @held is some(pick) { @current.scoop_at(pick) } else { none }
 
 // Another tab's sale at a loss can leave too little for the supplies that were chosen.
@@ -112,7 +114,9 @@ fn previewed_panel() -> Panel {
   panel
 }
 
-fn fresh_game(order: Order) -> Game { Game(order, Random.below(1_000_000_000_000)) }
+fn fresh_seed() -> Int { Random.below(1_000_000_000_000) }
+
+fn fresh_game(order: Order) -> Game { Game(order, fresh_seed()) }
 
 pub fn toggle_numbers() { @shows_numbers = not @shows_numbers }
 
@@ -186,11 +190,19 @@ task record_missed_sales {
   if @latest.past_sale() is some(sale) { ledger.record(@latest.seed, sale) }
 }
 
-pub fn start(order: Order) {
+pub fn start(order: Order) { replace_game(fresh_game(order)) }
+
+// Does nothing unless the panel with this seed is still on the bench.
+pub fn start_over(seed: Int) {
+  if not @can_start_over or @latest.seed != seed { return }
+  if @latest.started_over(fresh_seed()) is some(next) { replace_game(next) }
+}
+
+fn replace_game(take next: Game) {
   playback.skip_to_end()
   forget_moves()
   @shows_numbers = true
-  move_to(fresh_game(order), bills: purse.after_leaving(@scrapped, @latest))
+  move_to(next, bills: purse.after_leaving(@scrapped, @latest))
 }
 
 // An open tray's next scoop is picked up for the player, which saves a click.

@@ -1,5 +1,4 @@
 // All the orders, with the best price that each has fetched.
-import widgets/dialog
 import ../ledger
 import ../paint/picture
 import ../rules/orders { Order }
@@ -7,13 +6,14 @@ import ../rules/price { star_prices }
 import ../studio
 import ./painting { Painting }
 import ./popup { Popup }
+import ./questions
 import ./stars { Stars }
 
 pub view OrderBook(on.close) {
   action take_order(order: Order) {
     skip if running
 
-    if studio.current.is_under_way() and not await confirm_scrapping() { return }
+    if studio.current.is_under_way() and not await questions.confirm_scrapping(studio.current) { return }
     studio.start(order)
     await on.close()
   }
@@ -27,23 +27,6 @@ pub view OrderBook(on.close) {
       for order in Order.all { <Listing order={order} on.choose={take_order(order)}/> }
     </ul>
   </Popup>
-}
-
-fn confirm_scrapping() -> Bool {
-  bill = studio.current.supply_bill()
-  loss = if bill > 0 {
-    " The ${bill.with_commas()} that you spent on its supplies will be lost."
-  } else {
-    ""
-  }
-
-  await dialog.confirm(
-    "Scrap the panel that you're working on?",
-    detail: "It won't be sold, or kept in your gallery.{loss}",
-    accept: "Scrap it",
-    decline: "Keep working",
-    is_destructive: true,
-  )
 }
 
 view Listing(order: Order, on.choose) {

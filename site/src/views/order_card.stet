@@ -3,15 +3,17 @@ import ../paint/picture
 import ../rules/orders
 import ../studio
 import ./painting { Painting }
+import ./start_over { StartOver }
 
 pub view OrderCard() {
   live order = studio.current.order
 
   <section class="slab" id="order" aria-label="The order">
-    <hgroup>
+    <div class="heading">
       <p class="eyebrow">"For {@order.buyer}"</p>
       <h2>{@order.title}</h2>
-    </hgroup>
+      <StartOver/>
+    </div>
     <div class="frame">
       <Painting
         panel={picture.ideal_panel(@order)}
