@@ -66,6 +66,19 @@ pub fn play_bench(tab: BrowserTab, from: Int, to: Int) {
   }
 }
 
+// Lays the left tray's next scoops on these squares, with a flux on each.
+pub fn lay_fluxed(tab: BrowserTab, from: Int, to: Int) {
+  tab.click(css("#scoop-0-0"))
+  for square in from..to {
+    tab.press("x")
+    tab.click(css("#square-{square}"))
+  }
+}
+
+pub fn start_over(tab: BrowserTab) {
+  for target in ["Start over", "Clear it"] { tab.click(target) }
+}
+
 pub fn fire(tab: BrowserTab) {
   tab.click(css("#fire"))
   tab.click("Skip")

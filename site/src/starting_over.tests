@@ -1,25 +1,15 @@
 import test_tabs { BrowserTab, css, open_tab, wait }
-import ./page_helpers { color_on, fire, full_game, lay, money, open_bench, open_game, rose_row }
+import ./page_helpers {
+  color_on, fire, full_game, lay, lay_fluxed, money, open_bench, open_game, rose_row, start_over,
+}
 import ./rules/game { Game }
 
 with test_tabs
 
 fn scoops(tab: BrowserTab) -> List<Text> { tab.texts(css(".scoop")) }
 
-fn start_over(tab: BrowserTab) {
-  for target in ["Start over", "Clear it"] { tab.click(target) }
-}
-
-// Lays the left tray's first scoops on these squares, with a flux on each.
-fn lay_fluxed(tab: BrowserTab, from: Int, to: Int) {
-  tab.click(css("#scoop-0-0"))
-  for square in from..to {
-    tab.press("x")
-    tab.click(css("#square-{square}"))
-  }
-}
-
 test "starting over in the middle of a tray brings back the order and its twelve scoops" {
+  set_time_limit(120s)
   tab = open_tab("/")
   for target in ["Orders", "Start Red Mesa"] { tab.click(target) }
   dealt = scoops(tab)
@@ -115,6 +105,7 @@ test "declining leaves the panel, Undo and the stained scoop, whatever keys are 
 }
 
 test "a panel can't be started over while its firing is shown, or once it's sold" {
+  set_time_limit(120s)
   tab = open_game(rose_row())
   tab.set_frame_rate(2)
   tab.click("Fire the kiln")

@@ -36,6 +36,9 @@ live other_tabs = storage.watch("game", on.outside_change: hear_other_tab())
 // What the storage held when this tab's save last failed.
 var stored_at_failure: Text? = none
 
+// Whether another tab has since sold or replaced the panel that this one still shows.
+var is_left_behind = false
+
 // Earlier versions of the page kept the game here. It's only read.
 live older_save = storage.slot<Game?>("game", none)
 
@@ -83,7 +86,8 @@ var history = undo.History<Game>.new()
 
 pub live can_undo = @history.can_undo()
 
-pub live can_start_over = @current.is_under_way() and not playback.is_playing
+pub live can_start_over =
+  @current.is_under_way() and not playback.is_playing and not @is_left_behind
 
 live held_as_dealt = if @held is some(pick) { @current.scoop_at(pick) } else { none }
 
@@ -213,6 +217,7 @@ fn move_to(take next: Game, take bills: List<Bill>? = none) {
 
 fn keep(take save: Save) {
   @saved.set(save)
+  @is_left_behind = false
   if @saved.has_failed { @stored_at_failure = Storage.get(:unsent, "game") }
 }
 
@@ -228,6 +233,10 @@ fn hear_other_tab() {
   if text != @stored_at_failure and theirs.bills() != @saved.value?.bills() {
     forget_moves()
     keep(theirs)
+  } else if json.try_decode<Save>(@stored_at_failure else return) is some(shared) {
+    game = theirs.game.value
+    @is_left_behind =
+      shared.game.value.seed == @latest.seed and (game.is_sold or game.seed != @latest.seed)
   }
 }
 

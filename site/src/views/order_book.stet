@@ -13,7 +13,10 @@ pub view OrderBook(on.close) {
   action take_order(order: Order) {
     skip if running
 
-    if studio.current.is_under_way() and not await questions.confirm_scrapping(studio.current) { return }
+    if studio.current.is_under_way() and not await questions.confirm_scrapping(studio.current) {
+      return
+    }
+
     studio.start(order)
     await on.close()
   }

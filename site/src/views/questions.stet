@@ -24,5 +24,9 @@ pub fn confirm_starting_over(game: Game) -> Bool {
 
 fn loss(game: Game) -> Text {
   bill = game.supply_bill()
-  if bill > 0 { " The ${bill.with_commas()} that you spent on its supplies will be lost." } else { "" }
+  if bill > 0 {
+    " The ${bill.with_commas()} that you spent on its supplies will be lost."
+  } else {
+    ""
+  }
 }

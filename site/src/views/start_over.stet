@@ -5,17 +5,30 @@ import ../studio
 import ./questions
 
 pub view StartOver() {
-  action ask() {
-    skip if running
+  // The seed of the panel that the question is about.
+  var asked_about: Int? = none
+  live is_asking = @asked_about == studio.current.seed and studio.can_start_over
+  live bill = studio.current.supply_bill()
+
+  // Another tab can play on meanwhile. The question goes with its panel, and is put afresh if the
+  // sum in it changes.
+  task ask {
+    restart on @is_asking, @bill
 
     game = copy studio.current
-    if await questions.confirm_starting_over(game) {
+    if @is_asking and await questions.confirm_starting_over(game) {
       studio.start_over(game.seed)
       keys.focus_board()
     }
+
+    @asked_about = none
   }
 
-  <button class="small" disabled={not studio.can_start_over} on.click={ask()}>
+  <button
+    class="small"
+    disabled={not studio.can_start_over}
+    on.click={@asked_about = studio.current.seed}
+  >
     <Icon name={icons.eraser}/>"Start over"
   </button>
 }
