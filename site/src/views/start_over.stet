@@ -19,6 +19,7 @@ pub view StartOver() {
     if @is_asking and await questions.confirm_starting_over(game) {
       studio.start_over(game.seed)
       keys.focus_board()
+      Window.scroll_into_view("board")
     }
 
     @asked_about = none
