@@ -67,6 +67,7 @@ test "the help gives the prices, and the keys do nothing behind it" {
     "7 firings at most, and the last of them waits for a full panel",
   )
   expect tab.has_text(css("#about-supplies"), "costs $5, its second $10, its third $15")
+  expect tab.has_text(css("#about-starting-over"), "brings back its first three trays")
   tab.press("f")
   tab.press("escape")
   expect tab.count(css("dialog, .die")) == 0

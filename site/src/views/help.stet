@@ -26,6 +26,10 @@ pub view Help(on.close) {
         <p>
           "Undo goes back as far as your choice of tray. A scoop that brings new trays can't be taken back, and neither can a firing."
         </p>
+        <p id="about-starting-over">
+          <b>"Start over,"</b>
+          " beside the order's title, clears an unsold panel and brings back its first three trays. The later trays and the dice are new."
+        </p>
       </section>
       <section>
         <h3>"2. Fire"</h3>
@@ -59,7 +63,7 @@ pub view Help(on.close) {
         <p>
           "A panel's first supply costs ${next_price(0)}, its second ${next_price(1)}, its third ${next_price(2)}, and so on. You pay when you lay the scoop. Until then, choosing its own color or number takes that supply off."
         </p>
-        <p>"Undo refunds what a scoop cost. Scrapping a panel refunds nothing."</p>
+        <p>"Undo refunds what a scoop cost. Scrapping a panel refunds nothing, and neither does starting over."</p>
       </section>
       <section>
         <h3>"Good to know"</h3>
