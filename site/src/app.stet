@@ -14,6 +14,7 @@ import ./views/kiln_card { KilnCard }
 import ./views/order_book { OrderBook }
 import ./views/order_card { OrderCard }
 import ./views/prompt { Prompt }
+import ./views/questions
 import ./views/sold_card { SoldCard }
 import ./views/supply_shelf { SupplyShelf }
 import ./views/trays { DraggedScoop, Trays }
@@ -25,6 +26,14 @@ claim never uses ledger.recover except [studio.record_missed_sales]
 claim before ledger.record(_, sale) {
   (any Game.sell(_) returned sold { sold == sale })
     or (any Game.past_sale(_) returned sold { sold == sale })
+}
+
+// No panel is started over without a yes to the question about that very panel.
+claim before Game.started_over(game, _) {
+  dialog.confirm returned true
+    and (any questions.confirm_starting_over(asked) returned agreed {
+      agreed and asked.seed == game.seed
+    })
 }
 
 type PopupName = order_book | gallery | help

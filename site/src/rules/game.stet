@@ -51,6 +51,8 @@ pub type Game {
 pub Game is Json
 
 pub fn Game.new(order: Order, seed: Int) -> Game {
+  claim result.opening() == result.trays
+
   Game { order, seed, trays: deal(order, seed, 0, scoops_per_tray) }
 }
 
@@ -60,6 +62,24 @@ fn Game.opening(self) -> List<Tray> { deal(@order, @opening_seed else @seed, 0, 
 // A bare panel with this one's order and opening. It needs a new seed, since a panel's bill and its
 // sale are filed under that, and the player has seen the old one's later trays and dice.
 pub fn Game.started_over(self, seed: Int) -> Game? {
+  claim (result is none) == (@is_sold or @panel.squares.all(glass => glass is none))
+
+  // It's a new game of the same order in all but its trays, and they'll come back next time too.
+  claim if result is some(next) {
+    next == Game { ..Game(@order, seed), trays: @opening(), opening_seed: next.opening_seed }
+      and next.opening() == @opening()
+  }
+
+  // Nothing of the old panel is left to be sold or paid for, and there's a whole draft to play.
+  claim if result is some(next) {
+    next.order == @order
+      and next.panel == Panel {}
+      and next.firings == 0
+      and next.supply_bill() == 0
+      and next.trays.size == 3
+      and next.trays.all(tray => tray.size == 4)
+  }
+
   if not @is_under_way() { return none }
   Game { order: @order, seed, trays: @opening(), opening_seed: @opening_seed else @seed }
 }
@@ -162,6 +182,7 @@ pub fn Game.lay(
   }
 
   claim @panel.cracks == old @panel.cracks
+  claim @opening() == old @opening()
   claim identical(self, Game {
     ..old self,
     panel: @panel,
@@ -241,6 +262,7 @@ pub fn Game.fire(edit self) -> Bool {
 
   claim result == old @can_fire() and @is_sold == old @is_sold
   claim @order == old @order and @seed == old @seed and @supplies_used == old @supplies_used
+  claim @opening() == old @opening()
   claim if result { @firings == old @firings + 1 }
 
   // No firing leaves a square bare for good. An unfinished panel keeps its trays, and a firing.

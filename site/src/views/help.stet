@@ -63,7 +63,9 @@ pub view Help(on.close) {
         <p>
           "A panel's first supply costs ${next_price(0)}, its second ${next_price(1)}, its third ${next_price(2)}, and so on. You pay when you lay the scoop. Until then, choosing its own color or number takes that supply off."
         </p>
-        <p>"Undo refunds what a scoop cost. Scrapping a panel refunds nothing, and neither does starting over."</p>
+        <p>
+          "Undo refunds what a scoop cost. Scrapping a panel refunds nothing, and neither does starting over."
+        </p>
       </section>
       <section>
         <h3>"Good to know"</h3>
