@@ -26,10 +26,6 @@ pub view Help(on.close) {
         <p>
           "Undo goes back as far as your choice of tray. A scoop that brings new trays can't be taken back, and neither can a firing."
         </p>
-        <p id="about-starting-over">
-          <b>"Start over,"</b>
-          " beside the order's title, clears an unsold panel and brings back its first three trays. The later trays and the dice are new."
-        </p>
       </section>
       <section>
         <h3>"2. Fire"</h3>
@@ -51,6 +47,10 @@ pub view Help(on.close) {
         </p>
         <p id="worths">
           "A perfect square is worth ${price.polish(1)} after one firing, and more as it gains polish: {later_worths}. One that's half right gets half."
+        </p>
+        <p id="about-starting-over">
+          <b>"Start over,"</b>
+          " beside the order's title, clears an unsold panel and brings back its first three trays. The later trays and the dice are new."
         </p>
       </section>
       <section id="about-supplies">
