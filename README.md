@@ -58,6 +58,7 @@ These settle what SPEC.md leaves open:
 - Starting over brings back only the first three trays. The later trays and the dice are new, so it can't be used to learn them.
 - For the purse, a panel that's started over is a scrapped one. Its supplies stay paid for, and aren't counted in the new panel's sale.
 - The question about starting over goes away if another tab sells, replaces or empties the panel. If that tab only plays on, the question stays, and keeps its sum up to date.
+- A tab whose own save is failing may still show a panel that another has sold or replaced. "Start over" is off there until its next move.
 - Sales and games from before there were supplies count in full, as having used none.
 - The next supply's price counts those that you've chosen for the scoop in your hand.
 - A move that's lost to a failed save takes its cost with it. If a panel comes back with supplies that you had undone, and their money has gone into a later sale, you get a bare panel in its place.
@@ -83,6 +84,8 @@ The claims are in site/src/rules, site/src/paint and site/src/app.stet. Most are
 | Each change of a scoop's color or number counts as one supply, and a stain is a color that the order stocks. A panel's supplies cost $5, $10, $15 and so on. No scoop costs more than the purse that the rules are given, and an untreated one is free. Firing and selling keep the count, and the sale records it. | That the page gives the rules your real purse, and that they accept every treatment that it can pay for, are only tested. |
 | A treated scoop is laid as ordinary glass of its new color and number. The trays that follow it, and the next firing's dice, are the same as if it were untreated. | At one scoop. A whole game of them is only tested. |
 | The balance behind the purse moves by just the change in the panel's bill, and starting another order doesn't move it. Filing a sale's profit adds just its price. A saved panel that it can't pay for is given up, and no other is. | At the sales and bills that it's given. Collecting those from storage and other tabs, and Undo's refund, are only tested. It doesn't say that the balance is never negative. |
+| Starting over gives a new, bare panel of the same order, with no supplies used, and the three trays of four that it began with. No scoop, firing or earlier starting over changes which those are. The rules refuse just a bare panel or a sold one. | At the game that the rules return. That the page shows and saves it, gives it new luck, and waits for a firing's playback, is only tested. So is an opening's return from a save. |
+| The page starts a panel over only after a yes to the question about that same panel. | It doesn't say what the question's words are. Another tab's changes count once this tab has heard of them. |
 | A scoop that the rules mark as bringing new trays does bring three, and no other scoop shows one that wasn't on its own tray. | At that mark. That Undo stops there, and at a firing, is only tested. |
 | Between trays, an unsold panel with glass on it can be fired six times, and a seventh just when it's full. Firing an unfinished panel leaves its trays as they were. | It doesn't say that there's always a tray to fill the panel from. |
 | The colors that a square is painted with depend only on its own glass, on neighbors that no crack parts it from, and on a diagonal square if no crack reaches the corner between them. | At those colors. It leaves out spreading them over the square, and cutting that to its outline. |
@@ -107,6 +110,7 @@ The claims about what the page calls also assume Stet's experimental model of a 
 - Saving. A firing is saved before it's shown, so neither Undo nor a reload takes it back, as long as the browser's storage has room. The game is kept where it outlasts a killed browser. Two tabs share one game, and are paid for it once.
 - Keeping a sale. Once it's in the gallery it stands, even if the game's own save missed it. If the gallery's save fails, the page says so, and tries again at each move and every five seconds. Until the gallery has it, the sale is also saved with the game, in the same write, and comes back with it. A sale that could be saved nowhere is known only to its own tab, and goes if that's closed.
 - Supplies on the page: choosing them by mouse, touch and keys, their prices, Undo, and that they fit 1280 by 800 and a phone without moving the panel. Paying for them once, through full storage, reloads and two tabs. Saves that the page wrote before it had supplies.
+- Starting over on the page: by mouse, touch and keys, the button's distance from Undo and the kiln's, the sum in its question, and that declining changes nothing. That lost supplies stay paid for, through reloads, two tabs, full storage and the new panel's sale. A save that the page wrote before it had the button.
 
 The sounds run in the tests, but nothing checks how they sound.
 
@@ -122,6 +126,8 @@ The sounds run in the tests, but nothing checks how they sound.
 A landscape is eight layers of shapes, and each square of glass keeps a tint for every layer. In a firing, a tint takes in a neighbor's only if that brings it nearer to its layer's color. So the sun and the trees come out of the player's own glass, and stop short at a crack.
 
 The purse is never saved. A game and its sale each count their own supplies, a scrapped panel's bill is saved in the write that replaces its game, and rules/purse.stet adds them up.
+
+A panel is known by its seed, which its bill and its sale are filed under. So one that's started over gets a new seed, and keeps the first one only to deal its opening.
 
 The page uses Stet's look, icons, dialogs, shortcuts and extra/undo. It leaves out these parts:
 
