@@ -69,30 +69,33 @@ These settle what SPEC.md leaves open:
 
 ## What's proved
 
-The claims are in site/src/rules, site/src/paint and site/src/app.stet. Most are about calls that return, so they don't rule out a panic.
+The proofs cover the game's rules, and a few things that the page does with them. These limits apply to all of them:
 
-| What's proved | Where the proof stops |
+- **They're about one game in one tab.** Saving, reloading, Undo and other tabs are only tested, and REVIEWS.md lists bugs there.
+- **They don't cover the screen.** That the page gives the rules your real panel and purse, and shows their answers truly, is only tested. So are the pixels of every picture.
+- **Most don't rule out a panic,** which is an error that stops a move. Those about the page also rely on Stet's experimental model of a page.
+
+| What's proved | What isn't |
 |-|-|
-| A seam cracks exactly when its roll is below the difference between its two expansion numbers. Matching glass never cracks, and no firing, scoop or sale heals a crack. | It holds for any dice, and doesn't say that they're fair. |
-| A firing lists one die for each whole seam where the numbers differ, and no others. Each has the roll that decided its seam, and says truly whether that cracked. | At the list that the page is given to show. |
-| A whole seam's risk is 10% for each point of difference, and the forecast never says "none" while a seam is at risk. It gives a risk of falling just when the offer is above $0. | It says nothing of the forecast's figures. Above $0, the page says "slight" even where no crack could lower the offer. |
-| Colors never blend across a crack, even one from the same firing. What a square becomes depends only on the landscape, its own glass, and neighbors that no crack parts it from. | Color can still go round a crack's end, by seams that hold. |
-| A firing never moves a color away from the one that's wanted, changes no expansion number, and leaves no glass unfired. | It doesn't say that colors move at all. |
-| The buyer pays for the squares of one unbroken piece of the game's own panel, as its cracks divide it. No piece is larger, and none of that size is dearer. A square's worth depends on no other square's glass, and no price is negative. | It doesn't say what one square is worth, or that an order's landscape is measured rightly. |
-| You can sell after any firing, for the offer that it listed. A sale records the whole panel, cracks included. A sold game can't be laid on, fired or sold again, and the page records only the sale of a game that it has just sold, or that was saved as sold. | At one copy of a game. The gallery also takes, on trust, the sales that come back with a saved game. It doesn't say that every sale gets recorded, and leaves out storage, other tabs, and adding up the earnings. |
-| Laying a scoop changes no other square, and covers no glass while a square is bare. The new glass has only its own color, and has to be fired before a sale. | It doesn't say which scoops are dealt, or that any can be laid. |
-| Each change of a scoop's color or number counts as one supply, and a stain is a color that the order stocks. A panel's supplies cost $5, $10, $15 and so on. No scoop costs more than the purse that the rules are given, and an untreated one is free. Firing and selling keep the count, and the sale records it. | That the page gives the rules your real purse, and that they accept every treatment that it can pay for, are only tested. |
-| A treated scoop is laid as ordinary glass of its new color and number. The trays that follow it, and the next firing's dice, are the same as if it were untreated. | At one scoop. A whole game of them is only tested. |
-| The balance behind the purse moves by just the change in the panel's bill, and starting another order doesn't move it. Filing a sale's profit adds just its price. A saved panel that it can't pay for is given up, and no other is. | At the sales and bills that it's given. Collecting those from storage and other tabs, and Undo's refund, are only tested. It doesn't say that the balance is never negative. |
-| Starting over gives a new, bare panel of the same order, with no supplies used, and the three trays of four that it began with. No scoop, firing or earlier starting over changes which those are. The rules refuse just a bare panel or a sold one. | At the game that the rules return. That the page shows and saves it, gives it new luck, and waits for a firing's playback, is only tested. So is an opening's return from a save. |
-| The page starts a panel over only after a yes to the question about that same panel. | It doesn't say what the question's words are. Another tab's changes count once this tab has heard of them. |
-| A scoop that the rules mark as bringing new trays does bring three, and no other scoop shows one that wasn't on its own tray. | At that mark. That Undo stops there, and at a firing, is only tested. |
-| Between trays, an unsold panel with glass on it can be fired six times, and a seventh just when it's full. Firing an unfinished panel leaves its trays as they were. | It doesn't say that there's always a tray to fill the panel from. |
-| The colors that a square is painted with depend only on its own glass, on neighbors that no crack parts it from, and on a diagonal square if no crack reaches the corner between them. | At those colors. It leaves out spreading them over the square, and cutting that to its outline. |
-| Painting a panel calls for a line on every cracked seam, and on no other. The saved picture is painted from the panel that was sold. | At those calls. It leaves out the pixels, and which panel each canvas on the page is given. |
-| The saved picture's caption has its own sale's title on the left, and that sale's story on the right. | At the calls that write them. That the story gives the firings, cracks, price and supplies, and which sale each button saves, are only tested. |
+| **Cracks.** A seam cracks exactly when its roll is below the difference between its two expansion numbers. Matching glass never cracks, and no firing, scoop or sale heals a crack. | That the dice are fair. |
+| **Dice.** A firing lists one die for each whole seam where the numbers differ, and no others. Each gives the roll that decided its seam, and whether it cracked. | |
+| **Risk.** The risk that's given for a whole seam is 10% for each point of difference. The forecast gives a risk of falling just when the offer is above $0, and never says "none" while a seam is at risk. | That the dice bear those risks out, or that the forecast's figures are right. It can say "slight" where no crack could lower the offer. |
+| **Blending.** Colors never blend across a crack, even one from the same firing. A square takes color only from neighbors that no crack parts it from, so color can still go round a crack's end. | |
+| **Melting.** A firing never moves a color away from the one that's wanted, changes no expansion number, and leaves no glass unfired. | That colors move at all. |
+| **Firings.** Between trays, an unsold panel with glass on it can be fired six times, and a seventh just when it's full. Firing an unfinished panel leaves its trays as they were. | That there's always a tray to fill the panel from. |
+| **The price.** The buyer pays for one unbroken piece. No piece is larger, and none of that size is dearer. A square's worth depends on no other square's glass, and no price is negative. | What one square is worth, or how its likeness to the landscape is measured. |
+| **Selling.** Straight after any firing, you can sell for its offer. The sale includes the whole panel, with its cracks. A sold panel can't take glass, be fired or be sold again. The page hands the gallery only the sale of a sold panel, or one that came back with a saved game. | That the gallery gets every sale, keeps it unchanged and counts it once, or that your earnings add up. |
+| **Laying.** A scoop changes no other square, and covers no glass while a square is bare. The new glass has only its own color, and has to be fired before a sale. | Which scoops are dealt, or that any can be laid. |
+| **Final scoops.** A scoop that's said to bring new trays does bring three. Laying any other shows you no new scoop. | That Undo stops there, or at a firing. |
+| **Supplies.** Each change of a scoop's color or number counts as one supply, and a stain is a color that the order's trays can hold. Firing and selling keep the count. The list of prices runs $5, $10, $15 and so on. No scoop costs more than you have to spend, and an untreated one is free. | That a panel is charged by that list, or that you can use every supply that you can afford. |
+| **Treated glass.** A treated scoop is laid as ordinary glass of its new color and number. The trays that follow it, and the next firing's dice, are the same as if it were untreated. | The trays and dice after those. |
+| **The purse.** Its sum moves by just the change in a panel's cost of supplies. A sale adds just its price, and starting another order neither refunds nor charges anything. A saved panel is given up just when the purse can't pay for its supplies. | That the purse is exactly your sales less your supplies, or that you never owe money. Only its changes are proved. |
+| **Starting over.** It gives a bare panel of the same order, with no supplies used, and the three trays of four that it began with. No scoop, firing or earlier starting over changes which those are. The rules refuse it only for a bare panel or a sold one. | That the later trays and the dice are new, or that it waits while a firing is shown. |
+| **Asking first.** The page starts a panel over only after a yes to the question about that same panel. | What the question says, or anything about scrapping, which also throws a panel away. |
+| **Shading.** The colors chosen to paint a square come only from its own glass, from neighbors that no crack parts it from, and from a diagonal square if no crack reaches the corner between them. | That the paint stays inside the square's outline. |
+| **Pictures.** Painting a panel asks for a line on every cracked seam, and on no other. The saved picture is painted from the panel that was sold, with that sale's title on the left of its caption and that sale's details on the right. | That those details give the right firings, cracks, price and supplies, or that each button saves the right sale. |
 
-The claims about what the page calls also assume Stet's experimental model of a page.
+The claims are in site/src/rules, site/src/paint and site/src/app.stet.
 
 ## What's checked as it runs
 
