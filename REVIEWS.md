@@ -52,3 +52,49 @@ I played the built page in a real Chromium.
 - **Should a new player's first trays outlast a reload?** Until the first scoop is laid, a reload deals others.
 
 Two other gaps that README.md names behave as it says. Two tabs that could save nothing spent the same $66, and the page then said that I owed $12. Sales that I copied into storage by hand were paid in full.
+
+## 2027-01-08, a second look, of f33b289
+
+Four more bugs, each in one tab. Three need the browser to fail in some way, and the fourth needs a high-contrast setting. I found none in ordinary play. The code hasn't changed since the review above, so I didn't try its five again.
+
+### What I tried
+
+I played the built page in a real Chromium, and kept to what that review hadn't covered.
+
+- Storage that can't be read: site data blocked, cleared while the page is open, cut short on disk, and out of reach for a while.
+- A graphics reset, high contrast, and 29 window sizes from 320 to 2560 wide. Taking up a scoop never moved the panel or the trays.
+- A tab that's frozen while another sells, and one left open from the release before "Start over". The first caught up. The second said that it couldn't save, and harmed nothing.
+- Keys behind each dialog, also once its focused button has gone, clicks on its backdrop, two quick Escapes, and dragging with two fingers. None made a move that it shouldn't.
+- Six games of seven firings with no reload. They didn't slow down, and left no animation running.
+- The forecast's risk on 216 fired panels, each against 4,000 firings with other dice. It was never 7 points out, and "slight" was never above 4%.
+
+### Bugs, worst first
+
+**1. If the browser loses the gallery, the page also drops the panel on the bench, and says that you're in debt.**
+
+- Input: with $138 earned, use $30 of flux and start over. Fill the new panel using $15 of flux, and fire, for an offer of $93. Quit the browser, cut each file in its profile's IndexedDB folder to half its length, and open the page. The game's save in localStorage is untouched.
+- Right: the sales may be past saving, but the page says that they're gone, and nothing is owed. README.md allows a debt only after two tabs have spent the same money, and a bare panel only in place of one whose supplies were undone.
+- Seen: "$0 earned", a bare panel, and "You owe $30 for supplies, out of your next sales". Nothing spoke of the gallery or the $93 panel. My next sale, of $55, left $25 to spend.
+
+**2. A gallery that can't be opened is shown as empty, with no warning, until a reload.**
+
+- Input: sell two panels for $135, use $50 of flux on a third, and quit. Move the profile's IndexedDB folder aside, and put a file in its place. Open the page, put the folder back, and wait 20 seconds. Then play on, and sell for $44.
+- Right: the page says that it can't read the gallery, as it does when it can't save it. Once it can, it shows "$179 earned" and "$129 to spend". README.md says that no earlier sale is missing, and that the purse is exact.
+- Seen: "$0 earned", and "You can't afford one with $0. Sell a panel to earn more", with no notice. While the folder is away, the gallery says "0 panels sold, for $0". The new sale was saved, and the page then showed "$44 earned" and "$0 to spend". A reload brought everything back, but nothing suggests one.
+
+**3. After a graphics reset, every picture is blank, and new glass is drawn in the wrong place.**
+
+- Input: run Chromium with accelerated canvases (I used SwiftShader), at 1280 by 800. Lay three trays on the top two rows, and fire. Restart its GPU process, as a driver's reset would, by DevTools' `Browser.crashGpuProcess`. Lay scoops on A3 and B3.
+- Right: the pictures come back, since the browser restored all 21 canvases within seconds. The game can't be played without seeing its glass and cracks.
+- Seen: the panel, its cracks, the gold line, the buyer's landscape, the scoops and the stains all stayed blank. The two new scoops were drawn too small, and partly over row 2. The next firing brought back the panel, but not the landscape. A reload mends it, and nothing is lost.
+
+**4. In high contrast, a poor offer shows three stars.**
+
+- Input: turn on forced colors, as Windows' contrast themes do (I used Chromium's emulation). Lay two trays and fire, for an offer of $17.
+- Right: no star looks earned, since the first takes $200.
+- Seen: three solid black stars. Each square also gets a black border, so whole seams are drawn about as heavily as cracks.
+
+### For the owner to decide
+
+- **Should a dismissed notice come back for a firing that isn't saved?** With storage full, I laid a scoop, dismissed the notice, finished the tray and fired. No notice showed, and a reload took back the tray and the firing. README.md says that the kiln "fires under a notice". It does return if a save works and a later one fails.
+- **Should a swipe to scroll be able to make a final move?** In a phone's window of 390 by 664, the kiln's button is below the screen. A swipe up that begins on a scoop drags it onto the panel instead of scrolling. If it's the tray's last scoop, Undo can't take it back.
