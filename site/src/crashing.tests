@@ -1,6 +1,6 @@
 // What's left after the browser is killed.
 import test_tabs { BrowserTab, TabStorageArea, css, open_tab }
-import ./page_helpers { fire }
+import ./page_helpers { fire, progress }
 
 with test_tabs
 
@@ -22,12 +22,6 @@ test "a killed browser loses neither the glass nor a firing" {
   fire(tab)
   kill_and_reopen(tab)
   expect tab.count(css(".expansion")) == 4 and tab.count(css(".firings .done")) == 1
-}
-
-// The order, the glass, the trays, the firings and the money.
-fn progress(tab: BrowserTab) -> List<Text> {
-  if tab.attribute("Show numbers", "aria-pressed") != "true" { tab.click("Show numbers") }
-  tab.texts(css("#order h2, .square, .risk, .scoop, .firings .done, .log, #paid, #earned"))
 }
 
 test "whatever the last move was, a killed browser comes back to the same game" {

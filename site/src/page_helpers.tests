@@ -35,6 +35,12 @@ pub fn open_bench(earned: Int = 55, game: Game = bench_game()) -> BrowserTab {
 
 pub fn money(tab: BrowserTab) -> List<Text> { tab.texts(css("#earned, #purse")) }
 
+// The order, the glass, the trays, the firings and the money.
+pub fn progress(tab: BrowserTab) -> List<Text> {
+  if tab.attribute("Show numbers", "aria-pressed") != "true" { tab.click("Show numbers") }
+  tab.texts(css("#order h2, .square, .risk, .scoop, .firings .done, .log, #paid, .money"))
+}
+
 // A row of rose across the sky, whose squares have likenesses of 93, 92, 94, 94, 92 and 94. With
 // this seed, B1–C1 rolls 2 and then 0, and E1–F1 rolls 1 and then 2.
 pub fn rose_row() -> Game {

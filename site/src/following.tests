@@ -1,0 +1,86 @@
+// A tab that's behind the saved game follows it, and never saves over it.
+import json
+import test_tabs { BrowserTab, css, open_tab, wait }
+import ./page_helpers {
+  color_on, fire, full_game, lay, lay_fluxed, money, open_bench, open_game, progress, rose_row,
+}
+import ./paint/edges
+import ./rules/grid { seam_count }
+
+with test_tabs
+
+// How strongly the gold line, or the shade outside it, covers each seam.
+fn gold_line(tab: BrowserTab) -> List<Int> {
+  List.filled_by(seam_count, seam => {
+    (x, y) = edges.crack_line(seam)[3]
+    color_on(tab, "#priced", x, y).a
+  })
+}
+
+test "a tab whose firing wasn't saved shows the one that another tab saves, with its gold line" {
+  set_time_limit(120s)
+  (has_flux, is_skipped) = each((true, true), (false, true), (false, false))
+  first = open_bench()
+  lay(first, 0, 4)
+  fire(first)
+  second = open_tab("/")
+  first.set_storage_full(true)
+  if has_flux { lay_fluxed(first, 4, 5) } else { lay(first, 4, 5) }
+  lay(first, 5, 12)
+  first.click(css("#fire"))
+  if is_skipped { first.click("Skip") }
+  first.set_storage_full(false)
+  fire(second)
+  expect first.count(css(".die")) == 0
+  expect progress(first) == progress(second) and first.count(css(".expansion")) == 4
+  expect first.texts(css(".offer, #purse")) == second.texts(css(".offer, #purse"))
+  expect gold_line(first) == gold_line(second)
+  expect first.is_disabled("Undo") and second.is_disabled("Undo")
+}
+
+test "after a failed save, Undo can't erase what another tab has played" {
+  set_time_limit(120s)
+  (first, second) = (open_tab("/"), open_tab("/"))
+  lay(first, 0, 1)
+  first.set_storage_full(true)
+  lay(first, 1, 2)
+  first.set_storage_full(false)
+  lay(second, 1, 6)
+  first.press("ctrl+z")
+  expect first.texts(css("#laid")) + second.texts(css("#laid")) == ["6 of 24", "6 of 24"]
+}
+
+test "a tab that didn't hear of a saved move shows it, in place of its own next move" {
+  set_time_limit(120s)
+  (has_failed, target) = each((true, css("#fire")), (false, css("#fire")), (false, "Sell"))
+  tab = open_game(rose_row())
+  tab.set_storage_full(has_failed)
+  fire(tab)
+  tab.set_storage_full(false)
+  tab.store(:unsent, "game", json.encode(full_game()), is_heard: false)
+  tab.click(target)
+  expect tab.texts(css("#earned, #laid")) == ["$0 earned", "24 of 24"]
+  tab.reload()
+  expect tab.texts(css("#earned, #laid")) == ["$0 earned", "24 of 24"]
+}
+
+test "if two tabs sell one panel, the sale that was saved first stands in both" {
+  set_time_limit(120s)
+  is_game_saved = each(false, true)
+  first = open_game(rose_row())
+  fire(first)
+  second = open_tab("/")
+  first.set_storage_full(true)
+  fire(first)
+  first.click("Sell")
+  expect first.texts(css("#paid")) == ["$52"]
+  second.set_storage_full(not is_game_saved)
+  second.click("Sell")
+  second.set_storage_full(false)
+  wait(6s)
+  first.set_storage_full(false)
+  wait(12s)
+  for tab in [first, second, open_tab("/")] {
+    expect tab.texts(css("#earned, #paid")) == ["$55 earned", "$55"]
+  }
+}
