@@ -3,6 +3,7 @@ import json
 import test_tabs { BrowserTab, css, open_tab, wait }
 import ./page_helpers {
   color_on, fire, full_game, lay, lay_fluxed, money, open_bench, open_game, progress, rose_row,
+  scrap, start_over,
 }
 import ./paint/edges
 import ./rules/grid { seam_count }
@@ -83,4 +84,56 @@ test "if two tabs sell one panel, the sale that was saved first stands in both" 
   for tab in [first, second, open_tab("/")] {
     expect tab.texts(css("#earned, #paid")) == ["$55 earned", "$55"]
   }
+}
+
+type Move = scoop | flux | undo | firing | sale | new_order | starting_over
+
+fn lay_one(tab: BrowserTab, has_flux: Bool = false) {
+  if tab.count(css("#paid")) > 0 { tab.click("Next order") }
+  square = tab.count(css(".square")) - tab.count(css(".square[aria-label*=bare]"))
+  if has_flux { lay_fluxed(tab, square, square + 1) } else { lay(tab, square, square + 1) }
+}
+
+// Plays until the move has been made, and returns what that earned.
+fn play(tab: BrowserTab, move: Move) -> Int {
+  lay_one(tab, has_flux: move == :flux)
+  match move {
+    :scoop | :flux => {}
+    :undo => tab.press("ctrl+z")
+    :firing | :sale => {
+      while tab.count(css("#fire:enabled")) == 0 { lay_one(tab) }
+      fire(tab)
+    }
+    :new_order | :starting_over => {
+      if tab.count(css("#paid")) > 0 { lay_one(tab) }
+      if move == :starting_over { start_over(tab) } else { scrap(tab) }
+    }
+  }
+
+  if move != :sale { return 0 }
+  tab.click("Sell")
+  tab.texts(css("#paid"))[0][1..].to_int() else panic("that isn't a price")
+}
+
+// One tab makes a move that it can't save, and then the other saves one.
+data Round { is_first_behind: Bool, unsaved: Move, saved: Move }
+
+test "whatever two tabs play, a saved move leaves both with one game and every sale" (
+  rounds: [Round; 2],
+) {
+  set_time_limit(120s)
+  var earned = 200
+  tabs = [open_bench(earned: earned), open_tab("/")]
+  for round in rounds {
+    (behind, ahead) = if round.is_first_behind { (tabs[0], tabs[1]) } else { (tabs[1], tabs[0]) }
+    behind.set_storage_full(true)
+    earned += play(behind, round.unsaved)
+    behind.set_storage_full(false)
+    earned += play(ahead, round.saved)
+    expect progress(behind) == progress(ahead) and behind.is_disabled("Undo")
+    expect money(ahead)[0] == "${earned} earned"
+  }
+
+  shown = progress(tabs[0])
+  expect progress(open_tab("/")) == shown
 }

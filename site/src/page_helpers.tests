@@ -85,6 +85,10 @@ pub fn start_over(tab: BrowserTab) {
   for target in ["Start over", "Clear it"] { tab.click(target) }
 }
 
+pub fn scrap(tab: BrowserTab) {
+  for target in ["Orders", "Start Red Mesa", "Scrap it"] { tab.click(target) }
+}
+
 pub fn fire(tab: BrowserTab) {
   tab.click(css("#fire"))
   tab.click("Skip")
