@@ -47,6 +47,7 @@ These always hold:
 - Treated glass cracks, blends and is priced exactly like dealt glass of that color and number. Supplies never change which trays are dealt, or what a seam's die rolls.
 - Starting over always gives you the same order, on a bare panel, with the three trays that it began with.
 - No panel is started over unless you've agreed to it.
+- No tab overwrites a saved sale or move that it hasn't shown you, unless two tabs move within a few milliseconds.
 
 These settle what SPEC.md leaves open:
 
@@ -58,13 +59,14 @@ These settle what SPEC.md leaves open:
 - Starting over brings back only the first three trays. The later trays and the dice are new, so it can't be used to learn them.
 - For the purse, a panel that's started over is a scrapped one. Its supplies stay paid for, and aren't counted in the new panel's sale.
 - The question about starting over goes away if another tab sells, replaces or empties the panel. If that tab only plays on, the question stays, and keeps its sum up to date.
-- A tab whose own save is failing may still show a panel that another has sold or replaced. "Start over" is off there until its next move.
 - Sales and games from before there were supplies count in full, as having used none.
 - The next supply's price counts those that you've chosen for the scoop in your hand.
 - A move that's lost to a failed save takes its cost with it. If a panel comes back with supplies that you had undone, and their money has gone into a later sale, you get a bare panel in its place.
 - A saved sale's price is taken on trust, as is its count of supplies.
 - The cost of scrapped panels is saved with the game, so a save that can't be read forgets it.
-- Two tabs share one game, but if both move within a few milliseconds, one move may be lost. A tab whose own save is failing keeps its unsaved moves, unless another tab saves a game that has spent differently. Then it follows that one.
+- Two tabs share one game, but if both move within a few milliseconds, one move may be lost.
+- As soon as one tab saves a move, a tab whose own save had failed gives up its unsaved moves and follows, with nothing to undo. A sale that either made still stands. If both sold the same panel, it's the sale that was saved first.
+- A tab that missed another's move, as a frozen one can, shows that in place of its own next move. A firing stops being shown once another tab has changed its panel.
 - Two tabs that can save nothing can't see each other, so each can sell a panel that was bought with the same money. No sale may be lost, so both stand, and this is the one exception to an exact purse: it shows $0, and the page says what you owe out of your next sales.
 
 ## What's proved

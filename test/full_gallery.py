@@ -58,3 +58,20 @@ with open_browser() as browser:
     second.close()
     first.lay(1, 2)
     expect_one_sale(first, price, "2 of 24")
+
+# A sale that could be saved nowhere goes into the other tab's save, and outlasts its own tab.
+with open_browser() as browser:
+    first, second = open_two_tabs(browser)
+    set_game_full(first, True)
+    first.fire()
+    first.click("Sell")
+    [price] = first.texts("#paid")
+    set_game_full(first, False)
+    expect(lambda: second.run("'filler' in localStorage"), False)
+
+    second.lay(4, 5)
+    for tab in first, second:
+        expect(lambda: tab.texts("#earned, #paid"), [f"{price} earned", price])
+    first.close()
+    second.click("Next order")
+    expect_one_sale(second, price, "0 of 24")

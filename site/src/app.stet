@@ -28,6 +28,10 @@ claim before ledger.record(_, sale) {
     or (any Game.past_sale(_) returned sold { sold == sale })
 }
 
+// No move is saved until the page has looked for another tab's, and found none that it had missed.
+claim before studio.move_to(_, _) { studio.catch_up() returned false }
+claim never uses studio.keep except [studio.move_to, studio.catch_up]
+
 // No panel is started over without a yes to the question about that very panel.
 claim before Game.started_over(game, _) {
   dialog.confirm returned true

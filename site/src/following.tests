@@ -115,21 +115,21 @@ fn play(tab: BrowserTab, move: Move) -> Int {
   tab.texts(css("#paid"))[0][1..].to_int() else panic("that isn't a price")
 }
 
-// One tab makes a move that it can't save, and then the other saves one.
-data Round { is_first_behind: Bool, unsaved: Move, saved: Move }
-
-test "whatever two tabs play, a saved move leaves both with one game and every sale" (
-  rounds: [Round; 2],
-) {
-  set_time_limit(120s)
+// The tabs take turns to make a move that can't be saved, after which the other saves one.
+test "whatever two tabs play, a saved move leaves both with one game and every sale" {
+  set_time_limit(240s)
+  unsaved = each(Move.all)
   var earned = 200
   tabs = [open_bench(earned: earned), open_tab("/")]
-  for round in rounds {
-    (behind, ahead) = if round.is_first_behind { (tabs[0], tabs[1]) } else { (tabs[1], tabs[0]) }
+  for turn, saved in Move.all {
+    (behind, ahead) = (tabs[turn % 2], tabs[1 - turn % 2])
     behind.set_storage_full(true)
-    earned += play(behind, round.unsaved)
+    earned += play(behind, unsaved)
     behind.set_storage_full(false)
-    earned += play(ahead, round.saved)
+    earned += play(ahead, saved)
+
+    // A scoop that's held shows on the square under the pointer.
+    ahead.press("escape")
     expect progress(behind) == progress(ahead) and behind.is_disabled("Undo")
     expect money(ahead)[0] == "${earned} earned"
   }

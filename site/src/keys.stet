@@ -25,8 +25,10 @@ pub var cursor: Square = 0
 
 var listener = shortcuts.Listener()
 
+fn shortcut_for(event: KeyEvent) -> Shortcut? { @listener.press(event, commands) }
+
 pub fn press(event: KeyEvent) {
-  shortcut = @listener.press(event, commands) else return
+  shortcut = shortcut_for(event) else return
   match shortcut {
     :tray(tray) => pick_next(tray)
     :stain => stain_next()

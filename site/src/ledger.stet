@@ -33,7 +33,15 @@ pub fn record(seed: Int, sale: Sale) {
 
 // Takes over the sales that were `unfiled` in another tab, or on an earlier visit.
 pub fn recover(sales: Map<Text, Entry>) {
-  for key, entry in sales { _ = @unfiled.get_or_insert(key, entry) }
+  for key, entry in sales {
+    // This one was saved, so it outranks a sale of the same panel that this tab has failed to file.
+    if @entries.has_failed and @entries.all.get(key) == @unfiled.get(key) {
+      @entries.set(key, entry)
+    }
+
+    @unfiled[key] = entry
+  }
+
   save_until_kept()
 }
 

@@ -134,7 +134,7 @@ test "a tab that couldn't save follows what another tab spends, and can't spend 
   }
 }
 
-test "a tab that couldn't save keeps its own moves if the other tab has spent the same" {
+test "a tab that couldn't save follows another even if they've spent the same" {
   set_time_limit(120s)
   first = open_bench()
   play_bench(first, 0, 2)
@@ -143,7 +143,8 @@ test "a tab that couldn't save keeps its own moves if the other tab has spent th
   lay(first, 2, 4)
   first.set_storage_full(false)
   lay(second, 9, 10)
-  expect first.texts(css("#purse, #laid")) == ["$50 to spend", "4 of 24"]
+  expect first.texts(css("#purse, #laid")) == ["$50 to spend", "3 of 24"]
+  expect first.name_of(css("#square-9")) == "D2: rose 6" and first.is_disabled("Undo")
 }
 
 test "a panel that one tab has sold and another has scrapped is paid for once" {

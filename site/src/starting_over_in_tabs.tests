@@ -76,14 +76,14 @@ test "a tab whose save is failing can't start over a panel that another tab has 
   expect first.count(css("dialog")) == 1
   for target in ["Orders", "Start Red Mesa", "Scrap it"] { second.click(target) }
   expect first.count(css("dialog")) == 0 and first.is_disabled("Start over")
-  expect second.texts(css("#order h2")) == ["Red Mesa"]
-
-  // Its own next move is saved over the other's game, so both have this panel again.
   lay(first, 2, 3)
-  expect first.is_enabled("Start over")
+  for tab in [first, second] {
+    expect tab.texts(css("#order h2, #laid")) == ["Red Mesa", "1 of 24"]
+    expect tab.is_enabled("Start over")
+  }
 }
 
-test "a panel that was never saved can be started over, whatever another tab does with an older one" {
+test "a panel that was never saved can be started over, until another tab saves an older one" {
   set_time_limit(120s)
   (first, second) = (open_tab("/"), open_tab("/"))
   lay(first, 0, 1)
@@ -91,10 +91,16 @@ test "a panel that was never saved can be started over, whatever another tab doe
   for target in ["Orders", "Start Red Mesa", "Scrap it"] { first.click(target) }
   dealt = first.texts(css(".scoop"))
   lay(first, 0, 1)
+  start_over(first)
+  expect first.texts(css(".scoop")) == dealt
+  lay(first, 0, 1)
+  first.click("Start over")
   first.set_storage_full(false)
   lay(second, 1, 2)
-  start_over(first)
-  for tab in [first, second] { expect tab.texts(css(".scoop")) == dealt }
+  expect first.count(css("dialog")) == 0
+  for tab in [first, second] {
+    expect tab.texts(css("#order h2, #laid")) == ["Sunset Lake", "2 of 24"]
+  }
 }
 
 test "if starting over wasn't saved, the old panel comes back beside the new one's sale, paid once" {

@@ -28,16 +28,13 @@ data Save is Json {
 }
 
 // A browser that's killed can lose a minute of saves from any area but this one.
-live saved = storage.slot<Save?>("game", none, area: :unsent, on.outside_change: forget_moves())
+live saved = storage.slot<Save?>("game", none, area: :unsent, on.outside_change: follow())
 
 // The slot hears no other tab while its own save is failing, so this listens by itself.
-live other_tabs = storage.watch("game", on.outside_change: hear_other_tab())
+live other_tabs = storage.watch("game", on.outside_change: catch_up())
 
 // What the storage held when this tab's save last failed.
 var stored_at_failure: Text? = none
-
-// Whether another tab has since sold or replaced the panel that this one still shows.
-var is_left_behind = false
 
 // Earlier versions of the page kept the game here. It's only read.
 live older_save = storage.slot<Game?>("game", none)
@@ -56,7 +53,7 @@ live latest = settled(
 // A sale that's in the gallery stands, even if the game's own save has missed it.
 fn settled(game: Game) -> Game {
   sale = ledger.sale_of(game.seed) else return game
-  if game.is_sold and game.supplies_used == sale.supplies_used { return game }
+  if game.is_sold and game.sale() == sale { return game }
   Game.from_sale(sale, game.seed) else game
 }
 
@@ -86,8 +83,7 @@ var history = undo.History<Game>.new()
 
 pub live can_undo = @history.can_undo()
 
-pub live can_start_over =
-  @current.is_under_way() and not playback.is_playing and not @is_left_behind
+pub live can_start_over = @current.is_under_way() and not playback.is_playing
 
 live held_as_dealt = if @held is some(pick) { @current.scoop_at(pick) } else { none }
 
@@ -150,6 +146,7 @@ pub fn aim_at(square: Square?) { @aimed_at = square }
 pub fn can_lay_on(square: Square) -> Bool { @held is some(pick) and @current.can_lay(pick, square) }
 
 pub fn lay(square: Square) {
+  if catch_up() { return }
   pick = @held else return
   var next = copy @current
   if not next.lay(pick, square, treated: @held_scoop, purse: @to_spend) { return }
@@ -159,11 +156,13 @@ pub fn lay(square: Square) {
 }
 
 pub fn take_back() {
+  if catch_up() { return }
   var earlier = copy @current
   if @history.undo(edit earlier) { move_to(earlier) }
 }
 
 pub fn fire() {
+  if catch_up() { return }
   var next = copy @current
   if playback.is_playing or not next.fire() { return }
   playback.play(@current, next)
@@ -174,7 +173,7 @@ pub fn fire() {
 }
 
 pub fn sell() {
-  if playback.is_playing { return }
+  if catch_up() or playback.is_playing { return }
   var next = copy @current
   sale = next.sell() else return
   ledger.record(next.seed, sale)
@@ -194,11 +193,13 @@ task record_missed_sales {
   if @latest.past_sale() is some(sale) { ledger.record(@latest.seed, sale) }
 }
 
-pub fn start(order: Order) { replace_game(fresh_game(order)) }
+pub fn start(order: Order) {
+  if not catch_up() { replace_game(fresh_game(order)) }
+}
 
 // Does nothing unless the panel with this seed is still on the bench.
 pub fn start_over(seed: Int) {
-  if not @can_start_over or @latest.seed != seed { return }
+  if catch_up() or not @can_start_over or @latest.seed != seed { return }
   if @latest.started_over(fresh_seed()) is some(next) { replace_game(next) }
 }
 
@@ -217,31 +218,34 @@ fn move_to(take next: Game, take bills: List<Bill>? = none) {
 
 fn keep(take save: Save) {
   @saved.set(save)
-  @is_left_behind = false
   if @saved.has_failed { @stored_at_failure = Storage.get(:unsent, "game") }
 }
 
-fn hear_other_tab() {
-  // Its save has no sale that's known only here, so those go to the gallery at once.
-  ledger.save_until_kept()
-
-  // If the two tabs have spent differently, this one's unsaved moves give way. Otherwise each could
-  // spend the same money, and this one's next save would erase what the other has paid.
-  if not @saved.has_failed { return }
-  text = Storage.get(:unsent, "game") else return
-  theirs = json.try_decode<Save>(text) else return
-  if text != @stored_at_failure and theirs.bills() != @saved.value?.bills() {
-    forget_moves()
-    keep(theirs)
-  } else if json.try_decode<Save>(@stored_at_failure else return) is some(shared) {
-    game = theirs.game.value
-    @is_left_behind =
-      shared.game.value.seed == @latest.seed and (game.is_sold or game.seed != @latest.seed)
+// Takes in a move that another tab has saved, and returns true if this one had yet to show it. Each
+// move starts here, and is dropped in that case, since it was chosen for a game that has gone.
+fn catch_up() -> ignorable Bool {
+  if not @saved.has_failed {
+    shown = copy @saved.value
+    @saved.read_again()
+    return @saved.value != shown
   }
+
+  text = Storage.get(:unsent, "game") else return false
+  if text == @stored_at_failure { return false }
+  var theirs = json.try_decode<Save>(text) else return false
+
+  // This tab's unsaved moves give way, but its sales stand.
+  for key, entry in ledger.unfiled { _ = theirs.unfiled_sales.get_or_insert(key, entry) }
+  keep(theirs)
+  follow()
+  true
 }
 
-// What's been spent on the panels that haven't been sold.
-fn Save.bills(self) -> List<Bill> { purse.after_leaving(@scrapped, @game.value) }
+// Drops whatever belonged to the game that another tab's has replaced.
+fn follow() {
+  forget_moves()
+  if playback.firing?.after.panel != @latest.panel { playback.skip_to_end() }
+}
 
 // Forgets the moves that led here, so that Undo can't go back past this point.
 fn forget_moves() {

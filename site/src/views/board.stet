@@ -19,7 +19,7 @@ pub view Board() {
     <div id="board" class.unmarked={not studio.shows_numbers}>
       <Painting panel={studio.current.panel} order={studio.current.order} label="Your panel"/>
       if studio.current.can_sell() {
-        <PricedPiece key="{studio.current.seed} {studio.current.firings}"/>
+        <PricedPiece key={(studio.current.order, studio.current.panel)}/>
       }
       <div
         class="squares"
