@@ -5,6 +5,7 @@ import ./dragging
 import ./keys
 import ./ledger
 import ./rules/game { Game }
+import ./rules/purse
 import ./sound
 import ./studio
 import ./views/board { Board }
@@ -38,6 +39,18 @@ claim before Game.started_over(game, _) {
     and (any questions.confirm_starting_over(asked) returned agreed {
       agreed and asked.seed == game.seed
     })
+}
+
+// Nor does unsold glass leave the bench in any other way without a yes about that very panel.
+claim before purse.after_leaving(_, game) {
+  not game.is_under_way()
+    or (dialog.confirm returned true
+      and ((any questions.confirm_scrapping(asked) returned agreed {
+        agreed and asked.seed == game.seed
+      })
+        or (any questions.confirm_starting_over(asked) returned agreed {
+          agreed and asked.seed == game.seed
+        })))
 }
 
 type PopupName = order_book | gallery | help

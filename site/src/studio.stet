@@ -204,10 +204,11 @@ pub fn start_over(seed: Int) {
 }
 
 fn replace_game(take next: Game) {
+  bills = purse.after_leaving(@scrapped, @latest)
   playback.skip_to_end()
   forget_moves()
   @shows_numbers = true
-  move_to(next, bills: purse.after_leaving(@scrapped, @latest))
+  move_to(next, bills: bills)
 }
 
 // An open tray's next scoop is picked up for the player, which saves a click.
