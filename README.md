@@ -47,6 +47,7 @@ These always hold:
 - Treated glass cracks, blends and is priced exactly like dealt glass of that color and number. Supplies never change which trays are dealt, or what a seam's die rolls.
 - Starting over always gives you the same order, on a bare panel, with the three trays that it began with.
 - No panel is started over unless you've agreed to it.
+- No panel is scrapped unless you've agreed to lose that very panel.
 - No tab overwrites a saved sale or move that it hasn't shown you, unless two tabs move within a few milliseconds.
 
 These settle what SPEC.md leaves open:
@@ -58,7 +59,7 @@ These settle what SPEC.md leaves open:
 - Play goes on without storage, and the kiln fires under a notice when the game can't be saved. A reload then goes back to the last saved game, and loses any sale since then that couldn't be saved either.
 - Starting over brings back only the first three trays. The later trays and the dice are new, so it can't be used to learn them.
 - For the purse, a panel that's started over is a scrapped one. Its supplies stay paid for, and aren't counted in the new panel's sale.
-- The question about starting over goes away if another tab sells, replaces or empties the panel. If that tab only plays on, the question stays, and keeps its sum up to date.
+- The question about starting over or scrapping goes away, and starts nothing, if another tab sells, replaces or empties the panel. If that tab only plays on, the question stays, and keeps its sum up to date.
 - Sales and games from before there were supplies count in full, as having used none.
 - The next supply's price counts those that you've chosen for the scoop in your hand.
 - A move that's lost to a failed save takes its cost with it. If a panel comes back with supplies that you had undone, and their money has gone into a later sale, you get a bare panel in its place.

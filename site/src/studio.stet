@@ -83,6 +83,9 @@ var history = undo.History<Game>.new()
 
 pub live can_undo = @history.can_undo()
 
+// The seed of the panel that starting another order would throw away.
+pub live at_stake = if @latest.is_under_way() { @latest.seed } else { none }
+
 pub live can_start_over = @current.is_under_way() and not playback.is_playing
 
 live held_as_dealt = if @held is some(pick) { @current.scoop_at(pick) } else { none }
@@ -193,18 +196,35 @@ task record_missed_sales {
   if @latest.past_sale() is some(sale) { ledger.record(@latest.seed, sale) }
 }
 
-pub fn start(order: Order) {
-  if not catch_up() { replace_game(fresh_game(order)) }
+// Returns false, and does nothing, if that would throw a panel away.
+pub fn start(order: Order) -> ignorable Bool {
+  if catch_up() { return false }
+  game = copy @latest
+  if game.is_under_way() { return false }
+  replace_game(game, fresh_game(order))
+  true
+}
+
+// Returns false, and does nothing, unless the panel with this seed is still on the bench.
+pub fn scrap(seed: Int, order: Order) -> Bool {
+  if catch_up() { return false }
+  game = copy @latest
+  if game.seed != seed { return false }
+  replace_game(game, fresh_game(order))
+  true
 }
 
 // Does nothing unless the panel with this seed is still on the bench.
 pub fn start_over(seed: Int) {
-  if catch_up() or not @can_start_over or @latest.seed != seed { return }
-  if @latest.started_over(fresh_seed()) is some(next) { replace_game(next) }
+  if catch_up() or not @can_start_over { return }
+  game = copy @latest
+  if game.seed == seed and game.started_over(fresh_seed()) is some(next) {
+    replace_game(game, next)
+  }
 }
 
-fn replace_game(take next: Game) {
-  bills = purse.after_leaving(@scrapped, @latest)
+fn replace_game(leaving: Game, take next: Game) {
+  bills = purse.after_leaving(@scrapped, leaving)
   playback.skip_to_end()
   forget_moves()
   @shows_numbers = true

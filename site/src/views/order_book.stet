@@ -10,15 +10,31 @@ import ./questions
 import ./stars { Stars }
 
 pub view OrderBook(on.close) {
-  action take_order(order: Order) {
-    skip if running
+  // The order that's been chosen, and the seed of the panel that the question is about.
+  var chosen: (Order, Int)? = none
+  live is_asking = @chosen is some((_, seed)) and studio.at_stake == seed
+  live bill = studio.current.supply_bill()
 
-    if studio.current.is_under_way() and not await questions.confirm_scrapping(studio.current) {
-      return
+  fn take_order(order: Order) {
+    if studio.at_stake is some(seed) {
+      @chosen = (order, seed)
+    } else if studio.start(order) {
+      on.close()
+    }
+  }
+
+  // Another tab can play on meanwhile. The question goes with its panel, and is put afresh if the
+  // sum in it changes.
+  task ask {
+    restart on @is_asking, @bill
+
+    (order, _) = copy @chosen else return
+    game = copy studio.current
+    if @is_asking and await questions.confirm_scrapping(game) {
+      if studio.scrap(game.seed, order) { await on.close() }
     }
 
-    studio.start(order)
-    await on.close()
+    @chosen = none
   }
 
   <Popup
