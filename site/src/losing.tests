@@ -1,6 +1,6 @@
 // The browser can lose sales from the gallery, and still have the saved game.
 import test_tabs { BrowserTab, css, open_tab }
-import ./page_helpers { fire, lay, lay_fluxed, money, open_bench, start_over }
+import ./page_helpers { fire, hang, lay, lay_fluxed, money, open_bench, open_game, start_over }
 import ./rules/game { Game }
 
 with test_tabs
@@ -41,4 +41,46 @@ test "a lost gallery is mentioned, and costs neither the panel nor any of its pr
     expect tab.texts(css("#outcome span"))[0] == "Supplies $15"
     tab.reload()
   }
+}
+
+// Each sale's price, and how many supplies it used. They cost $0, $30 and $5, so one is at a loss.
+const sales: List<(Int, Size)> = [(100, 0), (20, 3), (60, 1)]
+
+test "whichever sales are lost, the panel stays, the rest pay for all supplies, and nothing is owed" {
+  set_time_limit(120s)
+  is_lost = [each(false, true), each(false, true), each(false, true)]
+  tab = open_game(Game(:lake, 77))
+  for seed, (dollars, supplies_used) in sales {
+    hang(tab, seed, dollars, supplies_used: supplies_used)
+  }
+
+  lay_fluxed(tab, 0, 2)
+  start_over(tab)
+  lay_fluxed(tab, 0, 3)
+  lay(tab, 3, 4)
+  fire(tab)
+  shown = bench(tab)
+
+  // One is damaged so that it can't be read, and the others vanish.
+  var earned = 0
+  for seed, (dollars, _) in sales {
+    if not is_lost[seed] {
+      earned += dollars
+    } else if seed == 2 {
+      tab.store_file("sales/{seed}", "spoiled".bytes)
+    } else {
+      tab.store_file("sales/{seed}", none)
+    }
+  }
+
+  tab.reload()
+  purse = max(earned - (30 + 5) - 15 - 30, 0)
+  expect bench(tab) == shown and says_sales_are_gone(tab) == is_lost.has(true)
+  expect money(tab) == ["${earned} earned", "${purse} to spend"]
+  expect not tab.has_text(css("body"), "You owe")
+
+  price = sell(tab)
+  tab.click("Next order")
+  tab.reload()
+  expect price > 0 and money(tab) == ["${earned + price} earned", "${purse + price} to spend"]
 }

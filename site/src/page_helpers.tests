@@ -21,14 +21,19 @@ pub fn open_game(game: Game) -> BrowserTab {
   tab
 }
 
-// Opens a game in a browser that has one earlier sale, with no supplies in it.
-pub fn open_bench(earned: Int = 55, game: Game = bench_game()) -> BrowserTab {
+// Puts an earlier sale in the gallery.
+pub fn hang(tab: BrowserTab, seed: Int, dollars: Int, supplies_used: Size = 0) {
   var earlier = rose_row()
   expect earlier.fire()
-  sale = Sale { ..earlier.sale(), dollars: earned }
+  sale = Sale { ..earlier.sale(), dollars, supplies_used }
   sold_at = time.parse("2027-01-01T00:00:00Z") else panic("that isn't a time")
+  tab.store_file("sales/{seed}", json.encode(Entry { sale, sold_at }).bytes)
+}
+
+// Opens a game in a browser that has one earlier sale, with no supplies in it.
+pub fn open_bench(earned: Int = 55, game: Game = bench_game()) -> BrowserTab {
   tab = open_tab("/")
-  tab.store_file("sales/{earlier.seed}", json.encode(Entry { sale, sold_at }).bytes)
+  hang(tab, rose_row().seed, earned)
   tab.store(:unsent, "game", json.encode(game))
   tab
 }
