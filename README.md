@@ -41,14 +41,15 @@ These always hold:
 
 - Undo never takes you back to before trays or dice that you've seen.
 - You always have a move, and you can sell after any firing.
-- A saved game never gets ahead of your gallery: no earlier sale is missing or paid twice.
-- Your purse is exactly your sales less your supplies, and never below $0. The one exception to "exactly" is the last rule below.
+- A saved game never gets ahead of your gallery: no earlier sale is paid twice, or missing unless the browser has lost it.
+- Your purse is exactly your sales less your supplies, and never below $0. The exceptions to "exactly" are the last three rules below.
 - Every supply in a panel that you have, sold or not, is paid for once. No Undo, reload, second tab or failed save gives you one free, or charges you twice.
 - Treated glass cracks, blends and is priced exactly like dealt glass of that color and number. Supplies never change which trays are dealt, or what a seam's die rolls.
 - Starting over always gives you the same order, on a bare panel, with the three trays that it began with.
 - No panel is started over unless you've agreed to it.
 - No panel is scrapped unless you've agreed to lose that very panel.
 - No tab overwrites a saved sale or move that it hasn't shown you, unless two tabs move within a few milliseconds.
+- Losing your gallery never costs you the panel on your bench, or puts you in debt. An older save has a limit, which is the last rule below.
 
 These settle what SPEC.md leaves open:
 
@@ -68,7 +69,9 @@ These settle what SPEC.md leaves open:
 - Two tabs share one game, but if both move within a few milliseconds, one move may be lost.
 - As soon as one tab saves a move, a tab whose own save had failed gives up its unsaved moves and follows, with nothing to undo. A sale that either made still stands. If both sold the same panel, it's the sale that was saved first.
 - A tab that missed another's move, as a frozen one can, shows that in place of its own next move. A firing stops being shown once another tab has changed its panel.
-- Two tabs that can save nothing can't see each other, so each can sell a panel that was bought with the same money. No sale may be lost, so both stand, and this is the one exception to an exact purse: it shows $0, and the page says what you owe out of your next sales.
+- Two tabs that can save nothing can't see each other, so each can sell a panel that was bought with the same money. No sale may be lost, so both stand, and the purse shows $0. The page says what you owe out of your next sales.
+- If the browser loses or damages sales in the gallery, the page says that they're gone. Every supply stays paid for, including those in the lost panels. The purse is what the remaining sales leave, or $0, and each later sale adds its whole price. If all the lost sales turn up again, the purse is exact again.
+- A save from before this rule has no list of its sales until your next move. It can tell that some are gone only if it finds them damaged, or if the rest could never have paid for the supplies of its own panel and the scrapped ones. Otherwise the page says nothing, and the purse is just smaller. If a remaining sale was at a loss, that can still leave a debt, or a bare panel.
 
 ## What's proved
 
@@ -131,13 +134,13 @@ The sounds run in the tests, but nothing checks how they sound.
 
 A landscape is eight layers of shapes, and each square of glass keeps a tint for every layer. In a firing, a tint takes in a neighbor's only if that brings it nearer to its layer's color. So the sun and the trees come out of the player's own glass, and stop short at a crack.
 
-The purse is never saved. A game and its sale each count their own supplies, a scrapped panel's bill is saved in the write that replaces its game, and rules/purse.stet adds them up.
+The purse is never saved. A game and its sale each count their own supplies, a scrapped panel's bill is saved in the write that replaces its game, and rules/purse.stet adds them up. Each save also lists the sales so far, so the page can tell when the gallery has lost some, and write off what the purse would be short.
 
 A panel is known by its seed, which its bill and its sale are filed under. So one that's started over gets a new seed, and keeps the first one only to deal its opening.
 
-The page uses Stet's look, icons, dialogs, shortcuts and extra/undo. It leaves out these parts:
+The page uses Stet's look, icons, dialogs, toasts, shortcuts and extra/undo. It leaves out these parts:
 
 - extra/sortable, which reorders lists. A scoop is dropped on a square of a canvas.
 - widgets/list_keys, which moves along one axis. The panel has two, and each supply has a key of its own.
 - widgets/menus. The stains and fluxes stay in sight, with their price, and take one press each.
-- widgets/toasts and widgets/tooltips. The one line of advice under the panel does their job, on a touch screen too.
+- widgets/tooltips. The one line of advice under the panel does its job, on a touch screen too.

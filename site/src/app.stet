@@ -1,6 +1,7 @@
 // One More Firing, a game of melting glass into landscapes.
 import icons { Icon }
 import widgets/dialog
+import widgets/toasts
 import ./dragging
 import ./keys
 import ./ledger
@@ -57,6 +58,19 @@ type PopupName = order_book | gallery | help
 
 var popup: PopupName? = none
 
+// The toast has a button so that it goes with this task, as it must if the sales turn up after all.
+task tell_of_lost_sales {
+  run while studio.newly_lost > 0
+  restart on studio.newly_lost
+
+  _ = await toasts.show_with_button(
+    "Earlier sales are gone: this browser lost them from your gallery. Your panel is safe.",
+    "OK",
+    kind: :warning,
+    duration: 0s,
+  )
+}
+
 view Page() {
   <div
     class="dark studio"
@@ -89,6 +103,7 @@ view Page() {
       }
     }
     <dialog.ConfirmDialog/>
+    <toasts.ToastList/>
   </div>
 }
 

@@ -14,9 +14,11 @@ pub var unfiled = Map<Text, Entry>()
 
 pub live has_failed = @entries.has_failed
 
-// Whether every sale that's been saved has been read.
-pub live is_complete =
-  not @entries.is_loading and not @entries.is_unavailable and @entries.unreadable.is_empty()
+// Whether the browser has handed over all that it has of the gallery.
+pub live is_read = not @entries.is_loading and not @entries.is_unavailable
+
+// The keys of the sales that it has, but which are damaged.
+pub live unreadable = @entries.unreadable
 
 pub live newest_first =
   @entries.all.values().sorted_by(entry => -entry.sold_at.ms()).map(entry => entry.sale)
@@ -24,6 +26,8 @@ pub live newest_first =
 pub live earned = @newest_first.sum(sale => sale.dollars)
 
 pub live profits = Map.of(@entries.all.map((key, entry) => (key, entry.sale.profit())), it => it)
+
+pub live costs = Map.of(@entries.all.map((key, entry) => (key, entry.sale.supply_bill())), it => it)
 
 // A sale is filed under its game's seed, so two tabs can't both be paid for one panel.
 pub fn record(seed: Int, sale: Sale) {

@@ -1,7 +1,9 @@
 // The browser can lose sales from the gallery, and still have the saved game.
-import test_tabs { BrowserTab, css, open_tab }
+import json
+import test_tabs { BrowserTab, css, open_tab, wait }
 import ./page_helpers { fire, hang, lay, lay_fluxed, money, open_bench, open_game, start_over }
 import ./rules/game { Game }
+import ./rules/samples { treated_game }
 
 with test_tabs
 
@@ -83,4 +85,78 @@ test "whichever sales are lost, the panel stays, the rest pay for all supplies, 
   tab.click("Next order")
   tab.reload()
   expect price > 0 and money(tab) == ["${earned + price} earned", "${purse + price} to spend"]
+}
+
+// A fired panel that's worth $37 and has $50 of supplies, which one sale of $55 paid for.
+fn open_fired_bench() -> BrowserTab {
+  tab = open_bench(game: treated_game())
+  fire(tab)
+  tab
+}
+
+test "the news of a loss stays until it's dismissed, and isn't given again once the game has moved on" {
+  set_time_limit(120s)
+  tab = open_fired_bench()
+  tab.store_file("sales/6", none)
+  for target in ["Sell", "Next order"] { tab.click(target) }
+  wait(1m)
+  expect says_sales_are_gone(tab) and money(tab) == ["$37 earned", "$37 to spend"]
+  tab.click("OK")
+  lay_fluxed(tab, 0, 1)
+  expect not says_sales_are_gone(tab)
+  tab.reload()
+  expect not says_sales_are_gone(tab) and money(tab) == ["$37 earned", "$32 to spend"]
+
+  tab.store_file("sales/77", none)
+  expect says_sales_are_gone(tab) and money(tab) == ["$0 earned", "$0 to spend"]
+  expect tab.texts(css("#laid")) == ["1 of 24"] and not tab.has_text(css("body"), "You owe")
+}
+
+test "a sale after a loss adds its whole price in every tab, even if its game couldn't be saved" {
+  set_time_limit(120s)
+  first = open_fired_bench()
+  first.store_file("sales/6", none)
+  second = open_tab("/")
+  first.set_storage_full(true)
+  first.click("Sell")
+  first.set_storage_full(false)
+  wait(6s)
+  first.reload()
+  for tab in [first, second] { expect money(tab) == ["$37 earned", "$37 to spend"] }
+}
+
+test "if a sale that seemed lost comes back, the purse is exact again" {
+  set_time_limit(120s)
+  tab = open_fired_bench()
+  tab.store_file("sales/6", none)
+  tab.click("Sell")
+  expect says_sales_are_gone(tab)
+  hang(tab, 6, 55)
+  expect money(tab) == ["$92 earned", "$42 to spend"] and not says_sales_are_gone(tab)
+}
+
+test "the sale of the panel that's still on the bench isn't lost, but is filed again" {
+  set_time_limit(120s)
+  tab = open_fired_bench()
+  tab.click("Sell")
+  wait(6s)
+  tab.store_file("sales/77", none)
+  expect money(tab) == ["$92 earned", "$42 to spend"] and not says_sales_are_gone(tab)
+}
+
+test "an older save tells that sales are gone if the rest couldn't have paid for its supplies" {
+  set_time_limit(120s)
+  var game = treated_game()
+  expect game.fire()
+  save = json.encode(game).replace(`"order"`, `"scrapped":[{"seed":1,"dollars":30}],"order"`)
+  left = each(0, 79, 80)
+  tab = open_tab("/")
+  if left > 0 { hang(tab, 6, left) }
+  tab.store(:unsent, "game", save, is_heard: false)
+  tab.reload()
+  expect says_sales_are_gone(tab) == (left < 80)
+  expect tab.texts(css("#purse, #offer")) == ["$0 to spend", "$37"]
+  tab.click("Sell")
+  tab.reload()
+  expect money(tab) == ["${left + 37} earned", "$37 to spend"]
 }

@@ -10,7 +10,7 @@ import ./rules/grid { Square }
 import ./rules/orders { Order }
 import ./rules/panel { Glass, Panel, Scoop }
 import ./rules/price
-import ./rules/purse { Bill }
+import ./rules/purse { Books }
 import ./rules/supplies
 import ./sound
 
@@ -24,7 +24,7 @@ data Save is Json {
   unfiled_sales: Map<Text, ledger.Entry> = Map(),
   // A panel's bill is added in the write that replaces its game, so one or the other is always
   // kept.
-  scrapped: List<Bill> = [],
+  books: Flat<Books> = Flat(Books {}),
 }
 
 // A browser that's killed can lose a minute of saves from any area but this one.
@@ -40,14 +40,23 @@ var stored_at_failure: Text? = none
 live older_save = storage.slot<Game?>("game", none)
 
 live kept_game = @saved.value?.game.value else @older_save.value else @first_game
-live scrapped = @saved.value?.scrapped else []
+live kept_books = @saved.value?.books.value else Books {}
+
+// Whether the ledger has every sale that it's going to, so that any other is gone.
+live has_all_sales = ledger.is_read
+  and (@saved.value?.unfiled_sales.keys() else []).all(key => ledger.profits.has(key))
+
+live books = if @has_all_sales {
+  purse.audited(ledger.profits, ledger.unreadable, @kept_books, @kept_game)
+} else {
+  @kept_books
+}
+
+var lost_before_this_visit = @kept_books.lost.size
+pub live newly_lost = @books.lost.size - @lost_before_this_visit
 
 live latest = settled(
-  if ledger.is_complete {
-    purse.affordable(ledger.profits, @scrapped, @kept_game)
-  } else {
-    @kept_game
-  }
+  if @has_all_sales { purse.affordable(ledger.profits, @books, @kept_game) } else { @kept_game }
 )
 
 // A sale that's in the gallery stands, even if the game's own save has missed it.
@@ -57,13 +66,13 @@ fn settled(game: Game) -> Game {
   Game.from_sale(sale, game.seed) else game
 }
 
-live balance = purse.balance(ledger.profits, @scrapped, @latest)
+live balance = purse.balance(ledger.profits, @books, @latest)
 
 // The balance can be negative while the gallery is loading. So it can if two tabs that couldn't
 // save have each sold a panel that was bought with the same money. No sale may be lost, so that's
 // owed.
 pub live to_spend: Size = max(@balance, 0)
-pub live owed = if ledger.is_complete { max(-@balance, 0) } else { 0 }
+pub live owed = if @has_all_sales { max(-@balance, 0) } else { 0 }
 
 // A firing is saved before it's shown, so a reload can't dodge it. Until it has played out, the
 // page shows the game as it was, and takes no moves.
@@ -188,7 +197,7 @@ pub fn sell() {
 
 // This doesn't wait for the gallery to load, since the next move will replace the save.
 task record_missed_sales {
-  restart on @saved.value, @latest
+  restart on @saved.value, @latest, ledger.profits
 
   if @saved.value is some(save) { ledger.recover(save.unfiled_sales) }
 
@@ -224,17 +233,17 @@ pub fn start_over(seed: Int) {
 }
 
 fn replace_game(leaving: Game, take next: Game) {
-  bills = purse.after_leaving(@scrapped, leaving)
   playback.skip_to_end()
   forget_moves()
   @shows_numbers = true
-  move_to(next, bills: bills)
+  move_to(next, books: purse.after_leaving(@books, leaving))
 }
 
 // An open tray's next scoop is picked up for the player, which saves a click.
-fn move_to(take next: Game, take bills: List<Bill>? = none) {
+fn move_to(take next: Game, take books: Books? = none) {
   hold(next.open_tray.map(tray => Pick { tray, position: 0 }))
-  keep(Save { game: Flat(next), unfiled_sales: ledger.unfiled, scrapped: bills else @scrapped })
+  listed = purse.after_selling(books else @books, ledger.costs)
+  keep(Save { game: Flat(next), unfiled_sales: ledger.unfiled, books: Flat(listed) })
 }
 
 fn keep(take save: Save) {
