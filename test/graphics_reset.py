@@ -57,3 +57,25 @@ with open_browser(*ACCELERATED) as browser:
     [before] = pictures(tab, "#board > .painting")
     tab.lay(12, 13)
     expect(lambda: squares_changed(before, pictures(tab, "#board > .painting")[0]), [12])
+
+    # Each of the other screens, and a scoop that's shown on the square that it's aimed at.
+    tab.run("document.querySelector('#square-13').dispatchEvent(new FocusEvent('focus'))")
+    expect(lambda: len(pictures(tab, "#square-13 canvas")), 1)
+    expect_all_to_come_back(tab)
+    tab.click("Orders")
+    expect_all_to_come_back(tab)
+    tab.click("Close")
+
+    # Moves that are made while the browser can't draw have to show once it can.
+    browser.call("Browser.crashGpuProcess")
+    tab.lay(13, 16)
+    tab.click("#fire")
+    expect(lambda: len(pictures(tab, "#priced, #heat")) == 1 and tab.texts("#offer") != [], True)
+    witness = Tab(browser)
+    expect(lambda: len(pictures(witness)), len(pictures(tab)))
+    expect(lambda: all(map(is_alike, pictures(witness), pictures(tab))), True)
+    witness.close()
+
+    tab.click("Sell", "Gallery")
+    expect(lambda: len(pictures(tab, "dialog canvas")), 1)
+    expect_all_to_come_back(tab)
