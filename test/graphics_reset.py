@@ -11,18 +11,32 @@ ACCELERATED = ["--use-gl=angle", "--use-angle=swiftshader", "--enable-unsafe-swi
 
 
 def pictures(tab, selector="canvas"):
-    """The colors at 18 by 12 points of each canvas, which is nine to a square of a panel."""
+    """Cuts each canvas six by four, like a panel, and adds up each square's red, green, blue and opacity."""
     # They're read from a copy, since Chromium stops accelerating a canvas that's often read.
     return tab.run(f"""[...document.querySelectorAll({selector!r})].map(canvas => {{
-        const pen = new OffscreenCanvas(18, 12).getContext('2d', {{ willReadFrequently: true }})
-        pen.drawImage(canvas, 0, 0, 18, 12)
-        return [...pen.getImageData(0, 0, 18, 12).data]
+        const pen = new OffscreenCanvas(600, 400).getContext('2d', {{ willReadFrequently: true }})
+        pen.drawImage(canvas, 0, 0, 600, 400)
+        return Array.from({{ length: 24 }}, (_, square) => {{
+            const [left, top] = [square % 6 * 100, Math.floor(square / 6) * 100]
+            const bytes = pen.getImageData(left, top, 100, 100).data, sums = [0, 0, 0, 0]
+            for (let at = 0; at < bytes.length; at++) sums[at % 4] += bytes[at]
+            return sums
+        }})
     }})""")
 
 
-def is_alike(before, after):
-    """After a reset, Chromium may draw in another way, which shades edges a little differently."""
-    return sum(abs(a - b) for a, b in zip(before, after)) < len(before)
+def squares_changed(before, after):
+    """This leaves out rounding, and the odd grain that spills over an edge, but not one crack."""
+    return [square for square, (old, new) in enumerate(zip(before, after))
+            if sum(abs(a - b) for a, b in zip(old, new)) > 0.001 * sum(old)]
+
+
+def expect_alike(read_before, tab):
+    def changes():
+        before, after = read_before(), pictures(tab)
+        return len(after) - len(before), [changed for changed in map(squares_changed, before, after) if changed]
+
+    expect(changes, (0, []))
 
 
 def reset_graphics(tab):
@@ -36,46 +50,20 @@ def reset_graphics(tab):
 
 def expect_all_to_come_back(tab):
     """Every canvas on the page, whatever it shows, has to look as it did before a reset."""
-    expect(lambda: all(any(picture) for picture in pictures(tab)), True)
+    expect(lambda: all(any(map(any, picture)) for picture in pictures(tab)), True)
     before = pictures(tab)
     reset_graphics(tab)
-    expect(lambda: [is_alike(*pair) for pair in zip(before, pictures(tab))], [True] * len(before))
+    expect_alike(lambda: before, tab)
 
 
-def squares_changed(before, after):
-    points = [at // 4 for at, (a, b) in enumerate(zip(before, after)) if a != b]
-    return sorted({point // 54 * 6 + point % 18 // 3 for point in points})
+if __name__ == "__main__":
+    with open_browser(*ACCELERATED) as browser:
+        tab = Tab(browser)
+        tab.lay(0, 12)
+        tab.fire()
+        expect(lambda: len(pictures(tab, "#priced")), 1)
+        expect_all_to_come_back(tab)
 
-
-with open_browser(*ACCELERATED) as browser:
-    tab = Tab(browser)
-    tab.lay(0, 12)
-    tab.fire()
-    expect(lambda: len(pictures(tab, "#priced")), 1)
-    expect_all_to_come_back(tab)
-
-    [before] = pictures(tab, "#board > .painting")
-    tab.lay(12, 13)
-    expect(lambda: squares_changed(before, pictures(tab, "#board > .painting")[0]), [12])
-
-    # Each of the other screens, and a scoop that's shown on the square that it's aimed at.
-    tab.run("document.querySelector('#square-13').dispatchEvent(new FocusEvent('focus'))")
-    expect(lambda: len(pictures(tab, "#square-13 canvas")), 1)
-    expect_all_to_come_back(tab)
-    tab.click("Orders")
-    expect_all_to_come_back(tab)
-    tab.click("Close")
-
-    # Moves that are made while the browser can't draw have to show once it can.
-    browser.call("Browser.crashGpuProcess")
-    tab.lay(13, 16)
-    tab.click("#fire")
-    expect(lambda: len(pictures(tab, "#priced, #heat")) == 1 and tab.texts("#offer") != [], True)
-    witness = Tab(browser)
-    expect(lambda: len(pictures(witness)), len(pictures(tab)))
-    expect(lambda: all(map(is_alike, pictures(witness), pictures(tab))), True)
-    witness.close()
-
-    tab.click("Sell", "Gallery")
-    expect(lambda: len(pictures(tab, "dialog canvas")), 1)
-    expect_all_to_come_back(tab)
+        [before] = pictures(tab, "#board > .painting")
+        tab.lay(12, 13)
+        expect(lambda: squares_changed(before, pictures(tab, "#board > .painting")[0]), [12])

@@ -25,6 +25,12 @@ pub fn fresh_pen(canvas: HTMLCanvasElement, width: F64) -> Pen? {
   pen
 }
 
+// Paints a canvas now, and again whenever the browser has wiped it, as a graphics reset does.
+pub fn keep_painted(canvas: HTMLCanvasElement, paint: later nonblocking fn()) {
+  paint()
+  canvas.on_contextrestored(_ => paint())
+}
+
 // Makes a canvas that isn't on the page.
 pub fn spare_canvas(width: Int, height: Int) -> HTMLCanvasElement {
   canvas = document.create_element("canvas")

@@ -2,7 +2,7 @@
 import browser
 import ../keys
 import ../paint/highlight
-import ../paint/pen { fresh_pen }
+import ../paint/pen { fresh_pen, keep_painted }
 import ../playback
 import ../rules/grid { Seam, Square, seam_count, square_count }
 import ../rules/kiln
@@ -49,7 +49,7 @@ view PricedPiece() {
     width="1200"
     height="800"
     aria-hidden="true"
-    on.mount={paint(element)}
+    on.mount={keep_painted(element, () => paint(element))}
   ></canvas>
 }
 

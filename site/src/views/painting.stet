@@ -11,15 +11,22 @@ pub view Painting(panel: Panel, order: Order, label: Str) {
   var surface: HTMLCanvasElement? = none
   var pixels_across = 0
   var painted: (Panel, Order)? = none
+  var times_wiped = 0
 
   fn watch(canvas: HTMLCanvasElement) {
     @surface = canvas
     @pixels_across = device_width(canvas)
     ResizeObserver(_ => @pixels_across = device_width(canvas)).observe(canvas)
+
+    // A graphics reset wipes the canvas, and its pen forgets its scale.
+    canvas.on_contextrestored(_ => {
+      @painted = none
+      @times_wiped += 1
+    })
   }
 
   task repaint {
-    restart on panel, order, @pixels_across
+    restart on panel, order, @pixels_across, @times_wiped
 
     canvas = @surface else return
     if @pixels_across == 0 { return }

@@ -1,6 +1,6 @@
 import browser
 import ../paint/grains
-import ../paint/pen { fresh_pen }
+import ../paint/pen { fresh_pen, keep_painted }
 import ../rules/color { Pigment }
 import ../rules/panel { Scoop }
 import ../rules/shapes { square_size }
@@ -16,7 +16,7 @@ pub view Heap(pigment: Pigment) {
     width="160"
     height="160"
     aria-hidden="true"
-    on.mount={paint(element, pigment)}
+    on.mount={keep_painted(element, () => paint(element, pigment))}
   ></canvas>
 }
 
