@@ -47,6 +47,12 @@ def expect_seams_as_usual(tab, scheme):
 
 with open_browser() as browser:
     tab = Tab(browser)
-    tab.lay(0, 24)
-    tab.fire()
-    expect_seams_as_usual(tab, "light")
+
+    # Fired, loose and bare squares together, and then a full panel.
+    for laid, fired in (0, 8), (10, 24):
+        tab.lay(laid, fired)
+        tab.fire()
+        if fired < 24:
+            tab.lay(fired, fired + 2)
+        for scheme in "light", "dark":
+            expect_seams_as_usual(tab, scheme)

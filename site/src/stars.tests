@@ -1,6 +1,6 @@
 // Color alone can't tell an earned star, since forced colors take that away.
-import test_tabs { css }
-import ./page_helpers { full_game, open_game }
+import test_tabs { css, wait }
+import ./page_helpers { full_game, hang, open_game }
 
 with test_tabs
 
@@ -8,4 +8,25 @@ test "an offer's earned stars are solid, and the rest are hollow" {
   (firings, offer, stars) = each((1, "$176", "☆☆☆"), (3, "$274", "★☆☆"))
   tab = open_game(full_game(firings: firings))
   expect tab.texts(css("#offer")) == [offer] and tab.texts(css(".stars")) == [stars]
+}
+
+test "wherever a price has stars, their shapes say how many it has earned" {
+  set_time_limit(120s)
+  tab = open_game(full_game(firings: 3))
+  tab.click("Sell")
+  expect tab.texts(css(".stars")) == ["★☆☆"]
+  tab.click("Next order")
+  wait(6s)
+
+  prices = [0, 67, 199, 200, 319, 320, 439, 440]
+  shapes = ["☆☆☆", "☆☆☆", "☆☆☆", "★☆☆", "★☆☆", "★★☆", "★★☆", "★★★"]
+  for popup in ["Gallery", "Orders"] {
+    tab.click(popup)
+    for at, dollars in prices {
+      hang(tab, 3, dollars)
+      expect tab.texts(css("dialog .stars"))[0] == shapes[at]
+    }
+
+    tab.click("Close")
+  }
 }
