@@ -57,6 +57,7 @@ These settle what SPEC.md leaves open:
 - Color may go round a crack's end, by seams that hold.
 - The forecast shows only when the kiln can be fired, and has no line about falling when the offer is $0.
 - An older save that has spent all seven firings on an unfinished panel still opens, and can be sold.
+- Earned stars are solid, and the others are hollow. Forced colors add no lines to the panel.
 - After a graphics reset, every picture comes back by itself once the browser can draw.
 - Play goes on without storage, and the kiln fires under a notice when the game can't be saved. A reload then goes back to the last saved game, and loses any sale since then that couldn't be saved either.
 - Starting over brings back only the first three trays. The later trays and the dice are new, so it can't be used to learn them.

@@ -114,7 +114,7 @@ test "a reload that brings back the next order also brings back the sale before 
 // The earnings, and the titles in the gallery, newest first.
 fn takings(tab: BrowserTab) -> List<Text> {
   tab.click("Gallery")
-  titles = tab.texts(css(".wall h3")).map(title => title.replace(" ★★★", ""))
+  titles = tab.texts(css(".wall h3")).map(title => title.replace(" ☆☆☆", ""))
   tab.click("Close")
   tab.texts(css("#earned")) + titles
 }

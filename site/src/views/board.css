@@ -31,6 +31,10 @@
   cursor: default;
 }
 
+/* Forced colors would outline each square, and whole seams would look cracked. Labels still take them. */
+.square { forced-color-adjust: none; border: 0 }
+.square > * { forced-color-adjust: auto }
+
 /* A tap swaps a square's label for the preview, and would be lost if it had landed on the label. */
 .square > span { pointer-events: none }
 
