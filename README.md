@@ -2,10 +2,11 @@
 
 A game of drafting crushed glass, melting it into a landscape, and knowing when to stop. It's a web page written in Stet, whose pages are experimental. It has only been tried in Chromium.
 
-    stet run        # serves it at http://127.0.0.1:8080, and needs Node 22.15 or later
-    stet prove      # proves the rules
-    stet test       # runs the tests, of which the page's need Chromium
-    stet release    # writes the site to site/dist
+    stet run              # serves it at http://127.0.0.1:8080, and needs Node 22.15 or later
+    stet prove            # proves the rules
+    stet test             # runs the tests, of which the page's need Chromium
+    stet test --scripts   # also runs test/, which needs Python 3
+    stet release          # writes the site to site/dist
 
 ## How to play
 
@@ -67,10 +68,15 @@ These settle what SPEC.md leaves open:
 - The next supply's price counts those that you've chosen for the scoop in your hand.
 - A move that's lost to a failed save takes its cost with it. If a panel comes back with supplies that you had undone, and their money has gone into a later sale, you get a bare panel in its place.
 - A saved sale's price is taken on trust, as is its count of supplies.
-- The cost of scrapped panels is saved with the game, so a save that can't be read forgets it.
+- A damaged save is replaced without a word. The cost of scrapped panels and the record of lost sales are saved with the game, so those are forgotten too.
+- A reload before a new player's first scoop deals other trays.
+- A notice that saving failed stays away, once it's dismissed, for as long as saves keep failing.
+- A swipe that begins on a scoop drags it, and doesn't scroll the page.
+- A gallery that can't be opened shows as empty until a reload, but isn't taken to be lost.
 - Two tabs share one game, but if both move within a few milliseconds, one move may be lost.
 - As soon as one tab saves a move, a tab whose own save had failed gives up its unsaved moves and follows, with nothing to undo. A sale that either made still stands. If both sold the same panel, it's the sale that was saved first.
 - A tab that missed another's move, as a frozen one can, shows that in place of its own next move. A firing stops being shown once another tab has changed its panel.
+- If a sale that one tab couldn't save has spent the money for another tab's supplies, the sale stands, and that other panel gives way to a bare one.
 - Two tabs that can save nothing can't see each other, so each can sell a panel that was bought with the same money. No sale may be lost, so both stand, and the purse shows $0. The page says what you owe out of your next sales.
 - If the browser loses or damages sales in the gallery, the page says that they're gone. Every supply stays paid for, including those in the lost panels. The purse is what the remaining sales leave, or $0, and each later sale adds its whole price. If all the lost sales turn up again, the purse is exact again.
 - A save from before this rule has no list of its sales until your next move. It can tell that some are gone only if it finds them damaged, or if the rest could never have paid for the supplies of its own panel and the scrapped ones. Otherwise the page says nothing, and the purse is just smaller. If a remaining sale was at a loss, that can still leave a debt, or a bare panel.
@@ -79,7 +85,7 @@ These settle what SPEC.md leaves open:
 
 The proofs cover the game's rules, and a few things that the page does with them. These limits apply to all of them:
 
-- **They're about one game in one tab.** Saving, reloading, Undo and other tabs are only tested, and REVIEWS.md lists bugs there.
+- **They're about one game in one tab.** Saving, reloading, Undo and other tabs are only tested, apart from what the table says of them.
 - **They don't cover the screen.** That the page gives the rules your real panel and purse, and shows their answers truly, is only tested. So are the pixels of every picture.
 - **Most don't rule out a panic,** which is an error that stops a move. Those about the page also rely on Stet's experimental model of a page.
 
@@ -99,7 +105,9 @@ The proofs cover the game's rules, and a few things that the page does with them
 | **Treated glass.** A treated scoop is laid as ordinary glass of its new color and number. The trays that follow it, and the next firing's dice, are the same as if it were untreated. | The trays and dice after those. |
 | **The purse.** Its sum moves by just the change in a panel's cost of supplies. A sale adds just its price, and starting another order neither refunds nor charges anything. A saved panel is given up just when the purse can't pay for its supplies. | That the purse is exactly your sales less your supplies, or that you never owe money. Only its changes are proved. |
 | **Starting over.** It gives a bare panel of the same order, with no supplies used, and the three trays of four that it began with. No scoop, firing or earlier starting over changes which those are. The rules refuse it only for a bare panel or a sold one. | That the later trays and the dice are new, or that it waits while a firing is shown. |
-| **Asking first.** The page starts a panel over only after a yes to the question about that same panel. | What the question says, or anything about scrapping, which also throws a panel away. |
+| **Asking first.** The page starts a panel over only after a yes to the question about that same panel. It scraps an unsold panel with glass on it only after a yes about that one, too. | What the questions say, or when they go away. A panel that's given up for the purse's sake, or for another tab's game, isn't asked about. |
+| **Lost sales.** If the gallery lacks any sale that a save lists, that's noted and nothing is owed, so the panel isn't given up. Nothing is written off while the gallery has them all. | How much is written off, that a save lists every sale, that the page tells you, or anything about an older save. |
+| **Looking first.** The page saves a move only after it has looked for another tab's, and found none that it had missed. | That looking finds such a move, or what the page then shows. |
 | **Shading.** The colors chosen to paint a square come only from its own glass, from neighbors that no crack parts it from, and from a diagonal square if no crack reaches the corner between them. | That the paint stays inside the square's outline. |
 | **Pictures.** Painting a panel asks for a line on every cracked seam, and on no other. The saved picture is painted from the panel that was sold, with that sale's title on the left of its caption and that sale's details on the right. | That those details give the right firings, cracks, price and supplies, or that each button saves the right sale. |
 
@@ -119,9 +127,13 @@ The claims are in site/src/rules, site/src/paint and site/src/app.stet.
 - What the page shows: its figures, each die on its seam and in the log, and the gold line round the priced piece.
 - The pixels. All 38 seams are read back, both cracked and whole, from the board, the kiln, the gallery and the saved PNG. In the PNG, a square that has cracked all round is the same whatever lies outside it. The rest of a picture is read at a few points, and the PNG's caption is seen to change with each of the order, the firings, the cracks, the price and the supplies. The longest stays clear of every title. No test reads its letters.
 - Saving. A firing is saved before it's shown, so neither Undo nor a reload takes it back, as long as the browser's storage has room. The game is kept where it outlasts a killed browser. Two tabs share one game, and are paid for it once.
+- Following another tab, for every pair of an unsaved move and a saved one, and in a tab that missed the news. The question about scrapping, while another tab sells, replaces, empties or plays on.
+- Losing any choice of three sales, in one tab and two, with full storage, and under an older save.
 - Keeping a sale. Once it's in the gallery it stands, even if the game's own save missed it. If the gallery's save fails, the page says so, and tries again at each move and every five seconds. Until the gallery has it, the sale is also saved with the game, in the same write, and comes back with it. A sale that could be saved nowhere is known only to its own tab, and goes if that's closed.
 - Supplies on the page: choosing them by mouse, touch and keys, their prices, Undo, and that they fit 1280 by 800 and a phone without moving the panel. Paying for them once, through full storage, reloads and two tabs. Saves that the page wrote before it had supplies.
 - Starting over on the page: by mouse, touch and keys, the button's distance from Undo and the kiln's, the sum in its question, and that declining changes nothing. That lost supplies stay paid for, through reloads, two tabs, full storage and the new panel's sale. A save that the page wrote before it had the button.
+- The stars' shapes, on an offer, a sale's card, the gallery and the order book.
+- In a real Chromium, by the scripts in test/: a gallery that can't be saved while the game can, a graphics reset, and every seam with forced colors on. slow/ resets the graphics on the other screens, and is run by hand.
 
 The sounds run in the tests, but nothing checks how they sound.
 

@@ -1,5 +1,7 @@
 # Reviews
 
+The bugs below have since been fixed, except the second review's second, about a gallery that can't be opened. README.md has the owner's answers to the questions.
+
 ## 2027-01-08, of d8c1ee4
 
 Five bugs. Each needs two tabs, and all but the first also need a save that fails. I found none with one tab, and none in the rules for cracks or price.
