@@ -48,7 +48,7 @@ These always hold:
 - Treated glass cracks, blends and is priced exactly like dealt glass of that color and number. Supplies never change which trays are dealt, or what a seam's die rolls.
 - Starting over always gives you the same order, on a bare panel, with the three trays that it began with.
 - No panel is started over unless you've agreed to it.
-- No panel is scrapped unless you've agreed to lose that very panel.
+- No panel is scrapped unless you've agreed to lose that very panel. A failed save can still cost you one, as the rules below say.
 - No tab overwrites a saved sale or move that it hasn't shown you, unless two tabs move within a few milliseconds.
 - Losing your gallery never costs you the panel on your bench, or puts you in debt. An older save has a limit, which is the last rule below.
 
@@ -76,7 +76,7 @@ These settle what SPEC.md leaves open:
 - Two tabs share one game, but if both move within a few milliseconds, one move may be lost.
 - As soon as one tab saves a move, a tab whose own save had failed gives up its unsaved moves and follows, with nothing to undo. A sale that either made still stands. If both sold the same panel, it's the sale that was saved first.
 - A tab that missed another's move, as a frozen one can, shows that in place of its own next move. A firing stops being shown once another tab has changed its panel.
-- If a sale that one tab couldn't save has spent the money for another tab's supplies, the sale stands, and that other panel gives way to a bare one.
+- If a sale that one tab couldn't save has spent the money for another tab's supplies, the sale stands, and that other panel gives way to a bare one. Keeping it would leave a supply unpaid.
 - Two tabs that can save nothing can't see each other, so each can sell a panel that was bought with the same money. No sale may be lost, so both stand, and the purse shows $0. The page says what you owe out of your next sales.
 - If the browser loses or damages sales in the gallery, the page says that they're gone. Every supply stays paid for, including those in the lost panels. The purse is what the remaining sales leave, or $0, and each later sale adds its whole price. If all the lost sales turn up again, the purse is exact again.
 - A save from before this rule has no list of its sales until your next move. It can tell that some are gone only if it finds them damaged, or if the rest could never have paid for the supplies of its own panel and the scrapped ones. Otherwise the page says nothing, and the purse is just smaller. If a remaining sale was at a loss, that can still leave a debt, or a bare panel.

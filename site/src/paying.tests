@@ -147,6 +147,23 @@ test "a tab that couldn't save follows another even if they've spent the same" {
   expect first.name_of(css("#square-9")) == "D2: rose 6" and first.is_disabled("Undo")
 }
 
+test "if an unsaved sale has spent the money for another tab's supplies, that panel gives way" {
+  set_time_limit(120s)
+  first = open_bench(earned: 50)
+  second = open_tab("/")
+  first.set_storage_full(true)
+  price = sell_mesa_at_a_loss(first)
+  first.set_storage_full(false)
+  for target in [css("#scoop-0-3"), "Stain rose", "Flux 1", css("#square-0")] {
+    second.click(target)
+  }
+
+  for tab in [first, second] {
+    expect tab.texts(css("#purse, #order h2, #laid"))
+      == ["${price} to spend", "Sunset Lake", "0 of 24"]
+  }
+}
+
 test "a panel that one tab has sold and another has scrapped is paid for once" {
   set_time_limit(120s)
   first = open_bench()
