@@ -38,48 +38,47 @@ There are six landscapes. Each sold panel hangs in your gallery, and can be save
 
 ## Rules
 
-These always hold:
+### Rules that always hold
 
-- Undo never takes you back to before trays or dice that you've seen.
-- You always have a move, and you can sell after any firing.
-- A saved game never gets ahead of your gallery: no earlier sale is paid twice, or missing unless the browser has lost it.
-- Your purse is exactly your sales less your supplies, and never below $0. The exceptions to "exactly" are the last three rules below.
-- Every supply in a panel that you have, sold or not, is paid for once. No Undo, reload, second tab or failed save gives you one free, or charges you twice.
-- Treated glass cracks, blends and is priced exactly like dealt glass of that color and number. Supplies never change which trays are dealt, or what a seam's die rolls.
-- Starting over always gives you the same order, on a bare panel, with the three trays that it began with.
-- No panel is started over unless you've agreed to it.
-- No panel is scrapped unless you've agreed to lose that very panel. A failed save can still cost you one, as the rules below say.
-- No tab overwrites a saved sale or move that it hasn't shown you, unless two tabs move within a few milliseconds.
-- Losing your gallery never costs you the panel on your bench, or puts you in debt. An older save has a limit, which is the last rule below.
+- **Undo.** Undo never takes you back to before trays or dice that you've seen.
+- **No dead ends.** You always have a move, and you can sell after any firing.
+- **Fair supplies.** Treated glass cracks, blends and is priced exactly like dealt glass of that color and number. Supplies never change which trays are dealt, or what a seam's die rolls.
+- **The same opening.** Starting over always gives you the same order, on a bare panel, with the three trays that it began with.
+- **Asking first.** No panel is scrapped or started over unless you've agreed to lose that very panel. A failed save can still cost you one, as "Following" and "An unpaid panel" say.
+- **An exact purse.** Your purse is your sales less your supplies, apart from the four [exceptions to an exact purse](#exceptions-to-an-exact-purse), and is never below $0. Every supply in a panel that you have, sold or not, is paid for once. No Undo, reload, second tab or failed save gives you one free, or charges you twice.
+- **Every sale once.** A saved game never gets ahead of your gallery. No earlier sale is paid twice, and none is missing unless the browser has lost it.
+- **No overwriting.** No tab overwrites a saved sale or move that it hasn't shown you. Only if two tabs move within a few milliseconds may one move be lost.
+- **A safe panel.** Losing your gallery never costs you the panel on your bench, or puts you in debt. "Lost sales under an older save" gives the one limit to that.
 
-These settle what SPEC.md leaves open:
+### Ordinary play
 
-- A piece is unbroken while whole seams hold it together, and a crack partway into it costs nothing.
-- Color may go round a crack's end, by seams that hold.
-- The forecast shows only when the kiln can be fired, and has no line about falling when the offer is $0.
-- An older save that has spent all seven firings on an unfinished panel still opens, and can be sold.
-- Earned stars are solid, and the others are hollow. Forced colors add no lines to the panel.
-- After a graphics reset, every picture comes back by itself once the browser can draw.
-- Play goes on without storage, and the kiln fires under a notice when the game can't be saved. A reload then goes back to the last saved game, and loses any sale since then that couldn't be saved either.
-- Starting over brings back only the first three trays. The later trays and the dice are new, so it can't be used to learn them.
-- For the purse, a panel that's started over is a scrapped one. Its supplies stay paid for, and aren't counted in the new panel's sale.
-- The question about starting over or scrapping goes away, and starts nothing, if another tab sells, replaces or empties the panel. If that tab only plays on, the question stays, and keeps its sum up to date.
-- Sales and games from before there were supplies count in full, as having used none.
-- The next supply's price counts those that you've chosen for the scoop in your hand.
-- A move that's lost to a failed save takes its cost with it. If a panel comes back with supplies that you had undone, and their money has gone into a later sale, you get a bare panel in its place.
+- **Partial cracks.** A piece is unbroken while whole seams hold it together. A crack partway into it costs nothing, and color may go round the crack's end.
+- **The forecast.** It shows only when the kiln can be fired, and has no line about falling when the offer is $0.
+- **The next supply.** Its price counts the supplies that you've chosen for the scoop in your hand.
+- **A new panel.** After starting over, the later trays and the dice are new, so you can't learn them. The old panel counts as scrapped, so its supplies stay paid for, and aren't counted in the new panel's sale.
+- **The first trays.** A reload before a new player's first scoop deals other trays.
+- **The screen.** Earned stars are solid, and the others are hollow. Forced colors add no lines to the panel. After a graphics reset, every picture comes back by itself. A swipe that begins on a scoop drags it, and doesn't scroll the page.
+- **Older saves.** Games and sales from before there were supplies count in full, as having used none. A game that has spent all seven firings on an unfinished panel still opens, and can be sold.
+
+### Failed saves and several tabs
+
+- **A failed save.** Play and firings go on under a notice. Once you dismiss it, it stays away for as long as saves keep failing. A reload goes back to the last saved game. The moves since then are lost along with their cost, and so is any sale that could be saved nowhere.
+- **Following.** All tabs share one game. As soon as one saves a move, a tab whose own save had failed gives up its unsaved moves and follows, with nothing to undo. A tab that missed a move, as a frozen one can, shows that in place of its own next move. A firing stops being shown once another tab has changed its panel.
+- **Sales stand.** A sale that either tab made still stands. If both sold the same panel, the sale that was saved first is the one that counts.
+- **An open question.** The question about scrapping or starting over goes away, and starts nothing, if another tab sells, replaces or empties the panel. If that tab only plays on, the question stays, and keeps its sum up to date.
+- **An unpaid panel.** If a sale has spent the money for another panel's supplies, the sale stands, and that panel gives way to a bare one. That can happen to another tab's panel after a sale that couldn't be saved, or to a panel that comes back with supplies that you had undone.
+
+### Exceptions to an exact purse
+
+1. **Money spent twice.** Two tabs that can save nothing can't see each other, so each can sell a panel that was bought with the same money. Both sales stand, the purse shows $0, and the page says what you owe out of your next sales.
+2. **Lost sales.** If the browser loses or damages sales in the gallery, the page says that they're gone. Every supply stays paid for, including those in the lost panels. The purse is what the remaining sales leave, or $0, and each later sale adds its whole price. If all the lost sales turn up again, the purse is exact again.
+3. **Lost sales under an older save.** An older save has no list of its sales until your next move. It can tell that some are gone only if it finds them damaged, or if the rest could never have paid for the supplies of its own panel and the scrapped ones. Otherwise the page says nothing, and the purse is just smaller. If a remaining sale was at a loss, that can still leave a debt, or a bare panel.
+4. **A damaged save.** It's replaced by a new game without a word. The supplies of its panel and of all scrapped ones are forgotten, as is the record of lost sales, so the purse can rise. If those supplies cost $30, a purse of $44 becomes $74.
+
+### Limits
+
+- A gallery that can't be opened shows as empty, with no warning, until a reload. The earnings and the purse leave out its sales meanwhile, but they aren't taken to be lost. This is a known bug.
 - A saved sale's price is taken on trust, as is its count of supplies.
-- A damaged save is replaced without a word. The cost of scrapped panels and the record of lost sales are saved with the game, so those are forgotten too.
-- A reload before a new player's first scoop deals other trays.
-- A notice that saving failed stays away, once it's dismissed, for as long as saves keep failing.
-- A swipe that begins on a scoop drags it, and doesn't scroll the page.
-- A gallery that can't be opened shows as empty until a reload, but isn't taken to be lost.
-- Two tabs share one game, but if both move within a few milliseconds, one move may be lost.
-- As soon as one tab saves a move, a tab whose own save had failed gives up its unsaved moves and follows, with nothing to undo. A sale that either made still stands. If both sold the same panel, it's the sale that was saved first.
-- A tab that missed another's move, as a frozen one can, shows that in place of its own next move. A firing stops being shown once another tab has changed its panel.
-- If a sale that one tab couldn't save has spent the money for another tab's supplies, the sale stands, and that other panel gives way to a bare one. Keeping it would leave a supply unpaid.
-- Two tabs that can save nothing can't see each other, so each can sell a panel that was bought with the same money. No sale may be lost, so both stand, and the purse shows $0. The page says what you owe out of your next sales.
-- If the browser loses or damages sales in the gallery, the page says that they're gone. Every supply stays paid for, including those in the lost panels. The purse is what the remaining sales leave, or $0, and each later sale adds its whole price. If all the lost sales turn up again, the purse is exact again.
-- A save from before this rule has no list of its sales until your next move. It can tell that some are gone only if it finds them damaged, or if the rest could never have paid for the supplies of its own panel and the scrapped ones. Otherwise the page says nothing, and the purse is just smaller. If a remaining sale was at a loss, that can still leave a debt, or a bare panel.
 
 ## What's proved
 
