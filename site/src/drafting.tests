@@ -1,5 +1,5 @@
 import test_tabs { css, open_tab, role }
-import ./page_helpers { color_on, open_game }
+import ./page_helpers { color_on, fire, lay, open_game }
 import ./rules/game { Game }
 
 with test_tabs
@@ -75,4 +75,19 @@ test "a scoop that moves up its tray keeps its own color" {
   tab.click(css("#square-0"))
   rose = color_on(tab, "#scoop-1-0 canvas", 300, 300)
   expect teal.g > teal.r + 40 and rose.r > rose.g + 40
+}
+
+test "the line under the panel says what to do with a tray, a fired panel and a touch-up" {
+  set_time_limit(120s)
+  tab = open_game(Game(:lake, 2))
+  lay(tab, 0, 1)
+  tab.press("escape")
+  expect tab.texts(css("#prompt")) == ["Pick the next scoop from your tray."]
+  lay(tab, 1, 24)
+  fire(tab)
+  expect tab.texts(css("#prompt"))
+    == ["Sell now, or risk one more firing. You may touch up one square first."]
+  tab.click("plum 5")
+  expect tab.texts(css("#prompt"))
+    == ["Cover any square with plum 5. Its polish starts over, and its cracks stay."]
 }

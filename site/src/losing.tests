@@ -160,3 +160,52 @@ test "an older save tells that sales are gone if the rest couldn't have paid for
   tab.reload()
   expect money(tab) == ["${left + 37} earned", "$37 to spend"]
 }
+
+// The page saved this after the steps in the second test below.
+const save_with_lost_sales: Str = embed "old_saves/before_the_sweep.lost_sales.json"
+
+test "a save that has written off two sales opens with no notice, and is exact once they're back" {
+  set_time_limit(120s)
+  tab = open_tab("/")
+  tab.store(:unsent, "game", save_with_lost_sales, is_heard: false)
+  tab.reload()
+  expect tab.texts(css("#earned, #purse, #next-price, #laid"))
+    == ["$0 earned", "$0 to spend", "Next supply: $20", "4 of 24"]
+  expect not says_sales_are_gone(tab)
+  hang(tab, 0, 100)
+  hang(tab, 1, 60, supplies_used: 1)
+  expect money(tab) == ["$160 earned", "$110 to spend"]
+}
+
+test "the page still writes that save as it did, so a tab that was left open can read it" {
+  set_time_limit(120s)
+  tab = open_game(Game(:lake, 77))
+  hang(tab, 0, 100)
+  hang(tab, 1, 60, supplies_used: 1)
+  lay_fluxed(tab, 0, 2)
+  start_over(tab)
+  lay_fluxed(tab, 0, 3)
+  expect money(tab) == ["$160 earned", "$110 to spend"]
+  for seed in 0..2 { tab.store_file("sales/{seed}", none) }
+  tab.reload()
+  lay(tab, 3, 4)
+  expect tab.stored(:unsent, "game") == save_with_lost_sales.trim()
+}
+
+// The page saved this on finding that one sale of $55 couldn't have paid for $80 of supplies.
+const save_with_unnamed_loss: Str = embed "old_saves/before_the_sweep.unnamed_loss.json"
+
+test "a loss that an older save couldn't name stays written off, with no second notice" {
+  set_time_limit(120s)
+  tab = open_tab("/")
+  hang(tab, 6, 55)
+  tab.store(:unsent, "game", save_with_unnamed_loss, is_heard: false)
+  tab.reload()
+  expect money(tab) == ["$55 earned", "$0 to spend"] and not says_sales_are_gone(tab)
+  lay(tab, 5, 6)
+  expect tab.stored(:unsent, "game") is some(text)
+    and text.ends_with(`"lost":{"unknown":0},"forgiven":25}`)
+  hang(tab, 1000, 40)
+  tab.reload()
+  expect money(tab) == ["$95 earned", "$40 to spend"] and not says_sales_are_gone(tab)
+}

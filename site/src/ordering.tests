@@ -1,6 +1,8 @@
 import json
 import test_tabs { css, open_tab, wait }
-import ./page_helpers { color_on, fire, full_game, open_game, rose_row }
+import ./page_helpers {
+  color_on, fire, full_game, lay_fluxed, open_bench, open_game, play_bench, rose_row,
+}
 import ./rules/game { Game, Pick }
 
 with test_tabs
@@ -62,4 +64,39 @@ test "the order's picture and the sketch both change from a rose sky to a teal o
   tab.click("Orders")
   tab.click("Start Red Mesa")
   expect canvases.map(canvas => color_on(tab, canvas, 550, 20)).all(sky => sky.g > sky.r + 40)
+}
+
+test "declining leaves the book, Undo and the stained scoop, and a later yes is for the last choice" {
+  set_time_limit(120s)
+  tab = open_bench()
+  lay_fluxed(tab, 0, 2)
+  for target in ["Stain ink", "Orders", "Start Red Mesa", "Keep working"] { tab.click(target) }
+  expect tab.texts(css("dialog h2")) == ["The order book"]
+  tab.click("Close")
+  expect tab.texts(css("#purse, .scoop[aria-pressed=true], #charge, #laid"))
+    == ["$40 to spend", "6 ink", "Laying it will cost $15.", "2 of 24"]
+  expect tab.is_enabled("Undo")
+
+  for target in ["Orders", "Start Red Mesa", "Keep working", "Start Cherry Peak"] {
+    tab.click(target)
+  }
+
+  expect tab.has_text(css("dialog.confirm"), "The $15 that")
+  tab.click("Scrap it")
+  expect tab.count(css("dialog")) == 0 and tab.is_disabled("Undo")
+  expect tab.texts(css("#purse, #next-price, #order h2, #laid"))
+    == ["$40 to spend", "Next supply: $5", "Cherry Peak", "0 of 24"]
+}
+
+test "a question that's put during a firing outlasts it, and declining leaves the fired panel" {
+  set_time_limit(120s)
+  tab = open_bench()
+  tab.set_frame_rate(2)
+  play_bench(tab, 0, 4)
+  for target in ["Fire the kiln", "Orders", "Start Cherry Peak"] { tab.click(target) }
+  expect tab.count(css(".show")) == 1 and tab.is_visible("Scrap it")
+  wait(5s)
+  expect tab.count(css(".show")) == 0 and tab.is_visible("Scrap it")
+  for target in ["Keep working", "Close"] { tab.click(target) }
+  expect tab.texts(css("#order h2, #offer, #piece")) == ["Sunset Lake", "$37", "4 of 24"]
 }

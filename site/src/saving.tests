@@ -1,6 +1,8 @@
 import json
 import test_tabs { css, open_blank_tab, open_tab, wait }
-import ./page_helpers { fire, game_with, open_game, rose_row }
+import ./page_helpers {
+  fire, game_with, lay, lay_fluxed, money, open_bench, open_game, rose_row, start_over,
+}
 import ./rules/samples { panel_of }
 
 with test_tabs
@@ -129,4 +131,31 @@ test "a tab that missed a sale can't get the same panel paid for again" {
   expect tab.texts(css(".choices button")) == ["Save picture", "Next order"]
   tab.click("Gallery")
   expect tab.is_visible("1 panel sold, for $55")
+}
+
+test "each tab shows or hides its own numbers, but muting one mutes both" {
+  set_time_limit(120s)
+  (first, second) = (open_tab("/"), open_tab("/"))
+  lay(first, 0, 4)
+  fire(first)
+  for shown_in_first in [0, 4, 0] {
+    expect [first, second].map(tab => tab.texts(css(".expansion")).size) == [shown_in_first, 4]
+    first.press("n")
+  }
+
+  expect second.is_visible("Mute")
+  first.click("Mute")
+  expect second.is_visible("Unmute")
+}
+
+test "a damaged save forgets what scrapped panels cost, so the purse rises" {
+  set_time_limit(120s)
+  tab = open_bench(earned: 74)
+  lay_fluxed(tab, 0, 3)
+  start_over(tab)
+  expect money(tab) == ["$74 earned", "$44 to spend"]
+  save = tab.stored(:unsent, "game") else panic("nothing was saved")
+  tab.store(:unsent, "game", save.first_bytes(100), is_heard: false)
+  tab.reload()
+  expect money(tab) == ["$74 earned", "$74 to spend"]
 }

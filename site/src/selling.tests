@@ -104,3 +104,13 @@ test "the saved picture follows the glass, even when the caption is the same" {
   picture = picture_of("rose1", 1)
   expect picture == picture_of("rose1", 2) and picture != picture_of(". rose1", 3)
 }
+
+test "a Northern Lights with no star gets faint praise, and the orders then go round again" {
+  tab = open_game(game_with(panel_of(["ink1 ink1"]), order: :aurora))
+  fire(tab)
+  tab.click("Sell")
+  expect tab.texts(css(".stars, #remark"))
+    == ["☆☆☆", "Well. It will look better from across the room."]
+  tab.click("Next order")
+  expect tab.texts(css("#order h2, #laid")) == ["Sunset Lake", "0 of 24"]
+}

@@ -122,3 +122,17 @@ test "if starting over wasn't saved, the old panel comes back beside the new one
   start_over(tab)
   expect money(tab) == sums and tab.texts(css(".scoop")) == dealt
 }
+
+test "the question stays while another tab fires, and a yes stops that firing being shown" {
+  set_time_limit(120s)
+  first = open_bench()
+  second = open_tab("/")
+  lay(first, 0, 4)
+  first.click("Start over")
+  second.click("Fire the kiln")
+  expect first.is_visible("Clear it") and second.count(css(".die")) == 2
+  first.click("Clear it")
+  for tab in [first, second] {
+    expect tab.texts(css("#laid")) == ["0 of 24"] and tab.count(css(".die")) == 0
+  }
+}
