@@ -7,8 +7,10 @@ import ./keys
 import ./ledger
 import ./rules/game { Game }
 import ./rules/purse
+import ./save
 import ./sound
 import ./studio
+import ./tabs
 import ./views/board { Board }
 import ./views/gallery { Gallery }
 import ./views/help { Help }
@@ -31,8 +33,8 @@ claim before ledger.record(_, sale) {
 }
 
 // No move is saved until the page has looked for another tab's, and found none that it had missed.
-claim before studio.move_to(_, _) { studio.catch_up() returned false }
-claim never uses studio.keep except [studio.move_to, studio.catch_up]
+claim before studio.move_to(_, _) { tabs.catch_up() returned :was_up_to_date }
+claim never uses save.write except [studio.move_to, tabs.catch_up]
 
 // No panel is started over without a yes to the question about that very panel.
 claim before Game.started_over(game, _) {

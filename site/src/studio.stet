@@ -1,62 +1,34 @@
 // The game that's being played, and what the player is in the middle of doing with it.
 import format { Flat }
-import json { Json }
-import storage
 import extra/undo
 import ./ledger
 import ./playback
-import ./rules/game { Game, Pick }
+import ./rules/game { Game, Pick, fresh_seed }
 import ./rules/grid { Square }
 import ./rules/orders { Order }
 import ./rules/panel { Glass, Panel, Scoop }
 import ./rules/price
 import ./rules/purse { Books }
 import ./rules/supplies
+import ./save { Save }
 import ./sound
-
-var first_game = fresh_game(:lake)
-
-// The gallery is saved apart from the game, and may fall behind. So the sales that it may lack go
-// in the same write as the game, which then can't come back without them. A plain Game, as earlier
-// versions of the page saved it, reads as a Save with no such sales.
-data Save is Json {
-  game: Flat<Game>,
-  unfiled_sales: Map<Text, ledger.Entry> = Map(),
-  // A panel's bill is added in the write that replaces its game, so one or the other is always
-  // kept.
-  books: Flat<Books> = Flat(Books {}),
-}
-
-// A browser that's killed can lose a minute of saves from any area but this one.
-live saved = storage.slot<Save?>("game", none, area: :unsent, on.outside_change: follow())
-
-// The slot hears no other tab while its own save is failing, so this listens by itself.
-live other_tabs = storage.watch("game", on.outside_change: catch_up())
-
-// What the storage held when this tab's save last failed.
-var stored_at_failure: Text? = none
-
-// Earlier versions of the page kept the game here. It's only read.
-live older_save = storage.slot<Game?>("game", none)
-
-live kept_game = @saved.value?.game.value else @older_save.value else @first_game
-live kept_books = @saved.value?.books.value else Books {}
+import ./tabs
 
 // Whether the ledger has every sale that it's going to, so that any other is gone.
 live has_all_sales = ledger.is_read
-  and (@saved.value?.unfiled_sales.keys() else []).all(key => ledger.profits.has(key))
+  and (save.contents?.unfiled_sales.keys() else []).all(key => ledger.profits.has(key))
 
 live books = if @has_all_sales {
-  purse.audited(ledger.profits, ledger.unreadable, @kept_books, @kept_game)
+  purse.audited(ledger.profits, ledger.unreadable, save.books, save.game)
 } else {
-  @kept_books
+  save.books
 }
 
-var lost_before_this_visit = @kept_books.lost.size
+var lost_before_this_visit = save.books.lost.size
 pub live newly_lost = @books.lost.size - @lost_before_this_visit
 
-live latest = settled(
-  if @has_all_sales { purse.affordable(ledger.profits, @books, @kept_game) } else { @kept_game }
+pub live latest = settled(
+  if @has_all_sales { purse.affordable(ledger.profits, @books, save.game) } else { save.game }
 )
 
 // A sale that's in the gallery stands, even if the game's own save has missed it.
@@ -126,8 +98,6 @@ fn previewed_panel() -> Panel {
   panel
 }
 
-fn fresh_seed() -> Int { Random.below(1_000_000_000_000) }
-
 fn fresh_game(order: Order) -> Game { Game(order, fresh_seed()) }
 
 pub fn toggle_numbers() { @shows_numbers = not @shows_numbers }
@@ -158,7 +128,7 @@ pub fn aim_at(square: Square?) { @aimed_at = square }
 pub fn can_lay_on(square: Square) -> Bool { @held is some(pick) and @current.can_lay(pick, square) }
 
 pub fn lay(square: Square) {
-  if catch_up() { return }
+  if tabs.catch_up() == :was_behind { return }
   pick = @held else return
   var next = copy @current
   if not next.lay(pick, square, treated: @held_scoop, purse: @to_spend) { return }
@@ -168,13 +138,13 @@ pub fn lay(square: Square) {
 }
 
 pub fn take_back() {
-  if catch_up() { return }
+  if tabs.catch_up() == :was_behind { return }
   var earlier = copy @current
   if @history.undo(edit earlier) { move_to(earlier) }
 }
 
 pub fn fire() {
-  if catch_up() { return }
+  if tabs.catch_up() == :was_behind { return }
   var next = copy @current
   if playback.is_playing or not next.fire() { return }
   playback.play(@current, next)
@@ -185,7 +155,7 @@ pub fn fire() {
 }
 
 pub fn sell() {
-  if catch_up() or playback.is_playing { return }
+  if tabs.catch_up() == :was_behind or playback.is_playing { return }
   var next = copy @current
   sale = next.sell() else return
   ledger.record(next.seed, sale)
@@ -197,9 +167,9 @@ pub fn sell() {
 
 // This doesn't wait for the gallery to load, since the next move will replace the save.
 task record_missed_sales {
-  restart on @saved.value, @latest, ledger.profits
+  restart on save.contents, @latest, ledger.profits
 
-  if @saved.value is some(save) { ledger.recover(save.unfiled_sales) }
+  if save.contents is some(contents) { ledger.recover(contents.unfiled_sales) }
 
   // Earlier versions of the page saved a sold game without its sale.
   if @latest.past_sale() is some(sale) { ledger.record(@latest.seed, sale) }
@@ -207,7 +177,7 @@ task record_missed_sales {
 
 // Returns false, and does nothing, if that would throw a panel away.
 pub fn start(order: Order) -> ignorable Bool {
-  if catch_up() { return false }
+  if tabs.catch_up() == :was_behind { return false }
   game = copy @latest
   if game.is_under_way() { return false }
   replace_game(game, fresh_game(order))
@@ -216,7 +186,7 @@ pub fn start(order: Order) -> ignorable Bool {
 
 // Returns false, and does nothing, unless the panel with this seed is still on the bench.
 pub fn scrap(seed: Int, order: Order) -> Bool {
-  if catch_up() { return false }
+  if tabs.catch_up() == :was_behind { return false }
   game = copy @latest
   if game.seed != seed { return false }
   replace_game(game, fresh_game(order))
@@ -225,7 +195,7 @@ pub fn scrap(seed: Int, order: Order) -> Bool {
 
 // Does nothing unless the panel with this seed is still on the bench.
 pub fn start_over(seed: Int) {
-  if catch_up() or not @can_start_over { return }
+  if tabs.catch_up() == :was_behind or not @can_start_over { return }
   game = copy @latest
   if game.seed == seed and game.started_over(fresh_seed()) is some(next) {
     replace_game(game, next)
@@ -243,42 +213,11 @@ fn replace_game(leaving: Game, take next: Game) {
 fn move_to(take next: Game, take books: Books? = none) {
   hold(next.open_tray.map(tray => Pick { tray, position: 0 }))
   listed = purse.after_selling(books else @books, ledger.costs)
-  keep(Save { game: Flat(next), unfiled_sales: ledger.unfiled, books: Flat(listed) })
-}
-
-fn keep(take save: Save) {
-  @saved.set(save)
-  if @saved.has_failed { @stored_at_failure = Storage.get(:unsent, "game") }
-}
-
-// Takes in a move that another tab has saved, and returns true if this one had yet to show it. Each
-// move starts here, and is dropped in that case, since it was chosen for a game that has gone.
-fn catch_up() -> ignorable Bool {
-  if not @saved.has_failed {
-    shown = copy @saved.value
-    @saved.read_again()
-    return @saved.value != shown
-  }
-
-  text = Storage.get(:unsent, "game") else return false
-  if text == @stored_at_failure { return false }
-  var theirs = json.try_decode<Save>(text) else return false
-
-  // This tab's unsaved moves give way, but its sales stand.
-  for key, entry in ledger.unfiled { _ = theirs.unfiled_sales.get_or_insert(key, entry) }
-  keep(theirs)
-  follow()
-  true
-}
-
-// Drops whatever belonged to the game that another tab's has replaced.
-fn follow() {
-  forget_moves()
-  if playback.firing?.after.panel != @latest.panel { playback.skip_to_end() }
+  save.write(Save { game: Flat(next), unfiled_sales: ledger.unfiled, books: Flat(listed) })
 }
 
 // Forgets the moves that led here, so that Undo can't go back past this point.
-fn forget_moves() {
+pub fn forget_moves() {
   @history.clear()
   put_down()
 }

@@ -50,6 +50,8 @@ pub type Game {
 
 pub Game is Json
 
+pub fn fresh_seed() -> Int { Random.below(1_000_000_000_000) }
+
 pub fn Game.new(order: Order, seed: Int) -> Game {
   claim result.opening() == result.trays
 

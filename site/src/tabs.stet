@@ -1,0 +1,35 @@
+// Following the moves that other tabs save.
+import storage
+import ./ledger
+import ./playback
+import ./save
+import ./studio
+
+// The save hears no other tab while its own writes are failing, so this listens by itself.
+live other_tabs = storage.watch(save.storage_key, on.outside_change: catch_up())
+
+// Whether this tab had already shown the last move that was saved.
+pub type Standing = was_up_to_date | was_behind
+
+// Takes in any move that another tab has saved.
+pub fn catch_up() -> ignorable Standing {
+  if not save.has_failed {
+    shown = copy save.contents
+    save.read_again()
+    return if save.contents == shown { :was_up_to_date } else { :was_behind }
+  }
+
+  var theirs = save.written_since_failure() else return :was_up_to_date
+
+  // This tab's unsaved moves give way, but its sales stand.
+  for key, entry in ledger.unfiled { _ = theirs.unfiled_sales.get_or_insert(key, entry) }
+  save.write(theirs)
+  follow()
+  :was_behind
+}
+
+// Drops whatever belonged to the game that another tab's has replaced.
+pub fn follow() {
+  studio.forget_moves()
+  if playback.firing?.after.panel != studio.latest.panel { playback.skip_to_end() }
+}
