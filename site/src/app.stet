@@ -2,6 +2,8 @@
 import icons { Icon }
 import widgets/dialog
 import widgets/toasts
+import ./audit
+import ./bench
 import ./dragging
 import ./keys
 import ./ledger
@@ -25,7 +27,7 @@ import ./views/trays { DraggedScoop, Trays }
 
 // Whatever is pressed, the gallery and the earnings get only what a game's own sale gave, or what
 // was read back with a saved game.
-claim never uses ledger.recover except [studio.record_missed_sales]
+claim never uses ledger.recover except [bench.record_missed_sales]
 
 claim before ledger.record(_, sale) {
   (any Game.sell(_) returned sold { sold == sale })
@@ -62,8 +64,8 @@ var popup: PopupName? = none
 
 // The toast has a button so that it goes with this task, as it must if the sales turn up after all.
 task tell_of_lost_sales {
-  run while studio.newly_lost > 0
-  restart on studio.newly_lost
+  run while audit.newly_lost > 0
+  restart on audit.newly_lost
 
   _ = await toasts.show_with_button(
     "Earlier sales are gone: this browser lost them from your gallery. Your panel is safe.",
@@ -86,14 +88,14 @@ view Page() {
       <div class="bench">
         <Board/>
         <Prompt/>
-        if not studio.current.trays.is_empty() {
+        if not bench.shown.trays.is_empty() {
           <Trays/>
           <SupplyShelf/>
         }
       </div>
       <aside>
         <OrderCard/>
-        if studio.current.is_sold { <SoldCard/> } else { <KilnCard/> }
+        if bench.shown.is_sold { <SoldCard/> } else { <KilnCard/> }
       </aside>
     </main>
     <DraggedScoop/>
@@ -115,7 +117,7 @@ view Masthead() {
     <p class="tagline">"Melt glass into a landscape, and sell it before it cracks."</p>
     <div class="money">
       <p id="earned">"${ledger.earned.with_commas()} earned"</p>
-      <p id="purse">"${studio.to_spend.with_commas()} to spend"</p>
+      <p id="purse">"${bench.to_spend.with_commas()} to spend"</p>
     </div>
     <nav>
       <Opener label="Orders" name={:order_book}><Icon name={icons.scroll_text}/></Opener>

@@ -1,5 +1,6 @@
 // Playing by keyboard.
 import widgets/shortcuts { Command }
+import ./bench
 import ./rules/game { Pick }
 import ./rules/grid { Side, Square }
 import ./rules/orders
@@ -42,7 +43,7 @@ pub fn press(event: KeyEvent) {
 }
 
 fn pick_next(tray: Size) {
-  count = studio.current.trays.get(tray)?.size else 0
+  count = bench.shown.trays.get(tray)?.size else 0
   if count == 0 { return }
   position = if studio.held is some(held) and held.tray == tray {
     (held.position + 1) % count
@@ -56,7 +57,7 @@ fn pick_next(tray: Size) {
 
 fn stain_next() {
   scoop = studio.held_scoop else return
-  pigments = orders.pigments(studio.current.order)
+  pigments = orders.pigments(bench.shown.order)
   next = pigments.find(scoop.pigment).map(at => (at + 1) % pigments.size) else 0
   studio.treat(Scoop { ..scoop, pigment: pigments[next] })
 }

@@ -1,5 +1,6 @@
 // Following the moves that other tabs save.
 import storage
+import ./bench
 import ./ledger
 import ./playback
 import ./save
@@ -31,5 +32,5 @@ pub fn catch_up() -> ignorable Standing {
 // Drops whatever belonged to the game that another tab's has replaced.
 pub fn follow() {
   studio.forget_moves()
-  if playback.firing?.after.panel != studio.latest.panel { playback.skip_to_end() }
+  if playback.firing?.after.panel != bench.game.panel { playback.skip_to_end() }
 }

@@ -1,5 +1,6 @@
 // The panel on its kiln shelf, with a button over each square and a mark on each strained seam.
 import browser
+import ../bench
 import ../keys
 import ../paint/highlight
 import ../paint/pen { fresh_pen, keep_painted }
@@ -17,9 +18,9 @@ import ./scoop_heap { ScoopHeap }
 pub view Board() {
   <div class="shelf">
     <div id="board" class.unmarked={not studio.shows_numbers}>
-      <Painting panel={studio.current.panel} order={studio.current.order} label="Your panel"/>
-      if studio.current.can_sell() {
-        <PricedPiece key={(studio.current.order, studio.current.panel)}/>
+      <Painting panel={bench.shown.panel} order={bench.shown.order} label="Your panel"/>
+      if bench.shown.can_sell() {
+        <PricedPiece key={(bench.shown.order, bench.shown.panel)}/>
       }
       <div
         class="squares"
@@ -31,7 +32,7 @@ pub view Board() {
         for square in 0..square_count { <SquareButton square={square}/> }
       </div>
       for seam in 0..seam_count { <RiskMark seam={seam}/> }
-      if studio.current.is_sold { <p class="tag">"Sold"</p> }
+      if bench.shown.is_sold { <p class="tag">"Sold"</p> }
       if playback.firing is some(firing) { <KilnShow after={firing.after}/> }
     </div>
   </div>
@@ -40,7 +41,7 @@ pub view Board() {
 view PricedPiece() {
   fn paint(canvas: HTMLCanvasElement) {
     pen = fresh_pen(canvas, shapes.width) else return
-    highlight.piece(pen, studio.current.panel, studio.current.offer().piece)
+    highlight.piece(pen, bench.shown.panel, bench.shown.offer().piece)
   }
 
   <canvas
@@ -54,9 +55,9 @@ view PricedPiece() {
 }
 
 view SquareButton(square: Square) {
-  live order = studio.current.order
+  live order = bench.shown.order
   live wanted = @order.target().best_pigment(square, orders.stock(@order))
-  live laid = studio.current.panel.squares[square]?.scoop
+  live laid = bench.shown.panel.squares[square]?.scoop
   live contents = @laid.map(scoop => scoop.name()) else "bare, wants {@wanted.name}"
   live is_previewed = studio.aimed_at == square and studio.can_lay_on(square)
 

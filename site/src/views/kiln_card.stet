@@ -1,5 +1,6 @@
 // The buyer's offer, the firings so far, and the choice of what to do next.
 import icons { Icon }
+import ../bench
 import ../playback
 import ../rules/forecast { Danger }
 import ../rules/game { Game }
@@ -11,7 +12,7 @@ import ../studio
 import ./stars { Stars }
 
 pub view KilnCard() {
-  live game = studio.current
+  live game = bench.shown
 
   <section class="slab kiln" aria-label="The kiln">
     <div class="offer" aria-live="polite">

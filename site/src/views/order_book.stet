@@ -1,4 +1,5 @@
 // All the orders, with the best price that each has fetched.
+import ../bench
 import ../ledger
 import ../paint/picture
 import ../rules/orders { Order }
@@ -12,11 +13,11 @@ import ./stars { Stars }
 pub view OrderBook(on.close) {
   // The order that's been chosen, and the seed of the panel that the question is about.
   var chosen: (Order, Int)? = none
-  live is_asking = @chosen is some((_, seed)) and studio.at_stake == seed
-  live bill = studio.current.supply_bill()
+  live is_asking = @chosen is some((_, seed)) and bench.at_stake == seed
+  live bill = bench.shown.supply_bill()
 
   fn take_order(order: Order) {
-    if studio.at_stake is some(seed) {
+    if bench.at_stake is some(seed) {
       @chosen = (order, seed)
     } else if studio.start(order) {
       on.close()
@@ -29,9 +30,9 @@ pub view OrderBook(on.close) {
     restart on @is_asking, @bill
 
     (order, _) = copy @chosen else return
-    game = copy studio.current
+    game = copy bench.shown
     if @is_asking and await questions.confirm_scrapping(game) {
-      if studio.scrap(game.seed, order) { await on.close() }
+      if studio.start(order, scrapping: game.seed) { await on.close() }
     }
 
     @chosen = none

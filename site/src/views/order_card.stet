@@ -1,12 +1,12 @@
 // What the buyer has asked for.
+import ../bench
 import ../paint/picture
 import ../rules/orders
-import ../studio
 import ./painting { Painting }
 import ./start_over { StartOver }
 
 pub view OrderCard() {
-  live order = studio.current.order
+  live order = bench.shown.order
 
   <section class="slab" id="order" aria-label="The order">
     <div class="heading">

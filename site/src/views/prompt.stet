@@ -1,5 +1,6 @@
 // The line under the panel that says what to do next, and the tools beside it.
 import icons { Icon }
+import ../bench
 import ../ledger
 import ../playback
 import ../rules/game { Game }
@@ -11,10 +12,10 @@ pub view Prompt() {
     <p id="prompt" role="status">
       if playback.is_playing {
         "Firing. A seam cracks if its die rolls below the difference."
-      } else if studio.current.is_sold and ledger.has_failed {
+      } else if bench.shown.is_sold and ledger.has_failed {
         "Sold! This browser can't store your gallery just now, so save the picture."
       } else {
-        {advice(studio.current, studio.held_scoop, studio.is_held_final)}
+        {advice(bench.shown, studio.held_scoop, studio.is_held_final)}
       }
     </p>
     if playback.is_playing {

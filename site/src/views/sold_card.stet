@@ -1,5 +1,6 @@
 // What the buyer paid and said.
 import icons { Icon }
+import ../bench
 import ../paint/keepsake
 import ../rules/price
 import ../studio
@@ -13,7 +14,7 @@ table remark(stars: Size) -> Str {
 }
 
 pub view SoldCard() {
-  live sale = studio.current.sale()
+  live sale = bench.shown.sale()
 
   <section class="slab kiln" aria-label="The sale">
     <div class="price">

@@ -1,5 +1,6 @@
 // The button that starts a panel over, once the player has agreed.
 import icons { Icon }
+import ../bench
 import ../keys
 import ../studio
 import ./questions
@@ -7,15 +8,15 @@ import ./questions
 pub view StartOver() {
   // The seed of the panel that the question is about.
   var asked_about: Int? = none
-  live is_asking = @asked_about == studio.current.seed and studio.can_start_over
-  live bill = studio.current.supply_bill()
+  live is_asking = @asked_about == bench.shown.seed and studio.can_start_over
+  live bill = bench.shown.supply_bill()
 
   // Another tab can play on meanwhile. The question goes with its panel, and is put afresh if the
   // sum in it changes.
   task ask {
     restart on @is_asking, @bill
 
-    game = copy studio.current
+    game = copy bench.shown
     if @is_asking and await questions.confirm_starting_over(game) {
       studio.start_over(game.seed)
       keys.focus_board()
@@ -28,7 +29,7 @@ pub view StartOver() {
   <button
     class="small"
     disabled={not studio.can_start_over}
-    on.click={@asked_about = studio.current.seed}
+    on.click={@asked_about = bench.shown.seed}
   >
     <Icon name={icons.eraser}/>"Start over"
   </button>

@@ -1,4 +1,5 @@
 // The stains and fluxes for the scoop that's held, and what they cost.
+import ../bench
 import ../keys
 import ../rules/orders
 import ../rules/panel { Scoop, max_expansion }
@@ -7,7 +8,7 @@ import ../studio
 import ./scoop_heap { Heap }
 
 pub view SupplyShelf() {
-  live next_price = supplies.next_price(studio.current.supplies_used + studio.supplies_chosen)
+  live next_price = supplies.next_price(bench.shown.supplies_used + studio.supplies_chosen)
 
   <section class="supplies" aria-label="Supplies">
     <p role="status">
@@ -17,7 +18,7 @@ pub view SupplyShelf() {
     </p>
     <div class="stains" role="group" aria-label="Stain">
       <h3 class="eyebrow">"Stain"</h3>
-      for pigment in orders.pigments(studio.current.order) {
+      for pigment in orders.pigments(bench.shown.order) {
         <Choice
           label="Stain {pigment.name}"
           treated={studio.held_scoop.map(scoop => Scoop { ..scoop, pigment })}
@@ -67,11 +68,11 @@ fn charge() -> Text {
 
 // Why no more can be chosen, if the reason is money.
 fn shortage(next_price: Int) -> Text? {
-  if studio.owed > 0 {
-    return "You owe ${studio.owed} for supplies, out of your next sales."
+  if bench.owed > 0 {
+    return "You owe ${bench.owed} for supplies, out of your next sales."
   }
 
-  (purse, cost) = (studio.to_spend, studio.held_cost)
+  (purse, cost) = (bench.to_spend, studio.held_cost)
   if studio.supplies_chosen == 2 or cost + next_price <= purse { return none }
   if cost > 0 {
     return "You can't afford another with the ${purse - cost} left."

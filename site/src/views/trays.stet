@@ -1,4 +1,5 @@
 // The trays of scoops that are on offer.
+import ../bench
 import ../rules/game { Pick, tray_count }
 import ../rules/panel { Scoop }
 import ../dragging
@@ -10,7 +11,7 @@ pub view Trays() {
   <div class="trays">
     // An empty tray keeps its place, so that nothing under it moves.
     for tray in 0..tray_count {
-      scoops = studio.current.trays.get(tray) else []
+      scoops = bench.shown.trays.get(tray) else []
       <div
         class="tray"
         class.taken={scoops.is_empty()}
