@@ -7,11 +7,11 @@ import ./bench
 import ./dragging
 import ./keys
 import ./ledger
+import ./moves
 import ./rules/game { Game }
 import ./rules/purse
 import ./save
 import ./sound
-import ./studio
 import ./tabs
 import ./views/board { Board }
 import ./views/gallery { Gallery }
@@ -35,8 +35,8 @@ claim before ledger.record(_, sale) {
 }
 
 // No move is saved until the page has looked for another tab's, and found none that it had missed.
-claim before studio.move_to(_, _) { tabs.catch_up() returned :was_up_to_date }
-claim never uses save.write except [studio.move_to, tabs.catch_up]
+claim before moves.move_to(_, _) { tabs.catch_up() returned :was_up_to_date }
+claim never uses save.write except [moves.move_to, tabs.catch_up]
 
 // No panel is started over without a yes to the question about that very panel.
 claim before Game.started_over(game, _) {

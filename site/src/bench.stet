@@ -39,6 +39,8 @@ task record_missed_sales {
 // The seed of the panel that starting another order would throw away.
 pub live at_stake = if @game.is_under_way() { @game.seed } else { none }
 
+pub live can_start_over = @game.is_under_way() and not playback.is_playing
+
 live balance = purse.balance(ledger.profits, audit.books, @game)
 
 // The balance can be negative while the gallery is loading. So it can if two tabs that couldn't

@@ -1,9 +1,10 @@
 // Dragging a scoop from its tray to the panel.
 import page
+import ./hand
+import ./moves
 import ./rules/game { Pick }
 import ./rules/grid { Square }
 import ./rules/shapes { Point }
-import ./studio
 
 // A press that moves fewer pixels than this is a click.
 const slack = 6.0
@@ -30,26 +31,26 @@ pub fn follow(event: PointerEvent) {
     (x, y) = (event.client_x, event.client_y)
     if not @has_moved {
       if (x - press.start.0).hypot(y - press.start.1) < slack { return }
-      studio.pick_up(press.pick)
+      hand.pick_up(press.pick)
       @has_moved = true
     }
 
     @position = (x, y)
-    studio.aim_at(square_under(x, y))
+    hand.aim_at(square_under(x, y))
   }
 }
 
 pub fn drop(event: PointerEvent) {
   if @press?.pointer != event.id { return }
   if @has_moved and square_under(event.client_x, event.client_y) is some(square) {
-    studio.lay(square)
+    moves.lay(square)
   }
 
   cancel()
 }
 
 pub fn cancel() {
-  if @position is not none { studio.aim_at(none) }
+  if @position is not none { hand.aim_at(none) }
   @press = none
   @position = none
 }

@@ -1,11 +1,13 @@
 // Playing by keyboard.
 import widgets/shortcuts { Command }
 import ./bench
+import ./hand
+import ./moves
+import ./numbers
 import ./rules/game { Pick }
 import ./rules/grid { Side, Square }
 import ./rules/orders
 import ./rules/panel { Scoop, max_expansion }
-import ./studio
 
 pub type Shortcut = tray(Size) | stain | flux | put_down | fire | undo | numbers
 
@@ -34,44 +36,44 @@ pub fn press(event: KeyEvent) {
     :tray(tray) => pick_next(tray)
     :stain => stain_next()
     :flux => flux_next()
-    :put_down => studio.put_down()
+    :put_down => hand.put_down()
     // A key that's held down mustn't use up the firings.
-    :fire => if not event.repeat { studio.fire() }
-    :undo => studio.take_back()
-    :numbers => studio.toggle_numbers()
+    :fire => if not event.repeat { moves.fire() }
+    :undo => moves.take_back()
+    :numbers => numbers.toggle()
   }
 }
 
 fn pick_next(tray: Size) {
   count = bench.shown.trays.get(tray)?.size else 0
   if count == 0 { return }
-  position = if studio.held is some(held) and held.tray == tray {
+  position = if hand.pick is some(held) and held.tray == tray {
     (held.position + 1) % count
   } else {
     0
   }
 
-  studio.pick_up(Pick { tray, position })
+  hand.pick_up(Pick { tray, position })
   focus_board()
 }
 
 fn stain_next() {
-  scoop = studio.held_scoop else return
+  scoop = hand.scoop else return
   pigments = orders.pigments(bench.shown.order)
   next = pigments.find(scoop.pigment).map(at => (at + 1) % pigments.size) else 0
-  studio.treat(Scoop { ..scoop, pigment: pigments[next] })
+  hand.treat(Scoop { ..scoop, pigment: pigments[next] })
 }
 
 fn flux_next() {
-  scoop = studio.held_scoop else return
-  studio.treat(Scoop { ..scoop, expansion: scoop.expansion % max_expansion + 1 })
+  scoop = hand.scoop else return
+  hand.treat(Scoop { ..scoop, expansion: scoop.expansion % max_expansion + 1 })
 }
 
 pub fn focus_board() { Window.focus("square-{@cursor}") }
 
 pub fn arrive_at(square: Square) {
   @cursor = square
-  studio.aim_at(square)
+  hand.aim_at(square)
 }
 
 table side_for(key: Str) -> Side? {

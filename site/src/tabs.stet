@@ -1,10 +1,11 @@
 // Following the moves that other tabs save.
 import storage
 import ./bench
+import ./hand
+import ./history
 import ./ledger
 import ./playback
 import ./save
-import ./studio
 
 // The save hears no other tab while its own writes are failing, so this listens by itself.
 live other_tabs = storage.watch(save.storage_key, on.outside_change: catch_up())
@@ -31,6 +32,7 @@ pub fn catch_up() -> ignorable Standing {
 
 // Drops whatever belonged to the game that another tab's has replaced.
 pub fn follow() {
-  studio.forget_moves()
+  history.forget()
+  hand.put_down()
   if playback.firing?.after.panel != bench.game.panel { playback.skip_to_end() }
 }

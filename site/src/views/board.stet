@@ -1,7 +1,10 @@
 // The panel on its kiln shelf, with a button over each square and a mark on each strained seam.
 import browser
 import ../bench
+import ../hand
 import ../keys
+import ../moves
+import ../numbers
 import ../paint/highlight
 import ../paint/pen { fresh_pen, keep_painted }
 import ../playback
@@ -9,7 +12,6 @@ import ../rules/grid { Seam, Square, seam_count, square_count }
 import ../rules/kiln
 import ../rules/orders
 import ../rules/shapes
-import ../studio
 import ./kiln_show { KilnShow }
 import ./on_seam { OnSeam }
 import ./painting { Painting }
@@ -17,7 +19,7 @@ import ./scoop_heap { ScoopHeap }
 
 pub view Board() {
   <div class="shelf">
-    <div id="board" class.unmarked={not studio.shows_numbers}>
+    <div id="board" class.unmarked={not numbers.are_shown}>
       <Painting panel={bench.shown.panel} order={bench.shown.order} label="Your panel"/>
       if bench.shown.can_sell() {
         <PricedPiece key={(bench.shown.order, bench.shown.panel)}/>
@@ -26,7 +28,7 @@ pub view Board() {
         class="squares"
         role="group"
         aria-label="Squares"
-        on.pointerleave={studio.aim_at(none)}
+        on.pointerleave={hand.aim_at(none)}
         on.keydown={keys.press_on_board(event)}
       >
         for square in 0..square_count { <SquareButton square={square}/> }
@@ -59,22 +61,22 @@ view SquareButton(square: Square) {
   live wanted = @order.target().best_pigment(square, orders.stock(@order))
   live laid = bench.shown.panel.squares[square]?.scoop
   live contents = @laid.map(scoop => scoop.name()) else "bare, wants {@wanted.name}"
-  live is_previewed = studio.aimed_at == square and studio.can_lay_on(square)
+  live is_previewed = hand.aimed_at == square and hand.can_lay_on(square)
 
   <button
     id="square-{square}"
     class="plain square"
-    class.open={studio.can_lay_on(square)}
-    class.suits={@laid is none and studio.held_scoop?.pigment == @wanted}
+    class.open={hand.can_lay_on(square)}
+    class.suits={@laid is none and hand.scoop?.pigment == @wanted}
     class.previewed={@is_previewed}
     aria-label="{grid.name(square)}: {@contents}"
     tabindex={if keys.cursor == square { 0 } else { -1 }}
-    on.pointerenter={if not event.touch { studio.aim_at(square) }}
+    on.pointerenter={if not event.touch { hand.aim_at(square) }}
     on.focus={keys.arrive_at(square)}
-    on.blur={if studio.aimed_at == square { studio.aim_at(none) }}
-    on.click={studio.lay(square)}
+    on.blur={if hand.aimed_at == square { hand.aim_at(none) }}
+    on.click={moves.lay(square)}
   >
-    if @is_previewed and studio.held_scoop is some(scoop) {
+    if @is_previewed and hand.scoop is some(scoop) {
       <ScoopHeap scoop={scoop}/>
     } else if @laid is some(scoop) {
       <span class="expansion">"{scoop.expansion}"</span>
@@ -85,7 +87,7 @@ view SquareButton(square: Square) {
 }
 
 view RiskMark(seam: Seam) {
-  live risk = kiln.risk(studio.preview, seam)
+  live risk = kiln.risk(hand.preview, seam)
 
   if @risk > 0 {
     <OnSeam seam={seam}>

@@ -1,6 +1,7 @@
 // The buyer's offer, the firings so far, and the choice of what to do next.
 import icons { Icon }
 import ../bench
+import ../moves
 import ../playback
 import ../rules/forecast { Danger }
 import ../rules/game { Game }
@@ -8,7 +9,6 @@ import ../rules/grid { square_count }
 import ../rules/kiln { Trial }
 import ../rules/panel { max_firings }
 import ../rules/price
-import ../studio
 import ./stars { Stars }
 
 pub view KilnCard() {
@@ -26,7 +26,7 @@ pub view KilnCard() {
         class.primary={@game.panel.is_full() and @game.can_fire()}
         disabled={not @game.can_fire()}
         aria-disabled={playback.is_playing}
-        on.click={studio.fire()}
+        on.click={moves.fire()}
       >
         <Icon name={icons.flame}/>
         if @game.firings == 0 { "Fire the kiln" } else { "One more firing" }
@@ -35,7 +35,7 @@ pub view KilnCard() {
         <button
           class.primary={@game.firings == max_firings}
           disabled={playback.is_playing or not @game.can_sell()}
-          on.click={studio.sell()}
+          on.click={moves.sell()}
         >
           "Sell"
         </button>

@@ -1,10 +1,10 @@
 // All the orders, with the best price that each has fetched.
 import ../bench
 import ../ledger
+import ../moves
 import ../paint/picture
 import ../rules/orders { Order }
 import ../rules/price { star_prices }
-import ../studio
 import ./painting { Painting }
 import ./popup { Popup }
 import ./questions
@@ -19,7 +19,7 @@ pub view OrderBook(on.close) {
   fn take_order(order: Order) {
     if bench.at_stake is some(seed) {
       @chosen = (order, seed)
-    } else if studio.start(order) {
+    } else if moves.start(order) {
       on.close()
     }
   }
@@ -32,7 +32,7 @@ pub view OrderBook(on.close) {
     (order, _) = copy @chosen else return
     game = copy bench.shown
     if @is_asking and await questions.confirm_scrapping(game) {
-      if studio.start(order, scrapping: game.seed) { await on.close() }
+      if moves.start(order, scrapping: game.seed) { await on.close() }
     }
 
     @chosen = none

@@ -1,11 +1,14 @@
 // The line under the panel that says what to do next, and the tools beside it.
 import icons { Icon }
 import ../bench
+import ../hand
+import ../history
 import ../ledger
+import ../moves
+import ../numbers
 import ../playback
 import ../rules/game { Game }
 import ../rules/panel { Scoop, max_firings }
-import ../studio
 
 pub view Prompt() {
   <div class="prompt">
@@ -15,7 +18,7 @@ pub view Prompt() {
       } else if bench.shown.is_sold and ledger.has_failed {
         "Sold! This browser can't store your gallery just now, so save the picture."
       } else {
-        {advice(bench.shown, studio.held_scoop, studio.is_held_final)}
+        {advice(bench.shown, hand.scoop, hand.is_final)}
       }
     </p>
     if playback.is_playing {
@@ -30,8 +33,8 @@ view Tools() {
   <button
     class="ghost small"
     aria-label="Undo"
-    disabled={not studio.can_undo}
-    on.click={studio.take_back()}
+    disabled={not history.can_undo}
+    on.click={moves.take_back()}
   >
     <Icon name={icons.undo_2}/>
     <span>"Undo"</span>
@@ -39,8 +42,8 @@ view Tools() {
   <button
     class="ghost small"
     aria-label="Show numbers"
-    aria-pressed={studio.shows_numbers}
-    on.click={studio.toggle_numbers()}
+    aria-pressed={numbers.are_shown}
+    on.click={numbers.toggle()}
   >
     <Icon name={icons.hash}/>
     <span>"Show numbers"</span>

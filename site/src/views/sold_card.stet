@@ -1,9 +1,9 @@
 // What the buyer paid and said.
 import icons { Icon }
 import ../bench
+import ../moves
 import ../paint/keepsake
 import ../rules/price
-import ../studio
 import ./stars { Stars }
 
 table remark(stars: Size) -> Str {
@@ -38,7 +38,7 @@ pub view SoldCard() {
       <button on.click={await keepsake.download(@sale)}>
         <Icon name={icons.download}/>"Save picture"
       </button>
-      <button class="primary" autofocus on.click={studio.start(@sale.order.next())}>
+      <button class="primary" autofocus on.click={moves.start(@sale.order.next())}>
         "Next order"
       </button>
     </div>

@@ -2,13 +2,13 @@
 import icons { Icon }
 import ../bench
 import ../keys
-import ../studio
+import ../moves
 import ./questions
 
 pub view StartOver() {
   // The seed of the panel that the question is about.
   var asked_about: Int? = none
-  live is_asking = @asked_about == bench.shown.seed and studio.can_start_over
+  live is_asking = @asked_about == bench.shown.seed and bench.can_start_over
   live bill = bench.shown.supply_bill()
 
   // Another tab can play on meanwhile. The question goes with its panel, and is put afresh if the
@@ -18,7 +18,7 @@ pub view StartOver() {
 
     game = copy bench.shown
     if @is_asking and await questions.confirm_starting_over(game) {
-      studio.start_over(game.seed)
+      moves.start_over(game.seed)
       keys.focus_board()
       Window.scroll_into_view("board")
     }
@@ -28,7 +28,7 @@ pub view StartOver() {
 
   <button
     class="small"
-    disabled={not studio.can_start_over}
+    disabled={not bench.can_start_over}
     on.click={@asked_about = bench.shown.seed}
   >
     <Icon name={icons.eraser}/>"Start over"

@@ -1,14 +1,14 @@
 // The stains and fluxes for the scoop that's held, and what they cost.
 import ../bench
+import ../hand
 import ../keys
 import ../rules/orders
 import ../rules/panel { Scoop, max_expansion }
 import ../rules/supplies
-import ../studio
 import ./scoop_heap { Heap }
 
 pub view SupplyShelf() {
-  live next_price = supplies.next_price(bench.shown.supplies_used + studio.supplies_chosen)
+  live next_price = supplies.next_price(bench.shown.supplies_used + hand.supplies_chosen)
 
   <section class="supplies" aria-label="Supplies">
     <p role="status">
@@ -21,7 +21,7 @@ pub view SupplyShelf() {
       for pigment in orders.pigments(bench.shown.order) {
         <Choice
           label="Stain {pigment.name}"
-          treated={studio.held_scoop.map(scoop => Scoop { ..scoop, pigment })}
+          treated={hand.scoop.map(scoop => Scoop { ..scoop, pigment })}
         >
           <span class="glass"><Heap pigment={pigment}/></span>
           {pigment.name}
@@ -33,7 +33,7 @@ pub view SupplyShelf() {
       for expansion in 1..=max_expansion {
         <Choice
           label="Flux {expansion}"
-          treated={studio.held_scoop.map(scoop => Scoop { ..scoop, expansion })}
+          treated={hand.scoop.map(scoop => Scoop { ..scoop, expansion })}
         >
           <span class="digit">"{expansion}"</span>
         </Choice>
@@ -47,10 +47,10 @@ view Choice(label: Str, treated: Scoop?, children: view()) {
   <button
     class="plain choice"
     aria-label={label}
-    aria-pressed={treated is not none and treated == studio.held_scoop}
-    disabled={not (treated is some(scoop) and studio.can_treat(scoop))}
+    aria-pressed={treated is not none and treated == hand.scoop}
+    disabled={not (treated is some(scoop) and hand.can_treat(scoop))}
     on.click={
-      if treated is some(scoop) { studio.treat(scoop) }
+      if treated is some(scoop) { hand.treat(scoop) }
 
       // A click that came from the keyboard has no count.
       if event.click_count == 0 { keys.focus_board() }
@@ -61,9 +61,9 @@ view Choice(label: Str, treated: Scoop?, children: view()) {
 }
 
 fn charge() -> Text {
-  if studio.held_scoop is none { return "Pick up a scoop to treat it." }
-  if studio.supplies_chosen == 0 { return "Laying it untreated is free." }
-  "Laying it will cost ${studio.held_cost}."
+  if hand.scoop is none { return "Pick up a scoop to treat it." }
+  if hand.supplies_chosen == 0 { return "Laying it untreated is free." }
+  "Laying it will cost ${hand.cost}."
 }
 
 // Why no more can be chosen, if the reason is money.
@@ -72,8 +72,8 @@ fn shortage(next_price: Int) -> Text? {
     return "You owe ${bench.owed} for supplies, out of your next sales."
   }
 
-  (purse, cost) = (bench.to_spend, studio.held_cost)
-  if studio.supplies_chosen == 2 or cost + next_price <= purse { return none }
+  (purse, cost) = (bench.to_spend, hand.cost)
+  if hand.supplies_chosen == 2 or cost + next_price <= purse { return none }
   if cost > 0 {
     return "You can't afford another with the ${purse - cost} left."
   }

@@ -1,10 +1,10 @@
 // The trays of scoops that are on offer.
 import ../bench
+import ../hand
 import ../rules/game { Pick, tray_count }
 import ../rules/panel { Scoop }
 import ../dragging
 import ../keys
-import ../studio
 import ./scoop_heap { ScoopHeap }
 
 pub view Trays() {
@@ -15,7 +15,7 @@ pub view Trays() {
       <div
         class="tray"
         class.taken={scoops.is_empty()}
-        class.chosen={studio.held?.tray == tray}
+        class.chosen={hand.pick?.tray == tray}
         role="group"
         aria-label="Tray {tray + 1}"
       >
@@ -30,9 +30,9 @@ pub view Trays() {
 // Over a square that can take it, the board shows the scoop instead.
 pub view DraggedScoop() {
   (x, y) = dragging.position else return
-  scoop = studio.held_scoop else return
+  scoop = hand.scoop else return
 
-  if studio.aimed_at is some(square) and studio.can_lay_on(square) { return }
+  if hand.aimed_at is some(square) and hand.can_lay_on(square) { return }
 
   <div class="dragged" aria-hidden="true" style.left="{x}px" style.top="{y}px">
     <ScoopHeap scoop={scoop}/>
@@ -42,19 +42,19 @@ pub view DraggedScoop() {
 // The empty on.pointermove makes the button hold on to the pointer. The page hears the moves and
 // the drop, so that a drag ends even if its button has gone.
 view ScoopButton(dealt: Scoop, pick: Pick) {
-  live scoop = if studio.held == pick and studio.held_scoop is some(held) { held } else { dealt }
+  live scoop = if hand.pick == pick and hand.scoop is some(held) { held } else { dealt }
 
   <button
     id="scoop-{pick.tray}-{pick.position}"
     class="plain scoop"
     aria-label={@scoop.name()}
-    aria-pressed={studio.held == pick}
+    aria-pressed={hand.pick == pick}
     on.pointerdown={dragging.begin(pick, event)}
     on.pointermove={}
     on.click={
       // A click that came from the keyboard has no count.
       is_from_keyboard = event.click_count == 0
-      if is_from_keyboard or not dragging.has_moved { studio.pick_up(pick) }
+      if is_from_keyboard or not dragging.has_moved { hand.pick_up(pick) }
       if is_from_keyboard { keys.focus_board() }
     }
   >
