@@ -5,8 +5,8 @@ import widgets/toasts
 import ./audit
 import ./bench
 import ./dragging
+import ./gallery
 import ./keys
-import ./ledger
 import ./moves
 import ./rules/game { Game }
 import ./rules/purse
@@ -14,7 +14,7 @@ import ./save
 import ./sound
 import ./tabs
 import ./views/board { Board }
-import ./views/gallery { Gallery }
+import ./views/gallery_wall { GalleryWall }
 import ./views/help { Help }
 import ./views/kiln_card { KilnCard }
 import ./views/order_book { OrderBook }
@@ -27,9 +27,9 @@ import ./views/trays { DraggedScoop, Trays }
 
 // Whatever is pressed, the gallery and the earnings get only what a game's own sale gave, or what
 // was read back with a saved game.
-claim never uses ledger.recover except [bench.record_missed_sales]
+claim never uses gallery.recover except [bench.record_missed_sales]
 
-claim before ledger.record(_, sale) {
+claim before gallery.record(_, sale) {
   (any Game.sell(_) returned sold { sold == sale })
     or (any Game.past_sale(_) returned sold { sold == sale })
 }
@@ -102,7 +102,7 @@ view Page() {
     if @popup is some(name) {
       match name {
         :order_book => <OrderBook on.close={@popup = none}/>
-        :gallery => <Gallery on.close={@popup = none}/>
+        :gallery => <GalleryWall on.close={@popup = none}/>
         :help => <Help on.close={@popup = none}/>
       }
     }
@@ -116,7 +116,7 @@ view Masthead() {
     <h1>"One More Firing"</h1>
     <p class="tagline">"Melt glass into a landscape, and sell it before it cracks."</p>
     <div class="money">
-      <p id="earned">"${ledger.earned.with_commas()} earned"</p>
+      <p id="earned">"${gallery.earned.with_commas()} earned"</p>
       <p id="purse">"${bench.to_spend.with_commas()} to spend"</p>
     </div>
     <nav>

@@ -1,17 +1,18 @@
-// Checks the saved game's books against the gallery, which the browser can lose without it.
-import ./ledger
+// Checks what the save remembers against the gallery, since the browser can lose one and keep the
+// other.
+import ./gallery
 import ./rules/purse
 import ./save
 
-// Whether the ledger has every sale that it's going to, so that any other is gone.
-pub live has_all_sales = ledger.is_read
-  and (save.contents?.unfiled_sales.keys() else []).all(key => ledger.profits.has(key))
+// Whether the gallery has every sale that it's going to, so that any other is gone.
+pub live has_all_sales = gallery.is_read
+  and (save.contents?.unfiled_sales.keys() else []).all(key => gallery.profits.has(key))
 
-pub live books = if @has_all_sales {
-  purse.audited(ledger.profits, ledger.unreadable, save.books, save.game)
+pub live past_panels = if @has_all_sales {
+  purse.audited(gallery.profits, gallery.unreadable, save.past_panels, save.game)
 } else {
-  save.books
+  save.past_panels
 }
 
-var lost_before_this_visit = save.books.lost.size
-pub live newly_lost = @books.lost.size - @lost_before_this_visit
+var lost_before_this_visit = save.past_panels.lost.size
+pub live newly_lost = @past_panels.lost.size - @lost_before_this_visit

@@ -1,6 +1,6 @@
 // The game that's on the bench, and the money that there is to play it with.
 import ./audit
-import ./ledger
+import ./gallery
 import ./playback
 import ./rules/game { Game }
 import ./rules/purse
@@ -9,7 +9,7 @@ import ./save
 // The game as it stands, which every move starts from.
 pub live game = with_filed_sale(
   if audit.has_all_sales {
-    purse.affordable(ledger.profits, audit.books, save.game)
+    purse.affordable(gallery.profits, audit.past_panels, save.game)
   } else {
     save.game
   }
@@ -21,19 +21,19 @@ pub live shown = playback.firing?.before else @game
 
 // A sale that's in the gallery stands, even if the game's own save has missed it.
 fn with_filed_sale(game: Game) -> Game {
-  sale = ledger.sale_of(game.seed) else return game
+  sale = gallery.sale_of(game.seed) else return game
   if game.is_sold and game.sale() == sale { return game }
   Game.from_sale(sale, game.seed) else game
 }
 
 // This doesn't wait for the gallery to load, since the next move will replace the save.
 task record_missed_sales {
-  restart on save.contents, @game, ledger.profits
+  restart on save.contents, @game, gallery.profits
 
-  if save.contents is some(contents) { ledger.recover(contents.unfiled_sales) }
+  if save.contents is some(contents) { gallery.recover(contents.unfiled_sales) }
 
   // Earlier versions of the page saved a sold game without its sale.
-  if @game.past_sale() is some(sale) { ledger.record(@game.seed, sale) }
+  if @game.past_sale() is some(sale) { gallery.record(@game.seed, sale) }
 }
 
 // The seed of the panel that starting another order would throw away.
@@ -41,7 +41,7 @@ pub live at_stake = if @game.is_under_way() { @game.seed } else { none }
 
 pub live can_start_over = @game.is_under_way() and not playback.is_playing
 
-live balance = purse.balance(ledger.profits, audit.books, @game)
+live balance = purse.balance(gallery.profits, audit.past_panels, @game)
 
 // The balance can be negative while the gallery is loading. So it can if two tabs that couldn't
 // save have each sold a panel that was bought with the same money. No sale may be lost, so that's

@@ -2,16 +2,16 @@
 import format { Flat }
 import ./audit
 import ./bench
+import ./gallery
 import ./hand
 import ./history
-import ./ledger
 import ./numbers
 import ./playback
 import ./rules/game { Game, Pick, fresh_seed }
 import ./rules/grid { Square }
 import ./rules/orders { Order }
 import ./rules/price
-import ./rules/purse { Books }
+import ./rules/purse { PastPanels }
 import ./save { Save }
 import ./sound
 import ./tabs
@@ -52,7 +52,7 @@ pub fn sell() {
   var game = begin_move() else return
   if playback.is_playing { return }
   sale = game.sell() else return
-  ledger.record(game.seed, sale)
+  gallery.record(game.seed, sale)
   sound.chime(price.stars(sale.dollars))
   history.forget()
   numbers.hide()
@@ -80,12 +80,12 @@ fn replace_game(leaving: Game, take next: Game) {
   playback.skip_to_end()
   history.forget()
   numbers.show()
-  move_to(next, books: purse.after_leaving(audit.books, leaving))
+  move_to(next, past: purse.after_leaving(audit.past_panels, leaving))
 }
 
 // An open tray's next scoop is picked up for the player, which saves a click.
-fn move_to(take next: Game, take books: Books? = none) {
+fn move_to(take next: Game, take past: PastPanels? = none) {
   hand.hold(next.open_tray.map(tray => Pick { tray, position: 0 }))
-  listed = purse.after_selling(books else audit.books, ledger.costs)
-  save.write(Save { game: Flat(next), unfiled_sales: ledger.unfiled, books: Flat(listed) })
+  listed = purse.after_selling(past else audit.past_panels, gallery.costs)
+  save.write(Save { game: Flat(next), unfiled_sales: gallery.unfiled, books: Flat(listed) })
 }

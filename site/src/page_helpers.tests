@@ -2,7 +2,7 @@
 import json
 import test_tabs { BrowserTab, TestColor, css, open_tab }
 import time
-import ./ledger { Entry }
+import ./gallery { Entry }
 import ./rules/game { Game, Sale }
 import ./rules/orders { Order }
 import ./rules/panel { Panel }

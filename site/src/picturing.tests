@@ -2,7 +2,7 @@
 import json
 import test_tabs { BrowserTab, becomes_true, css, open_tab, wait }
 import time
-import ./ledger { Entry }
+import ./gallery { Entry }
 import ./page_helpers { color_on, fire, game_with, open_game, rose_row }
 import ./paint/edges
 import ./paint/picture { ideal_panel }

@@ -2,9 +2,9 @@
 import format { Flat }
 import json { Json }
 import storage
-import ./ledger
+import ./gallery
 import ./rules/game { Game, fresh_seed }
-import ./rules/purse { Books }
+import ./rules/purse { PastPanels }
 import ./tabs
 
 // The gallery is saved apart from the game, and may fall behind. So the sales that it may lack go
@@ -12,10 +12,10 @@ import ./tabs
 // versions of the page saved it, reads as a Save with no such sales.
 pub data Save is Json {
   game: Flat<Game>,
-  unfiled_sales: Map<Text, ledger.Entry> = Map(),
+  unfiled_sales: Map<Text, gallery.Entry> = Map(),
   // A panel's bill is added in the write that replaces its game, so one or the other is always
   // kept.
-  books: Flat<Books> = Flat(Books {}),
+  books: Flat<PastPanels> = Flat(PastPanels {}),
 }
 
 pub const storage_key = "game"
@@ -35,7 +35,7 @@ pub live has_failed = @slot.has_failed
 
 // These have yet to be checked against the gallery.
 pub live game = @contents?.game.value else @older_slot.value else @unsaved_game
-pub live books = @contents?.books.value else Books {}
+pub live past_panels = @contents?.books.value else PastPanels {}
 
 // What the storage held when this tab's save last failed.
 var stored_at_failure: Text? = none

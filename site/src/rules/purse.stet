@@ -13,7 +13,7 @@ pub type Profits = Map<Text, Int>
 pub type Costs = Map<Text, Int>
 
 // What's saved with a game about the panels before it.
-pub data Books is Json {
+pub data PastPanels is Json {
   scrapped: List<Bill> = [],
   // The sales that the gallery should have. Earlier versions of the page kept no such list.
   sold: Costs? = none,
@@ -31,53 +31,54 @@ fn charge(bill: Bill, profits: Profits) -> Int {
 }
 
 // The sales, less the supplies of every panel: sold, scrapped, lost or on the bench.
-pub fn balance(profits: Profits, books: Books, game: Game) -> Int {
+pub fn balance(profits: Profits, past: PastPanels, game: Game) -> Int {
   profits.values().sum()
-    - books.scrapped.sum(bill => charge(bill, profits))
-    - books.lost.values().sum()
+    - past.scrapped.sum(bill => charge(bill, profits))
+    - past.lost.values().sum()
     - charge(bill_for(game), profits)
-    + books.forgiven
+    + past.forgiven
 }
 
-// The books, once this game has left the bench.
-pub fn after_leaving(books: Books, game: Game) -> Books {
-  if game.is_sold or game.supplies_used == 0 { return books }
-  Books { ..books, scrapped: books.scrapped + [bill_for(game)] }
+// The past panels, once this game has left the bench.
+pub fn after_leaving(past: PastPanels, game: Game) -> PastPanels {
+  if game.is_sold or game.supplies_used == 0 { return past }
+  PastPanels { ..past, scrapped: past.scrapped + [bill_for(game)] }
 }
 
-// The books, with these sales added to their list. They have none until they've been audited.
-pub fn after_selling(take books: Books, sales: Costs) -> Books {
-  if edit books.sold is some(sold) {
+// The past panels, with these sales added to their list. They have none until they've been audited.
+pub fn after_selling(take past: PastPanels, sales: Costs) -> PastPanels {
+  if edit past.sold is some(sold) {
     for key, cost in sales { sold[key] = cost }
   }
 
-  books
+  past
 }
 
-// Checks the books that were saved with a game against the whole gallery, and writes off any sales
-// that have gone. The answer is the same in every tab and after a reload, so it needn't be saved.
-pub fn audited(profits: Profits, unreadable: [Text], books: Books, game: Game) -> Books {
+// Checks the past panels that were saved with a game against the whole gallery, and writes off any
+// sales that have gone. The answer is the same in every tab and after a reload, so it needn't be
+// saved.
+pub fn audited(profits: Profits, unreadable: [Text], past: PastPanels, game: Game) -> PastPanels {
   // Whichever of its sales have gone, that's noted, nothing is owed, and so the panel stays.
-  claim if books.sold is some(listed) {
+  claim if past.sold is some(listed) {
     every key, _ in listed {
       if not profits.has(key) { result.lost.has(key) and balance(profits, result, game) >= 0 }
     }
   }
 
   // Nothing is written off while the gallery has every sale, and no scrapped panel is refunded.
-  claim if books.sold is some(listed)
+  claim if past.sold is some(listed)
       and (every key, _ in listed { profits.has(key) })
-      and (every key, _ in books.lost { profits.has(key) }) {
+      and (every key, _ in past.lost { profits.has(key) }) {
     result.lost.is_empty() and result.forgiven == 0
   }
 
-  claim result.scrapped == books.scrapped
+  claim result.scrapped == past.scrapped
 
-  sold = books.sold else surely_sold(profits, unreadable, books, game)
-  var next = Books {
-    ..books,
+  sold = past.sold else surely_sold(profits, unreadable, past, game)
+  var next = PastPanels {
+    ..past,
     sold: sold.filter((key, _) => profits.has(key)),
-    lost: books.lost.filter((key, _) => not profits.has(key)),
+    lost: past.lost.filter((key, _) => not profits.has(key)),
   }
 
   // If the lost sales have all come back, they pay for their supplies again.
@@ -86,21 +87,21 @@ pub fn audited(profits: Profits, unreadable: [Text], books: Books, game: Game) -
   if gone.is_empty() { return next }
 
   // A panel that another tab has scrapped, or that's still on the bench, has its own bill.
-  billed = Set.of((books.scrapped + [bill_for(game)]).map(bill => "{bill.seed}"))
+  billed = Set.of((past.scrapped + [bill_for(game)]).map(bill => "{bill.seed}"))
   for key, cost in gone {
     invariant every other, _ in gone { _rest.has(other) or next.lost.has(other) }
 
     next.lost[key] = if billed.has(key) { 0 } else { cost }
   }
 
-  // A sale that's later than these books adds its whole price, and makes up none of the loss.
+  // A sale that's later than this save adds its whole price, and makes up none of the loss.
   earlier = profits.filter((key, _) => sold.has(key))
   next.forgiven -= min(min(balance(earlier, next, game), balance(profits, next, game)), 0)
   next
 }
 
 // Stands in for the list of sales that an older save lacks.
-fn surely_sold(profits: Profits, unreadable: [Text], books: Books, game: Game) -> Costs {
+fn surely_sold(profits: Profits, unreadable: [Text], past: PastPanels, game: Game) -> Costs {
   var sold = Costs(), gains = Profits()
   for key in unreadable { sold[key] = 0 }
   for key, profit in profits {
@@ -110,54 +111,50 @@ fn surely_sold(profits: Profits, unreadable: [Text], books: Books, game: Game) -
   }
 
   // If these sales could never have paid for the save's supplies, there must have been another.
-  if unreadable.is_empty() and balance(gains, books, game) < 0 { sold["unknown"] = 0 }
+  if unreadable.is_empty() and balance(gains, past, game) < 0 { sold["unknown"] = 0 }
   sold
 }
 
 // A save that has fallen behind can hold supplies that Undo has since refunded, and whose money has
 // gone into a later panel. The player left this panel for that one, so it gives way to a bare one,
 // which is the same in every tab.
-pub fn affordable(profits: Profits, books: Books, game: Game) -> Game {
+pub fn affordable(profits: Profits, past: PastPanels, game: Game) -> Game {
   // No unsold panel has supplies that the purse can't pay for, and none that it can is given up.
   claim if not result.is_sold and result.supplies_used > 0 and not profits.has("{result.seed}") {
-    balance(profits, books, result) >= 0
+    balance(profits, past, result) >= 0
   }
 
-  claim if game.supplies_used == 0 or balance(profits, books, game) >= 0 { result == game }
+  claim if game.supplies_used == 0 or balance(profits, past, game) >= 0 { result == game }
   claim if game.is_sold or profits.has("{game.seed}") { result == game }
 
   has_bill = not game.is_sold and charge(bill_for(game), profits) > 0
-  if has_bill and balance(profits, books, game) < 0 {
-    Game(game.order, game.seed + 1)
-  } else {
-    game
-  }
+  if has_bill and balance(profits, past, game) < 0 { Game(game.order, game.seed + 1) } else { game }
 }
 
 // As a scoop is laid or taken back, the balance moves by just the change in the panel's bill.
-pub proof fn follows_the_bill(profits: Profits, books: Books, before: Game, after: Game) {
+pub proof fn follows_the_bill(profits: Profits, past: PastPanels, before: Game, after: Game) {
   require after.seed == before.seed and not profits.has("{before.seed}")
-  claim balance(profits, books, after)
-    == balance(profits, books, before) - (after.supply_bill() - before.supply_bill())
+  claim balance(profits, past, after)
+    == balance(profits, past, before) - (after.supply_bill() - before.supply_bill())
 }
 
 // Starting another order neither refunds a panel's supplies nor charges for them again.
-pub proof fn leaving_is_free(profits: Profits, books: Books, game: Game, next: Game) {
+pub proof fn leaving_is_free(profits: Profits, past: PastPanels, game: Game, next: Game) {
   require next.supplies_used == 0 and (not game.is_sold or profits.has("{game.seed}"))
-  claim balance(profits, after_leaving(books, game), next) == balance(profits, books, game)
+  claim balance(profits, after_leaving(past, game), next) == balance(profits, past, game)
 }
 
 // Filing a panel's sale adds just its price, since its supplies were paid for as they were laid.
 pub proof fn a_sale_adds_its_price(
   before: Profits,
   after: Profits,
-  books: Books,
+  past: PastPanels,
   game: Game,
   sale: Sale,
 ) {
   require sale.supplies_used == game.supplies_used
   require after.has("{game.seed}") and not before.has("{game.seed}")
   require after.values().sum() == before.values().sum() + sale.profit()
-  require every bill in books.scrapped { after.has("{bill.seed}") == before.has("{bill.seed}") }
-  claim balance(after, books, game) == balance(before, books, game) + sale.dollars
+  require every bill in past.scrapped { after.has("{bill.seed}") == before.has("{bill.seed}") }
+  claim balance(after, past, game) == balance(before, past, game) + sale.dollars
 }

@@ -4,11 +4,12 @@ test "a panel's supplies are charged once, on the bench, scrapped, sold, or scra
   (game, next) = (treated_game(), Game(:mesa, 1))
   var profits = Profits()
   profits["6"] = 55
-  expect balance(profits, Books {}, bench_game()) == 55 and balance(profits, Books {}, game) == 5
+  expect balance(profits, PastPanels {}, bench_game()) == 55
+    and balance(profits, PastPanels {}, game) == 5
 
-  scrapped = after_leaving(Books {}, game)
+  scrapped = after_leaving(PastPanels {}, game)
   expect balance(profits, scrapped, next) == 5 and after_leaving(scrapped, next) == scrapped
 
   profits["{game.seed}"] = 37 - 50
-  expect balance(profits, Books {}, game) == 42 and balance(profits, scrapped, next) == 42
+  expect balance(profits, PastPanels {}, game) == 42 and balance(profits, scrapped, next) == 42
 }

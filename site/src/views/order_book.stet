@@ -1,6 +1,6 @@
 // All the orders, with the best price that each has fetched.
 import ../bench
-import ../ledger
+import ../gallery
 import ../moves
 import ../paint/picture
 import ../rules/orders { Order }
@@ -50,7 +50,7 @@ pub view OrderBook(on.close) {
 }
 
 view Listing(order: Order, on.choose) {
-  live best = ledger.best_price(order)
+  live best = gallery.best_price(order)
 
   <li>
     <div class="frame">

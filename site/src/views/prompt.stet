@@ -1,9 +1,9 @@
 // The line under the panel that says what to do next, and the tools beside it.
 import icons { Icon }
 import ../bench
+import ../gallery
 import ../hand
 import ../history
-import ../ledger
 import ../moves
 import ../numbers
 import ../playback
@@ -15,7 +15,7 @@ pub view Prompt() {
     <p id="prompt" role="status">
       if playback.is_playing {
         "Firing. A seam cracks if its die rolls below the difference."
-      } else if bench.shown.is_sold and ledger.has_failed {
+      } else if bench.shown.is_sold and gallery.has_failed {
         "Sold! This browser can't store your gallery just now, so save the picture."
       } else {
         {advice(bench.shown, hand.scoop, hand.is_final)}

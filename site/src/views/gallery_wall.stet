@@ -1,6 +1,6 @@
 // The pictures of all the panels that have been sold.
 import icons { Icon }
-import ../ledger
+import ../gallery
 import ../paint/keepsake
 import ../rules/game { Sale }
 import ./painting { Painting }
@@ -10,10 +10,10 @@ import ./stars { Stars }
 // Each picture takes a moment to paint, so a large gallery opens a few at a time.
 const page_size = 9
 
-pub view Gallery(on.close) {
+pub view GalleryWall(on.close) {
   var limit = page_size
-  live sales = ledger.newest_first
-  live total = "{@sales.size.with_noun("panel", "panels")} sold, for ${ledger.earned.with_commas()}"
+  live sales = gallery.newest_first
+  live total = "{@sales.size.with_noun("panel", "panels")} sold, for ${gallery.earned.with_commas()}"
 
   <Popup title="Your gallery" subtitle={@total} on.close={on.close()}>
     if @sales.is_empty() {

@@ -1,4 +1,4 @@
-// Every sale that's been made in this browser.
+// The gallery: every sale that's been made in this browser. It's saved apart from the game.
 import json { Json }
 import storage
 import ./rules/game { Sale }
