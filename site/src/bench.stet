@@ -21,7 +21,7 @@ pub live shown = playback.firing?.before else @game
 
 // A sale that's in the gallery stands, even if the game's own save has missed it.
 fn with_filed_sale(game: Game) -> Game {
-  sale = gallery.sale_of(game.seed) else return game
+  sale = gallery.sale_of(game.id()) else return game
   if game.is_sold and game.sale() == sale { return game }
   Game.from_sale(sale, game.seed) else game
 }
@@ -33,11 +33,11 @@ task record_missed_sales {
   if save.contents is some(contents) { gallery.recover(contents.unfiled_sales) }
 
   // Earlier versions of the page saved a sold game without its sale.
-  if @game.past_sale() is some(sale) { gallery.record(@game.seed, sale) }
+  if @game.past_sale() is some(sale) { gallery.record(@game.id(), sale) }
 }
 
-// The seed of the panel that starting another order would throw away.
-pub live at_stake = if @game.is_under_way() { @game.seed } else { none }
+// The panel that starting another order would throw away.
+pub live at_stake = if @game.is_under_way() { @game.id() } else { none }
 
 pub live can_start_over = @game.is_under_way() and not playback.is_playing
 

@@ -1,23 +1,23 @@
 // The gallery: every sale that's been made in this browser. It's saved apart from the game.
 import json { Json }
 import storage
-import ./rules/game { Sale }
+import ./rules/game { PanelId, Sale }
 import ./rules/orders { Order }
 
 pub data Entry is Json { sale: Sale, sold_at: Moment }
 
 live entries = storage.records<Entry>("sales")
 
-// The sales that may not have reached the disk yet, by their keys in `entries`. One leaves only
+// The sales that may not have reached the disk yet. One leaves only
 // when `entries` has it, and has nothing left to save.
-pub var unfiled = Map<Text, Entry>()
+pub var unfiled = Map<PanelId, Entry>()
 
 pub live has_failed = @entries.has_failed
 
 // Whether the browser has handed over all that it has of the gallery.
 pub live is_read = not @entries.is_loading and not @entries.is_unavailable
 
-// The keys of the sales that it has, but which are damaged.
+// The ids of the sales that it has, but which are damaged.
 pub live unreadable = @entries.unreadable
 
 pub live newest_first =
@@ -25,25 +25,23 @@ pub live newest_first =
 
 pub live earned = @newest_first.sum(sale => sale.dollars)
 
-pub live profits = Map.of(@entries.all.map((key, entry) => (key, entry.sale.profit())), it => it)
+pub live profits = Map.of(@entries.all.map((id, entry) => (id, entry.sale.profit())), it => it)
 
-pub live costs = Map.of(@entries.all.map((key, entry) => (key, entry.sale.supply_bill())), it => it)
+pub live costs = Map.of(@entries.all.map((id, entry) => (id, entry.sale.supply_bill())), it => it)
 
-// A sale is filed under its game's seed, so two tabs can't both be paid for one panel.
-pub fn record(seed: Int, sale: Sale) {
-  _ = @unfiled.get_or_insert("{seed}", Entry { sale, sold_at: Clock.now() })
+// A sale is filed under its panel's id, so two tabs can't both be paid for one panel.
+pub fn record(id: PanelId, sale: Sale) {
+  _ = @unfiled.get_or_insert(id, Entry { sale, sold_at: Clock.now() })
   save_until_kept()
 }
 
 // Takes over the sales that were `unfiled` in another tab, or on an earlier visit.
-pub fn recover(sales: Map<Text, Entry>) {
-  for key, entry in sales {
+pub fn recover(sales: Map<PanelId, Entry>) {
+  for id, entry in sales {
     // This one was saved, so it outranks a sale of the same panel that this tab has failed to file.
-    if @entries.has_failed and @entries.all.get(key) == @unfiled.get(key) {
-      @entries.set(key, entry)
-    }
+    if @entries.has_failed and @entries.all.get(id) == @unfiled.get(id) { @entries.set(id, entry) }
 
-    @unfiled[key] = entry
+    @unfiled[id] = entry
   }
 
   save_until_kept()
@@ -54,16 +52,16 @@ pub action save_until_kept() {
 
   await until not @entries.is_loading
   loop {
-    if @entries.is_saved { @unfiled.retain((key, _) => not @entries.all.has(key)) }
+    if @entries.is_saved { @unfiled.retain((id, _) => not @entries.all.has(id)) }
     if @unfiled.is_empty() { return }
 
     // A sale that's already in the gallery stands.
-    for key, entry in @unfiled { @entries.set(key, @entries.all.get(key) else entry) }
+    for id, entry in @unfiled { @entries.set(id, @entries.all.get(id) else entry) }
     await sleep(5s)
   }
 }
 
-pub fn sale_of(seed: Int) -> Sale? { @entries.all.get("{seed}")?.sale }
+pub fn sale_of(id: PanelId) -> Sale? { @entries.all.get(id)?.sale }
 
 pub fn best_price(order: Order) -> Int? {
   @newest_first.filter(sale => sale.order == order).map(sale => sale.dollars).max()

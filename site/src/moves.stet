@@ -1,5 +1,4 @@
 // The player's moves. Each opens with `begin_move`, and ends by saving its game in `move_to`.
-import format { Flat }
 import ./audit
 import ./bench
 import ./gallery
@@ -7,12 +6,14 @@ import ./hand
 import ./history
 import ./numbers
 import ./playback
-import ./rules/game { Game, Pick, fresh_seed }
+import ./rules/game { Game, PanelId, Pick, fresh_seed }
 import ./rules/grid { Square }
+import ./rules/losses
 import ./rules/orders { Order }
 import ./rules/price
 import ./rules/purse { PastPanels }
-import ./save { Save }
+import ./save
+import ./save_format { Save }
 import ./sound
 import ./tabs
 
@@ -52,7 +53,7 @@ pub fn sell() {
   var game = begin_move() else return
   if playback.is_playing { return }
   sale = game.sell() else return
-  gallery.record(game.seed, sale)
+  gallery.record(game.id(), sale)
   sound.chime(price.stars(sale.dollars))
   history.forget()
   numbers.hide()
@@ -61,17 +62,17 @@ pub fn sell() {
 
 // `scrapping` is the panel that the player has agreed to lose, if any. Returns false, and does
 // nothing, if that one has left the bench, or if a panel would be lost without being agreed to.
-pub fn start(order: Order, scrapping: Int? = none) -> ignorable Bool {
+pub fn start(order: Order, scrapping: PanelId? = none) -> ignorable Bool {
   game = begin_move() else return false
-  may_leave = if scrapping is some(seed) { game.seed == seed } else { not game.is_under_way() }
+  may_leave = if scrapping is some(id) { game.id() == id } else { not game.is_under_way() }
   if may_leave { replace_game(game, Game(order, fresh_seed())) }
   may_leave
 }
 
-// Does nothing unless the panel with this seed is still on the bench.
-pub fn start_over(seed: Int) {
+// Does nothing unless the panel with this id is still on the bench.
+pub fn start_over(id: PanelId) {
   game = begin_move() else return
-  if bench.can_start_over and game.seed == seed and game.started_over(fresh_seed()) is some(next) {
+  if bench.can_start_over and game.id() == id and game.started_over(fresh_seed()) is some(next) {
     replace_game(game, next)
   }
 }
@@ -86,6 +87,6 @@ fn replace_game(leaving: Game, take next: Game) {
 // An open tray's next scoop is picked up for the player, which saves a click.
 fn move_to(take next: Game, take past: PastPanels? = none) {
   hand.hold(next.open_tray.map(tray => Pick { tray, position: 0 }))
-  listed = purse.after_selling(past else audit.past_panels, gallery.costs)
-  save.write(Save { game: Flat(next), unfiled_sales: gallery.unfiled, books: Flat(listed) })
+  listed = losses.with_sales_listed(past else audit.past_panels, gallery.costs)
+  save.write(Save(next, gallery.unfiled, listed))
 }

@@ -1,22 +1,10 @@
-// The saved game: its format, and where it's kept.
-import format { Flat }
-import json { Json }
+// Where the game is saved, and what's there.
+import json
 import storage
-import ./gallery
 import ./rules/game { Game, fresh_seed }
 import ./rules/purse { PastPanels }
+import ./save_format { Save }
 import ./tabs
-
-// The gallery is saved apart from the game, and may fall behind. So the sales that it may lack go
-// in the same write as the game, which then can't come back without them. A plain Game, as earlier
-// versions of the page saved it, reads as a Save with no such sales.
-pub data Save is Json {
-  game: Flat<Game>,
-  unfiled_sales: Map<Text, gallery.Entry> = Map(),
-  // A panel's bill is added in the write that replaces its game, so one or the other is always
-  // kept.
-  books: Flat<PastPanels> = Flat(PastPanels {}),
-}
 
 pub const storage_key = "game"
 
@@ -33,9 +21,9 @@ var unsaved_game = Game(:lake, fresh_seed())
 pub live contents = @slot.value
 pub live has_failed = @slot.has_failed
 
-// These have yet to be checked against the gallery.
+// These have yet to be checked against the gallery, so play from those in bench and audit.
 pub live game = @contents?.game.value else @older_slot.value else @unsaved_game
-pub live past_panels = @contents?.books.value else PastPanels {}
+pub live past_panels = @contents?.past_panels() else PastPanels {}
 
 // What the storage held when this tab's save last failed.
 var stored_at_failure: Text? = none

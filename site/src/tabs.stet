@@ -24,7 +24,7 @@ pub fn catch_up() -> ignorable Standing {
   var theirs = save.written_since_failure() else return :was_up_to_date
 
   // This tab's unsaved moves give way, but its sales stand.
-  for key, entry in gallery.unfiled { _ = theirs.unfiled_sales.get_or_insert(key, entry) }
+  for id, entry in gallery.unfiled { _ = theirs.unfiled_sales.get_or_insert(id, entry) }
   save.write(theirs)
   follow()
   :was_behind

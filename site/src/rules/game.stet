@@ -52,6 +52,21 @@ pub Game is Json
 
 pub fn fresh_seed() -> Int { Random.below(1_000_000_000_000) }
 
+// What a panel's sale and its supplies are filed under. It's the game's seed as text, since the
+// gallery's keys have to be text.
+pub type PanelId = Text
+
+pub fn id_of(seed: Int) -> PanelId {
+  // No two panels share an id.
+  claim result.to_int() == seed
+
+  "{seed}"
+}
+
+pub fn seed_of(id: PanelId) -> Int { id.to_int() else panic("a panel's id is its seed") }
+
+pub fn Game.id(self) -> PanelId { id_of(@seed) }
+
 pub fn Game.new(order: Order, seed: Int) -> Game {
   claim result.opening() == result.trays
 

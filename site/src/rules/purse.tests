@@ -10,6 +10,6 @@ test "a panel's supplies are charged once, on the bench, scrapped, sold, or scra
   scrapped = after_leaving(PastPanels {}, game)
   expect balance(profits, scrapped, next) == 5 and after_leaving(scrapped, next) == scrapped
 
-  profits["{game.seed}"] = 37 - 50
+  profits[game.id()] = 37 - 50
   expect balance(profits, PastPanels {}, game) == 42 and balance(profits, scrapped, next) == 42
 }

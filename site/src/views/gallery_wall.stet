@@ -13,7 +13,8 @@ const page_size = 9
 pub view GalleryWall(on.close) {
   var limit = page_size
   live sales = gallery.newest_first
-  live total = "{@sales.size.with_noun("panel", "panels")} sold, for ${gallery.earned.with_commas()}"
+  live total =
+    "{@sales.size.with_noun("panel", "panels")} sold, for ${gallery.earned.with_commas()}"
 
   <Popup title="Your gallery" subtitle={@total} on.close={on.close()}>
     if @sales.is_empty() {

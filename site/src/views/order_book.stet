@@ -2,6 +2,7 @@
 import ../bench
 import ../gallery
 import ../moves
+import ../rules/game { PanelId }
 import ../paint/picture
 import ../rules/orders { Order }
 import ../rules/price { star_prices }
@@ -11,14 +12,14 @@ import ./questions
 import ./stars { Stars }
 
 pub view OrderBook(on.close) {
-  // The order that's been chosen, and the seed of the panel that the question is about.
-  var chosen: (Order, Int)? = none
-  live is_asking = @chosen is some((_, seed)) and bench.at_stake == seed
+  // The order that's been chosen, and the panel that the question is about.
+  var chosen: (Order, PanelId)? = none
+  live is_asking = @chosen is some((_, id)) and bench.at_stake == id
   live bill = bench.shown.supply_bill()
 
   fn take_order(order: Order) {
-    if bench.at_stake is some(seed) {
-      @chosen = (order, seed)
+    if bench.at_stake is some(id) {
+      @chosen = (order, id)
     } else if moves.start(order) {
       on.close()
     }
@@ -32,7 +33,7 @@ pub view OrderBook(on.close) {
     (order, _) = copy @chosen else return
     game = copy bench.shown
     if @is_asking and await questions.confirm_scrapping(game) {
-      if moves.start(order, scrapping: game.seed) { await on.close() }
+      if moves.start(order, scrapping: game.id()) { await on.close() }
     }
 
     @chosen = none

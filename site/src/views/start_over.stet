@@ -3,12 +3,13 @@ import icons { Icon }
 import ../bench
 import ../keys
 import ../moves
+import ../rules/game { PanelId }
 import ./questions
 
 pub view StartOver() {
-  // The seed of the panel that the question is about.
-  var asked_about: Int? = none
-  live is_asking = @asked_about == bench.shown.seed and bench.can_start_over
+  // The panel that the question is about.
+  var asked_about: PanelId? = none
+  live is_asking = @asked_about == bench.shown.id() and bench.can_start_over
   live bill = bench.shown.supply_bill()
 
   // Another tab can play on meanwhile. The question goes with its panel, and is put afresh if the
@@ -18,7 +19,7 @@ pub view StartOver() {
 
     game = copy bench.shown
     if @is_asking and await questions.confirm_starting_over(game) {
-      moves.start_over(game.seed)
+      moves.start_over(game.id())
       keys.focus_board()
       Window.scroll_into_view("board")
     }
@@ -29,7 +30,7 @@ pub view StartOver() {
   <button
     class="small"
     disabled={not bench.can_start_over}
-    on.click={@asked_about = bench.shown.seed}
+    on.click={@asked_about = bench.shown.id()}
   >
     <Icon name={icons.eraser}/>"Start over"
   </button>
