@@ -2,7 +2,6 @@
 import ../bench
 import ../gallery
 import ../moves
-import ../rules/game { PanelId }
 import ../paint/picture
 import ../rules/orders { Order }
 import ../rules/price { star_prices }
@@ -12,31 +11,14 @@ import ./questions
 import ./stars { Stars }
 
 pub view OrderBook(on.close) {
-  // The order that's been chosen, and the panel that the question is about.
-  var chosen: (Order, PanelId)? = none
-  live is_asking = @chosen is some((_, id)) and bench.at_stake == id
-  live bill = bench.shown.supply_bill()
+  live asker = questions.asker(on.done: on.close())
 
   fn take_order(order: Order) {
-    if bench.at_stake is some(id) {
-      @chosen = (order, id)
+    if bench.at_stake is not none {
+      @asker.ask(:scrap_for(order))
     } else if moves.start(order) {
       on.close()
     }
-  }
-
-  // Another tab can play on meanwhile. The question goes with its panel, and is put afresh if the
-  // sum in it changes.
-  task ask {
-    restart on @is_asking, @bill
-
-    (order, _) = copy @chosen else return
-    game = copy bench.shown
-    if @is_asking and await questions.confirm_scrapping(game) {
-      if moves.start(order, scrapping: game.id()) { await on.close() }
-    }
-
-    @chosen = none
   }
 
   <Popup
