@@ -6,6 +6,7 @@ import ./page_helpers {
   scrap, start_over,
 }
 import ./paint/edges
+import ./rules/game { Game }
 import ./rules/grid { seam_count }
 
 with test_tabs
@@ -136,4 +137,16 @@ test "whatever two tabs play, a saved move leaves both with one game and every s
 
   shown = progress(tabs[0])
   expect progress(open_tab("/")) == shown
+}
+
+test "a second tab follows a panel that's started over" {
+  set_time_limit(120s)
+  first = open_game(full_game(firings: 1))
+  second = open_tab("/")
+  start_over(first)
+  dealt = Game(:lake, 3).trays.flat_map(tray => tray)
+  for tab in [first, second] {
+    expect tab.texts(css("#order h2, #laid")) == ["Sunset Lake", "0 of 24"]
+    expect tab.texts(css(".scoop")) == dealt.map(scoop => "{scoop.expansion} {scoop.pigment.name}")
+  }
 }

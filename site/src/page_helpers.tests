@@ -90,8 +90,8 @@ pub fn start_over(tab: BrowserTab) {
   for target in ["Start over", "Clear it"] { tab.click(target) }
 }
 
-pub fn scrap(tab: BrowserTab) {
-  for target in ["Orders", "Start Red Mesa", "Scrap it"] { tab.click(target) }
+pub fn scrap(tab: BrowserTab, title: Str = "Red Mesa") {
+  for target in ["Orders", "Start {title}", "Scrap it"] { tab.click(target) }
 }
 
 pub fn fire(tab: BrowserTab) {

@@ -1,6 +1,7 @@
 // A supply is paid for once, whichever saves fail.
 import test_tabs { BrowserTab, css, open_tab, wait }
-import ./page_helpers { fire, lay, money, open_bench, play_bench }
+import ./page_helpers { fire, lay, lay_fluxed, money, open_bench, play_bench, start_over }
+import ./rules/game { Game }
 
 with test_tabs
 
@@ -221,4 +222,24 @@ test "if two tabs that can't save sell panels bought with the same money, what's
   expect first.texts(css("#offer")) == ["$19"]
   for target in ["Sell", "Next order"] { first.click(target) }
   expect first.has_text(css("#shortage"), "You owe ${81 - earned} ")
+}
+
+test "if starting over wasn't saved, the old panel comes back beside the new one's sale, paid once" {
+  set_time_limit(120s)
+  tab = open_bench(game: Game(:lake, 77))
+  dealt = tab.texts(css(".scoop"))
+  lay_fluxed(tab, 0, 2)
+  tab.set_storage_full(true)
+  start_over(tab)
+  lay(tab, 0, 4)
+  fire(tab)
+  tab.click("Sell")
+  price = tab.texts(css("#paid"))[0][1..].to_int() else panic("that isn't a price")
+  sums = ["${55 + price} earned", "${40 + price} to spend"]
+  tab.set_storage_full(false)
+  wait(6s)
+  tab.reload()
+  expect money(tab) == sums and tab.texts(css("#laid")) == ["2 of 24"]
+  start_over(tab)
+  expect money(tab) == sums and tab.texts(css(".scoop")) == dealt
 }
