@@ -1,6 +1,7 @@
 import test_tabs { css, open_tab }
-import ./page_helpers { fire, full_game, open_bench, open_game }
+import ./page_helpers { fire, open_bench, open_game }
 import ./rules/game { Game, Pick }
+import ./rules/samples { full_game }
 
 with test_tabs
 

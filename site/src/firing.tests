@@ -1,7 +1,8 @@
 import test_tabs { css, open_tab }
-import ./page_helpers { color_on, fire, full_game, game_with, lay, open_game, rose_row }
+import ./page_helpers { color_on, fire, lay, open_game }
 import ./paint/edges
-import ./rules/samples { cracked, panel_of }
+import ./rules/game { game_with }
+import ./rules/samples { cracked, full_game, panel_of, rose_row }
 import ./rules/shapes { Point }
 
 with test_tabs

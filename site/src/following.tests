@@ -2,12 +2,12 @@
 import json
 import test_tabs { BrowserTab, css, open_tab, wait }
 import ./page_helpers {
-  color_on, fire, full_game, lay, lay_fluxed, money, open_bench, open_game, progress, rose_row,
-  scrap, start_over,
+  color_on, fire, lay, lay_fluxed, money, open_bench, open_game, progress, scrap, start_over,
 }
 import ./paint/edges
 import ./rules/game { Game }
 import ./rules/grid { seam_count }
+import ./rules/samples { full_game, rose_row }
 
 with test_tabs
 

@@ -1,8 +1,9 @@
 // A sale is saved twice, with the game and in the gallery, and either save can fail by itself.
 import json
 import test_tabs { BrowserTab, css, open_tab, wait }
-import ./page_helpers { fire, lay, open_game, rose_row }
+import ./page_helpers { fire, lay, open_game }
 import ./rules/game { Game, Pick }
+import ./rules/samples { rose_row }
 
 with test_tabs
 

@@ -1,5 +1,6 @@
 import test_tabs { css, open_tab }
-import ./page_helpers { money, open_bench, open_game, rose_row }
+import ./page_helpers { money, open_bench, open_game }
+import ./rules/samples { rose_row }
 
 with test_tabs
 

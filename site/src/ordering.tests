@@ -1,9 +1,8 @@
 import json
 import test_tabs { css, open_tab, wait }
-import ./page_helpers {
-  color_on, fire, full_game, lay_fluxed, open_bench, open_game, play_bench, rose_row,
-}
+import ./page_helpers { color_on, fire, lay_fluxed, open_bench, open_game, play_bench }
 import ./rules/game { Game, Pick }
+import ./rules/samples { full_game, rose_row }
 
 with test_tabs
 

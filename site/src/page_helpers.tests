@@ -4,16 +4,7 @@ import test_tabs { BrowserTab, TestColor, css, open_tab }
 import time
 import ./gallery { Entry }
 import ./rules/game { Game, Sale }
-import ./rules/orders { Order }
-import ./rules/panel { Panel }
-import ./rules/players
-import ./rules/samples { bench_game, panel_of }
-
-// A game with this glass already laid.
-pub fn game_with(panel: Panel, seed: Int = 1, order: Order = :lake) -> Game {
-  text = json.fill(`{"order": ?, "seed": ?, "panel": ?, "trays": []}`, order.name, seed, panel)
-  json.try_decode<Game>(text) else panic("that isn't a game")
-}
+import ./rules/samples { bench_game, rose_row }
 
 pub fn open_game(game: Game) -> BrowserTab {
   tab = open_tab("/")
@@ -44,19 +35,6 @@ pub fn money(tab: BrowserTab) -> List<Text> { tab.texts(css("#earned, #purse")) 
 pub fn progress(tab: BrowserTab) -> List<Text> {
   if tab.attribute("Show numbers", "aria-pressed") != "true" { tab.click("Show numbers") }
   tab.texts(css("#order h2, .square, .risk, .scoop, .firings .done, .log, #paid, .money"))
-}
-
-// A row of rose across the sky, whose squares have likenesses of 93, 92, 94, 94, 92 and 94. With
-// this seed, B1–C1 rolls 2 and then 0, and E1–F1 rolls 1 and then 2.
-pub fn rose_row() -> Game {
-  game_with(panel_of(["rose1 rose1 rose3 rose3 rose3 rose4"]), seed: 6)
-}
-
-pub fn full_game(firings: Size = 0) -> Game {
-  var game = Game(:lake, 3)
-  players.fill_carefully(edit game)
-  for _ in 0..firings { expect game.fire() }
-  game
 }
 
 // Lays the left tray's scoops on these squares, in order.

@@ -3,17 +3,17 @@ import json
 import test_tabs { BrowserTab, becomes_true, css, open_tab, wait }
 import time
 import ./gallery { Entry }
-import ./page_helpers { color_on, fire, game_with, open_game, rose_row }
+import ./page_helpers { color_on, fire, open_game }
 import ./paint/edges
 import ./paint/picture { ideal_panel }
 import ./png_reader { Bitmap }
 import ./rules/color { Color, Pigment }
-import ./rules/game { Game, Sale }
+import ./rules/game { Game, Sale, game_with }
 import ./rules/grid { seam_count }
 import ./rules/landscape
 import ./rules/orders { Order }
 import ./rules/panel { Glass, Panel }
-import ./rules/samples { cracked, panel_of, scoop_of }
+import ./rules/samples { cracked, panel_of, rose_row, scoop_of }
 import ./rules/shapes { Point }
 
 with test_tabs

@@ -1,8 +1,9 @@
-import test_tabs { becomes_true, css, role, wait }
-import ./page_helpers { color_on, fire, full_game, game_with, open_game, rose_row }
+import test_tabs { becomes_true, css, wait }
+import ./page_helpers { color_on, fire, open_game }
 import ./paint/edges
+import ./rules/game { game_with }
 import ./rules/grid
-import ./rules/samples { panel_of }
+import ./rules/samples { full_game, panel_of, rose_row }
 
 with test_tabs
 

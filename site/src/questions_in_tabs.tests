@@ -1,9 +1,8 @@
 // The questions about scrapping and starting over, while another tab plays the same game.
 import json
 import test_tabs { BrowserTab, css, open_tab }
-import ./page_helpers {
-  full_game, lay, lay_fluxed, open_bench, open_game, rose_row, scrap, start_over,
-}
+import ./page_helpers { lay, lay_fluxed, open_bench, open_game, scrap, start_over }
+import ./rules/samples { full_game, rose_row }
 
 with test_tabs
 

@@ -1,9 +1,8 @@
 import json
 import test_tabs { css, open_blank_tab, open_tab, wait }
-import ./page_helpers {
-  fire, game_with, lay, lay_fluxed, money, open_bench, open_game, rose_row, start_over,
-}
-import ./rules/samples { panel_of }
+import ./page_helpers { fire, lay, lay_fluxed, money, open_bench, open_game, start_over }
+import ./rules/game { game_with }
+import ./rules/samples { panel_of, rose_row }
 
 with test_tabs
 

@@ -1,8 +1,9 @@
 import json
 import test_tabs { becomes_true, css, open_tab, wait }
-import ./page_helpers { color_on, fire, full_game, game_with, open_game, rose_row }
+import ./page_helpers { color_on, fire, open_game }
 import ./paint/edges
-import ./rules/samples { panel_of }
+import ./rules/game { game_with }
+import ./rules/samples { full_game, panel_of, rose_row }
 
 with test_tabs
 

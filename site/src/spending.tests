@@ -1,7 +1,7 @@
 // The purse, and what it remembers.
 import test_tabs { css, open_tab }
-import ./page_helpers { fire, lay, money, open_bench, open_game, rose_row }
-import ./rules/samples { treated_game }
+import ./page_helpers { fire, lay, money, open_bench, open_game }
+import ./rules/samples { rose_row, treated_game }
 
 with test_tabs
 

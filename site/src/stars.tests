@@ -1,6 +1,7 @@
 // Color alone can't tell an earned star, since forced colors take that away.
 import test_tabs { css, wait }
-import ./page_helpers { full_game, hang, open_game }
+import ./page_helpers { hang, open_game }
+import ./rules/samples { full_game }
 
 with test_tabs
 

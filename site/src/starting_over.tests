@@ -1,8 +1,7 @@
 import test_tabs { BrowserTab, css, open_tab, wait }
-import ./page_helpers {
-  color_on, fire, full_game, lay, lay_fluxed, money, open_bench, open_game, rose_row, start_over,
-}
+import ./page_helpers { color_on, fire, lay, lay_fluxed, money, open_bench, open_game, start_over }
 import ./rules/game { Game }
+import ./rules/samples { full_game, rose_row }
 
 with test_tabs
 

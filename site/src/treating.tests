@@ -2,7 +2,7 @@
 import json
 import test_tabs { BrowserTab, css, open_tab, role }
 import ./page_helpers { color_on, fire, lay, money, open_bench, play_bench }
-import ./rules/game { Game }
+import ./rules/game { Game, game_with }
 import ./rules/panel { Glass }
 import ./rules/samples { bench_game, panel_of, scoop_of }
 
@@ -145,9 +145,7 @@ fn cracked_game() -> Game {
   var panel = panel_of(["rose3 rose3 rose3 rose3 rose3 rose3"; 4])
   panel.squares[0] = Glass(scoop_of("rose6"))
   panel.cracks[0] = true
-  text =
-    json.fill(`{"order": "lake", "seed": 1, "panel": ?, "trays": [], "supplies_used": 2}`, panel)
-  var game = json.try_decode<Game>(text) else panic("that isn't a game")
+  var game = game_with(panel, supplies_used: 2)
   expect game.fire() and game.fire()
   game
 }

@@ -3,7 +3,22 @@ import ./players
 
 const first = Pick { tray: 0, position: 0 }
 
-fn full_game() -> Game {
+// Only this file can set a Game's fields, so the other tests build theirs with these two.
+pub fn game_with(
+  panel: Panel,
+  seed: Int = 1,
+  order: Order = :lake,
+  supplies_used: Size = 0,
+) -> Game {
+  Game { order, seed, panel, trays: [], supplies_used }
+}
+
+pub fn with_left_tray(take game: Game, take tray: Tray) -> Game {
+  game.trays[0] = tray
+  game
+}
+
+fn careless_game() -> Game {
   var game = Game(:lake, 7)
   players.fill_carelessly(edit game)
   game
@@ -34,7 +49,7 @@ test "a panel can be fired early, which doesn't change the trays" {
 }
 
 test "a full panel gets one touch-up between firings, which has to be fired before a sale" {
-  var game = full_game()
+  var game = careless_game()
   expect game.trays.is_empty()
   expect game.fire() and game.trays.map(tray => tray.size) == [1, 1, 1]
   expect game.lay(first, 9) and game.trays.is_empty() and game.sell() is none
@@ -43,7 +58,7 @@ test "a full panel gets one touch-up between firings, which has to be fired befo
 }
 
 test "each firing rolls new dice" {
-  var game = full_game()
+  var game = careless_game()
   expect game.fire()
   survivors = game.last_trials.filter(trial => not trial.has_cracked)
   expect game.fire()
@@ -70,7 +85,7 @@ test "in every firing, each seam's die is fair, and follows neither its last rol
 }
 
 test "the kiln runs out after seven firings" {
-  expect players.offers_to_the_end(full_game()).size == 7
+  expect players.offers_to_the_end(careless_game()).size == 7
 }
 
 type Move = lay_tray(Square) | lay_one(Square) | fire
@@ -171,7 +186,7 @@ test "however far a panel gets, and however often it's saved and started over, i
 }
 
 test "a bare panel or a sold one can't be started over" {
-  var game = full_game()
+  var game = careless_game()
   expect game.fire() and game.sell() is not none
   expect game.started_over(8) is none and Game(:lake, 7).started_over(8) is none
 }

@@ -1,10 +1,10 @@
 // Panels and games for the tests to share.
-import json
 import ./color { Pigment }
-import ./game { Game, Pick }
+import ./game { Game, Pick, game_with, with_left_tray }
 import ./grid { Square, square_count }
 import ./landscape { Target }
 import ./panel { Glass, Panel, Scoop, Tints, layer_count }
+import ./players
 
 pub const all_amber: Tints = [Pigment.amber.color; layer_count]
 
@@ -47,10 +47,7 @@ pub fn cracked(take panel: Panel, pairs: [(Square, Square)]) -> Panel {
 
 // A bare Sunset Lake, whose left tray holds rose 1, teal 1, rose 6 and teal 5.
 pub fn bench_game() -> Game {
-  var trays = copy Game(:lake, 77).trays
-  trays[0] = ["rose1", "teal1", "rose6", "teal5"].map(word => scoop_of(word))
-  text = json.fill(`{"order": "lake", "seed": 77, "trays": ?}`, trays)
-  json.try_decode<Game>(text) else panic("that isn't a game")
+  with_left_tray(Game(:lake, 77), ["rose1", "teal1", "rose6", "teal5"].map(word => scoop_of(word)))
 }
 
 // That game, with its left tray laid as four of rose 1, for $50.
@@ -60,5 +57,19 @@ pub fn treated_game() -> Game {
     expect game.lay(Pick { tray: 0, position: 0 }, square, treated: scoop_of("rose1"), purse: 55)
   }
 
+  game
+}
+
+// A row of rose across the sky, whose squares have likenesses of 93, 92, 94, 94, 92 and 94. With
+// this seed, B1–C1 rolls 2 and then 0, and E1–F1 rolls 1 and then 2.
+pub fn rose_row() -> Game {
+  game_with(panel_of(["rose1 rose1 rose3 rose3 rose3 rose4"]), seed: 6)
+}
+
+// A Sunset Lake that's been filled with care.
+pub fn full_game(firings: Size = 0) -> Game {
+  var game = Game(:lake, 3)
+  players.fill_carefully(edit game)
+  for _ in 0..firings { expect game.fire() }
   game
 }

@@ -1,5 +1,4 @@
-import json
-import ./game { Game, Pick, Sale }
+import ./game { Game, Pick, Sale, with_left_tray }
 import ./grid { square_count }
 import ./orders { Order }
 import ./panel { Expansion }
@@ -29,12 +28,7 @@ test "a treatment that's a dollar too dear, or a color that the order lacks, cha
 }
 
 // The same game, in which the first scoop on offer was dealt as this one.
-fn dealt_as(game: Game, scoop: Scoop) -> Game {
-  var trays = copy game.trays
-  trays[0][0] = scoop
-  text = json.encode(game).replace(json.encode(game.trays), json.encode(trays))
-  json.try_decode<Game>(text) else panic("that isn't a game")
-}
+fn dealt_as(game: Game, scoop: Scoop) -> Game { with_left_tray(game, [scoop] + game.trays[0][1..]) }
 
 test "through a whole game, treated glass is like dealt glass, and changes no tray and no die" (
   order: Order,
