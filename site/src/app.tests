@@ -1,7 +1,8 @@
 import test_tabs { css, open_tab }
-import ./page_helpers { fire, open_bench, open_game }
 import ./rules/game { Game, Pick }
 import ./rules/samples { full_game }
+import ./tests/helpers/setups { open_bench, open_game }
+import ./tests/helpers/steps { fire }
 
 with test_tabs
 

@@ -1,6 +1,7 @@
 // What's left after the browser is killed.
 import test_tabs { BrowserTab, TabStorageArea, css, open_tab }
-import ./page_helpers { fire, progress }
+import ./tests/helpers/readings { game_shown, money }
+import ./tests/helpers/steps { fire }
 
 with test_tabs
 
@@ -38,8 +39,8 @@ test "whatever the last move was, a killed browser comes back to the same game" 
   ]
   for clicks in turns {
     for target in clicks { tab.click(target) }
-    before = progress(tab)
+    before = game_shown(tab) + money(tab)
     kill_and_reopen(tab)
-    expect progress(tab) == before
+    expect game_shown(tab) + money(tab) == before
   }
 }

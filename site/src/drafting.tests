@@ -1,6 +1,8 @@
 import test_tabs { css, open_tab, role }
-import ./page_helpers { color_on, fire, lay, open_game }
 import ./rules/game { Game }
+import ./tests/helpers/readings { color_on }
+import ./tests/helpers/setups { open_game }
+import ./tests/helpers/steps { fire, lay }
 
 with test_tabs
 

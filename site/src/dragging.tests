@@ -1,5 +1,6 @@
 import test_tabs { BrowserTab, css, open_tab }
-import ./page_helpers { money, open_bench }
+import ./tests/helpers/readings { money }
+import ./tests/helpers/setups { open_bench }
 
 with test_tabs
 

@@ -1,9 +1,11 @@
 import test_tabs { css, open_tab }
-import ./page_helpers { color_on, fire, lay, open_game }
 import ./paint/edges
 import ./rules/game { game_with }
 import ./rules/samples { cracked, full_game, panel_of, rose_row }
 import ./rules/shapes { Point }
+import ./tests/helpers/readings { color_on }
+import ./tests/helpers/setups { open_game }
+import ./tests/helpers/steps { fire, lay }
 
 with test_tabs
 

@@ -1,13 +1,12 @@
 // A tab that's behind the saved game follows it, and never saves over it.
-import json
 import test_tabs { BrowserTab, css, open_tab, wait }
-import ./page_helpers {
-  color_on, fire, lay, lay_fluxed, money, open_bench, open_game, progress, scrap, start_over,
-}
 import ./paint/edges
 import ./rules/game { Game }
 import ./rules/grid { seam_count }
 import ./rules/samples { full_game, rose_row }
+import ./tests/helpers/readings { color_on, game_shown, money }
+import ./tests/helpers/setups { open_bench, open_game, plant }
+import ./tests/helpers/steps { fire, lay, lay_fluxed, scrap, sell, start_over }
 
 with test_tabs
 
@@ -34,8 +33,8 @@ test "a tab whose firing wasn't saved shows the one that another tab saves, with
   first.set_storage_full(false)
   fire(second)
   expect first.count(css(".die")) == 0
-  expect progress(first) == progress(second) and first.count(css(".expansion")) == 4
-  expect first.texts(css(".offer, #purse")) == second.texts(css(".offer, #purse"))
+  expect game_shown(first) == game_shown(second) and money(first) == money(second)
+  expect first.count(css(".expansion")) == 4
   expect gold_line(first) == gold_line(second)
   expect first.is_disabled("Undo") and second.is_disabled("Undo")
 }
@@ -59,7 +58,7 @@ test "a tab that didn't hear of a saved move shows it, in place of its own next 
   tab.set_storage_full(has_failed)
   fire(tab)
   tab.set_storage_full(false)
-  tab.store(:unsent, "game", json.encode(full_game()), is_heard: false)
+  plant(tab, full_game(), is_heard: false)
   tab.click(target)
   expect tab.texts(css("#earned, #laid")) == ["$0 earned", "24 of 24"]
   tab.reload()
@@ -111,9 +110,7 @@ fn play(tab: BrowserTab, move: Move) -> Int {
     }
   }
 
-  if move != :sale { return 0 }
-  tab.click("Sell")
-  tab.texts(css("#paid"))[0][1..].to_int() else panic("that isn't a price")
+  if move == :sale { sell(tab) } else { 0 }
 }
 
 // The tabs take turns to make a move that can't be saved, after which the other saves one.
@@ -128,15 +125,14 @@ test "whatever two tabs play, a saved move leaves both with one game and every s
     earned += play(behind, unsaved)
     behind.set_storage_full(false)
     earned += play(ahead, saved)
-
-    // A scoop that's held shows on the square under the pointer.
-    ahead.press("escape")
-    expect progress(behind) == progress(ahead) and behind.is_disabled("Undo")
+    expect game_shown(behind) == game_shown(ahead) and money(behind) == money(ahead)
+    expect behind.is_disabled("Undo")
     expect money(ahead)[0] == "${earned} earned"
   }
 
-  shown = progress(tabs[0])
-  expect progress(open_tab("/")) == shown
+  shown = game_shown(tabs[0]) + money(tabs[0])
+  third = open_tab("/")
+  expect game_shown(third) + money(third) == shown
 }
 
 test "a second tab follows a panel that's started over" {

@@ -1,9 +1,14 @@
 // A sale is saved twice, with the game and in the gallery, and either save can fail by itself.
 import json
-import test_tabs { BrowserTab, css, open_tab, wait }
-import ./page_helpers { fire, lay, open_game }
+import test_tabs { css, open_tab, wait }
 import ./rules/game { Game, Pick }
 import ./rules/samples { rose_row }
+import ./tests/helpers/readings { in_gallery, money }
+import ./tests/helpers/setups {
+  is_filed, lose_sale, open_game, plant, plant_save, reload_with, sale_file, save_ahead_of_gallery,
+  stored_save,
+}
+import ./tests/helpers/steps { fire, lay, scrap, sell }
 
 with test_tabs
 
@@ -12,15 +17,14 @@ test "a panel that hangs in the gallery can't be fired and sold over its first s
   tab = open_game(rose_row())
   tab.set_frame_rate(2)
   fire(tab)
-  unsold = tab.stored(:unsent, "game")
+  unsold = stored_save(tab)
   tab.click("Sell")
-  tab.store(:unsent, "game", unsold)
+  plant_save(tab, unsold)
   tab.reload()
   tab.press("f")
   wait(5s)
   if tab.count(css("button", text: "Sell")) > 0 { tab.click("Sell") }
-  tab.click("Gallery")
-  expect tab.texts(css(".story")) == ["1 firing, 0 cracks, sold for $55"]
+  expect in_gallery(tab, ".story") == ["1 firing, 0 cracks, sold for $55"]
 }
 
 // A game after each of its moves: its scoops, and then its firings with a touch-up between them.
@@ -44,7 +48,7 @@ test "whichever save of a sold game comes back, the page shows the sale that was
   tab.click("Sell")
   tab.reload()
   for stage in stages {
-    tab.store(:unsent, "game", json.encode(stage))
+    plant(tab, stage)
     expect tab.texts(css("#earned, #paid")) == ["{price} earned", price]
     expect tab.texts(css(".expansion, .risk")) == glass and tab.count(css("#fire, .scoop")) == 0
   }
@@ -55,12 +59,10 @@ test "a sale that never reached the gallery is put there when the page next open
   var game = rose_row()
   expect game.fire() and game.sell() is not none
   tab = open_tab("/")
-  tab.store(:unsent, "game", json.encode(game), is_heard: false)
-  tab.reload()
+  reload_with(tab, json.encode(game))
   tab.click("Next order")
   tab.reload()
-  tab.click("Gallery")
-  expect tab.texts(css(".story")) == ["1 firing, 0 cracks, sold for $55"]
+  expect in_gallery(tab, ".story") == ["1 firing, 0 cracks, sold for $55"]
 }
 
 test "a sale that's made with the storage full is kept, however late there's room for it" {
@@ -78,8 +80,7 @@ test "a sale that's made with the storage full is kept, however late there's roo
 
   wait(10s)
   tab.reload()
-  tab.click("Gallery")
-  expect tab.texts(css(".story")) == ["1 firing, 0 cracks, sold for $55"]
+  expect in_gallery(tab, ".story") == ["1 firing, 0 cracks, sold for $55"]
 }
 
 test "the page says that a picture hangs in the gallery only if it was saved there" {
@@ -88,7 +89,7 @@ test "the page says that a picture hangs in the gallery only if it was saved the
   fire(tab)
   tab.set_storage_full(is_full)
   tab.click("Sell")
-  expect (tab.stored_file("sales/6") is none) == is_full
+  expect is_filed(tab, rose_row().id()) == not is_full
   expect tab.has_text(css("#prompt"), "hangs in your gallery") == not is_full
 }
 
@@ -108,16 +109,7 @@ test "a reload that brings back the next order also brings back the sale before 
   tab.reload()
   title = if is_from_book { "Red Mesa" } else { "Poppy Field" }
   expect tab.texts(css("#earned, #order h2, #laid")) == ["$55 earned", title, "1 of 24"]
-  tab.click("Gallery")
-  expect tab.texts(css(".story")) == ["1 firing, 0 cracks, sold for $55"]
-}
-
-// The earnings, and the titles in the gallery, newest first.
-fn takings(tab: BrowserTab) -> List<Text> {
-  tab.click("Gallery")
-  titles = tab.texts(css(".wall h3")).map(title => title.replace(" ☆☆☆", ""))
-  tab.click("Close")
-  tab.texts(css("#earned")) + titles
+  expect in_gallery(tab, ".story") == ["1 firing, 0 cracks, sold for $55"]
 }
 
 // The gallery is saved a moment after the game. So after each turn, another browser opens the worst
@@ -135,73 +127,65 @@ test "whenever there's room and the page closes, the saved game comes back with 
   tab = open_game(rose_row())
   fire(tab)
   reopened = open_tab("/", browser: "reopened")
-  var sold: List<Text> = [], files: List<Text> = ["sales/6"], earned = 0
+  var sold: List<Text> = [], files: List<Text> = [sale_file(rose_row().id())], earned = 0
   for turn, clicks in turns {
     tab.set_storage_full(turn < room_from)
     last = clicks[clicks.size - 1]
     for target in clicks[..clicks.size - 1] { tab.click(target) }
     gallery = files.map(key => (key, tab.stored_file(key)?.body))
-    tab.click(last)
     if last == "Sell" {
-      sold.insert(0, tab.texts(css("#order h2"))[0])
-      earned += tab.texts(css("#paid"))[0][1..].to_int() else panic("that isn't a price")
+      earned += sell(tab)
+      sold.insert(0, "{tab.texts(css("#order h2"))[0]} ☆☆☆")
+    } else {
+      tab.click(last)
     }
 
     if turn >= room_from {
-      save = tab.stored(:unsent, "game") else panic("nothing was saved")
-      files.push("sales/{json.parse(save).at("seed").int()}")
-      reopened.store(:unsent, "game", save, is_heard: false)
+      save = stored_save(tab)
+      files.push(sale_file(json.decode<Game>(save).id()))
+      plant_save(reopened, save, is_heard: false)
       for key in files { reopened.store_file(key, none) }
       for (key, body) in gallery { reopened.store_file(key, body) }
       reopened.reload()
       expect reopened.texts(css("#order h2, #laid")) == tab.texts(css("#order h2, #laid"))
-      expect takings(reopened) == ["${earned} earned"] + sold
+      expect money(reopened)[0] == "${earned} earned" and in_gallery(reopened, "h3") == sold
     }
 
     wait(6s)
   }
 }
 
-// The save of Poppy Field, from a page that closed before the rose row's sale reached the gallery.
-fn save_ahead_of_gallery() -> Text {
-  tab = open_game(rose_row())
-  fire(tab)
-  tab.set_storage_full(true)
-  tab.click("Sell")
-  tab.set_storage_full(false)
-  tab.click("Next order")
-  tab.stored(:unsent, "game") else panic("nothing was saved")
-}
-
 test "a sale that comes back with a game is paid once, however many tabs open it and play on" {
   set_time_limit(120s)
   save = save_ahead_of_gallery()
   (first, second) = (open_tab("/", browser: "reopened"), open_tab("/", browser: "reopened"))
-  first.store(:unsent, "game", save)
+  plant_save(first, save)
   lay(first, 0, 1)
   lay(second, 1, 2)
   wait(6s)
   lay(first, 2, 3)
 
   // Once the gallery has the sale, it no longer takes up room beside the game.
-  expect first.stored(:unsent, "game") is some(text) and not text.contains("sold_at")
+  expect not stored_save(first).contains("sold_at")
   second.reload()
-  for tab in [first, second] { expect takings(tab) == ["$55 earned", "Sunset Lake"] }
+  for tab in [first, second] {
+    expect money(tab)[0] == "$55 earned" and in_gallery(tab, "h3") == ["Sunset Lake ☆☆☆"]
+  }
 }
 
 test "a sale that comes back while the storage is still full is shown, and goes with the next save" {
   set_time_limit(120s)
   save = save_ahead_of_gallery()
   tab = open_tab("/", browser: "reopened")
-  tab.store(:unsent, "game", save, is_heard: false)
+  plant_save(tab, save, is_heard: false)
   tab.set_storage_full(true)
   tab.reload()
-  expect takings(tab) == ["$55 earned", "Sunset Lake"]
+  expect money(tab)[0] == "$55 earned" and in_gallery(tab, "h3") == ["Sunset Lake ☆☆☆"]
   wait(6s)
-  expect tab.stored_file("sales/6") is none
+  expect not is_filed(tab, rose_row().id())
   tab.set_storage_full(false)
   lay(tab, 0, 1)
-  tab.store_file("sales/6", none)
+  lose_sale(tab, rose_row().id())
   tab.reload()
   expect tab.texts(css("#earned, #laid")) == ["$55 earned", "1 of 24"]
 }
@@ -210,11 +194,11 @@ test "a sale that comes back with a game doesn't replace the one that's in the g
   set_time_limit(120s)
   save = save_ahead_of_gallery()
   tab = open_tab("/", browser: "reopened")
-  tab.store(:unsent, "game", json.encode(rose_row()))
+  plant(tab, rose_row())
   fire(tab)
   fire(tab)
   tab.click("Sell")
-  tab.store(:unsent, "game", save, is_heard: false)
+  plant_save(tab, save, is_heard: false)
   for _ in 0..2 { tab.reload() }
   expect tab.texts(css("#earned, #order h2")) == ["$52 earned", "Poppy Field"]
 }
@@ -227,7 +211,7 @@ test "a sale that's waiting for room is saved as soon as another tab saves a lat
   first.set_storage_full(true)
   first.click("Sell")
   first.set_storage_full(false)
-  for target in ["Orders", "Start Red Mesa", "Scrap it"] { second.click(target) }
+  scrap(second)
   first.reload()
   expect first.texts(css("#earned, #order h2")) == ["$55 earned", "Red Mesa"]
 }

@@ -1,6 +1,7 @@
 import test_tabs { css, open_tab }
-import ./page_helpers { money, open_bench, open_game }
 import ./rules/samples { rose_row }
+import ./tests/helpers/readings { money }
+import ./tests/helpers/setups { open_bench, open_game }
 
 with test_tabs
 

@@ -1,24 +1,16 @@
 // The browser can lose sales from the gallery, and still have the saved game.
 import json
-import test_tabs { BrowserTab, css, open_tab, wait }
-import ./page_helpers { fire, hang, lay, lay_fluxed, money, open_bench, open_game, start_over }
+import test_tabs { css, open_tab, wait }
 import ./rules/game { Game }
-import ./rules/samples { treated_game }
+import ./rules/samples { bench_game, sale_for, treated_game }
+import ./tests/helpers/readings { game_shown, money, says_sales_are_gone }
+import ./tests/helpers/setups {
+  damage_sale, earlier_id, hang, lose_sale, open_bench, open_fired_bench, open_game, reload_with,
+  stored_save,
+}
+import ./tests/helpers/steps { fire, lay, lay_fluxed, sell, start_over }
 
 with test_tabs
-
-fn says_sales_are_gone(tab: BrowserTab) -> Bool {
-  tab.has_text(css("body"), "Earlier sales are gone")
-}
-
-fn bench(tab: BrowserTab) -> List<Text> {
-  tab.texts(css("#order h2, .scoop, .offer, .firings .done, .log"))
-}
-
-fn sell(tab: BrowserTab) -> Int {
-  tab.click("Sell")
-  tab.texts(css("#paid"))[0][1..].to_int() else panic("that isn't a price")
-}
 
 test "a lost gallery is mentioned, and costs neither the panel nor any of its price" {
   set_time_limit(120s)
@@ -31,9 +23,8 @@ test "a lost gallery is mentioned, and costs neither the panel nor any of its pr
   expect money(before) == ["$130 earned", "$85 to spend"] and not says_sales_are_gone(before)
 
   tab = open_tab("/", browser: "damaged")
-  tab.store(:unsent, "game", before.stored(:unsent, "game"), is_heard: false)
-  tab.reload()
-  expect bench(tab) == bench(before) and says_sales_are_gone(tab)
+  reload_with(tab, stored_save(before))
+  expect game_shown(tab) == game_shown(before) and says_sales_are_gone(tab)
   expect money(tab) == ["$0 earned", "$0 to spend"] and not tab.has_text(css("body"), "You owe")
 
   price = sell(tab)
@@ -53,7 +44,7 @@ test "whichever sales are lost, the panel stays, the rest pay for all supplies, 
   is_lost = [each(false, true), each(false, true), each(false, true)]
   tab = open_game(Game(:lake, 77))
   for seed, (dollars, supplies_used) in sales {
-    hang(tab, seed, dollars, supplies_used: supplies_used)
+    hang(tab, "{seed}", sale_for(dollars, supplies_used: supplies_used))
   }
 
   lay_fluxed(tab, 0, 2)
@@ -61,7 +52,7 @@ test "whichever sales are lost, the panel stays, the rest pay for all supplies, 
   lay_fluxed(tab, 0, 3)
   lay(tab, 3, 4)
   fire(tab)
-  shown = bench(tab)
+  shown = game_shown(tab)
 
   // One is damaged so that it can't be read, and the others vanish.
   var earned = 0
@@ -69,15 +60,15 @@ test "whichever sales are lost, the panel stays, the rest pay for all supplies, 
     if not is_lost[seed] {
       earned += dollars
     } else if seed == 2 {
-      tab.store_file("sales/{seed}", "spoiled".bytes)
+      damage_sale(tab, "{seed}")
     } else {
-      tab.store_file("sales/{seed}", none)
+      lose_sale(tab, "{seed}")
     }
   }
 
   tab.reload()
   purse = max(earned - (30 + 5) - 15 - 30, 0)
-  expect bench(tab) == shown and says_sales_are_gone(tab) == is_lost.has(true)
+  expect game_shown(tab) == shown and says_sales_are_gone(tab) == is_lost.has(true)
   expect money(tab) == ["${earned} earned", "${purse} to spend"]
   expect not tab.has_text(css("body"), "You owe")
 
@@ -87,17 +78,10 @@ test "whichever sales are lost, the panel stays, the rest pay for all supplies, 
   expect price > 0 and money(tab) == ["${earned + price} earned", "${purse + price} to spend"]
 }
 
-// A fired panel that's worth $37 and has $50 of supplies, which one sale of $55 paid for.
-fn open_fired_bench() -> BrowserTab {
-  tab = open_bench(game: treated_game())
-  fire(tab)
-  tab
-}
-
 test "the news of a loss stays until it's dismissed, and isn't given again once the game has moved on" {
   set_time_limit(120s)
   tab = open_fired_bench()
-  tab.store_file("sales/6", none)
+  lose_sale(tab, earlier_id)
   for target in ["Sell", "Next order"] { tab.click(target) }
   wait(1m)
   expect says_sales_are_gone(tab) and money(tab) == ["$37 earned", "$37 to spend"]
@@ -107,7 +91,7 @@ test "the news of a loss stays until it's dismissed, and isn't given again once 
   tab.reload()
   expect not says_sales_are_gone(tab) and money(tab) == ["$37 earned", "$32 to spend"]
 
-  tab.store_file("sales/77", none)
+  lose_sale(tab, bench_game().id())
   expect says_sales_are_gone(tab) and money(tab) == ["$0 earned", "$0 to spend"]
   expect tab.texts(css("#laid")) == ["1 of 24"] and not tab.has_text(css("body"), "You owe")
 }
@@ -115,7 +99,7 @@ test "the news of a loss stays until it's dismissed, and isn't given again once 
 test "a sale after a loss adds its whole price in every tab, even if its game couldn't be saved" {
   set_time_limit(120s)
   first = open_fired_bench()
-  first.store_file("sales/6", none)
+  lose_sale(first, earlier_id)
   second = open_tab("/")
   first.set_storage_full(true)
   first.click("Sell")
@@ -128,10 +112,10 @@ test "a sale after a loss adds its whole price in every tab, even if its game co
 test "if a sale that seemed lost comes back, the purse is exact again" {
   set_time_limit(120s)
   tab = open_fired_bench()
-  tab.store_file("sales/6", none)
+  lose_sale(tab, earlier_id)
   tab.click("Sell")
   expect says_sales_are_gone(tab)
-  hang(tab, 6, 55)
+  hang(tab, earlier_id, sale_for(55))
   expect money(tab) == ["$92 earned", "$42 to spend"] and not says_sales_are_gone(tab)
 }
 
@@ -140,7 +124,7 @@ test "the sale of the panel that's still on the bench isn't lost, but is filed a
   tab = open_fired_bench()
   tab.click("Sell")
   wait(6s)
-  tab.store_file("sales/77", none)
+  lose_sale(tab, bench_game().id())
   expect money(tab) == ["$92 earned", "$42 to spend"] and not says_sales_are_gone(tab)
 }
 
@@ -151,9 +135,8 @@ test "an older save tells that sales are gone if the rest couldn't have paid for
   save = json.encode(game).replace(`"order"`, `"scrapped":[{"seed":1,"dollars":30}],"order"`)
   left = each(0, 79, 80)
   tab = open_tab("/")
-  if left > 0 { hang(tab, 6, left) }
-  tab.store(:unsent, "game", save, is_heard: false)
-  tab.reload()
+  if left > 0 { hang(tab, earlier_id, sale_for(left)) }
+  reload_with(tab, save)
   expect says_sales_are_gone(tab) == (left < 80)
   expect tab.texts(css("#purse, #offer")) == ["$0 to spend", "$37"]
   tab.click("Sell")
@@ -167,29 +150,28 @@ const save_with_lost_sales: Str = embed "old_saves/before_the_sweep.lost_sales.j
 test "a save that has written off two sales opens with no notice, and is exact once they're back" {
   set_time_limit(120s)
   tab = open_tab("/")
-  tab.store(:unsent, "game", save_with_lost_sales, is_heard: false)
-  tab.reload()
+  reload_with(tab, save_with_lost_sales)
   expect tab.texts(css("#earned, #purse, #next-price, #laid"))
     == ["$0 earned", "$0 to spend", "Next supply: $20", "4 of 24"]
   expect not says_sales_are_gone(tab)
-  hang(tab, 0, 100)
-  hang(tab, 1, 60, supplies_used: 1)
+  hang(tab, "0", sale_for(100))
+  hang(tab, "1", sale_for(60, supplies_used: 1))
   expect money(tab) == ["$160 earned", "$110 to spend"]
 }
 
 test "the page still writes that save as it did, so a tab that was left open can read it" {
   set_time_limit(120s)
   tab = open_game(Game(:lake, 77))
-  hang(tab, 0, 100)
-  hang(tab, 1, 60, supplies_used: 1)
+  hang(tab, "0", sale_for(100))
+  hang(tab, "1", sale_for(60, supplies_used: 1))
   lay_fluxed(tab, 0, 2)
   start_over(tab)
   lay_fluxed(tab, 0, 3)
   expect money(tab) == ["$160 earned", "$110 to spend"]
-  for seed in 0..2 { tab.store_file("sales/{seed}", none) }
+  for seed in 0..2 { lose_sale(tab, "{seed}") }
   tab.reload()
   lay(tab, 3, 4)
-  expect tab.stored(:unsent, "game") == save_with_lost_sales.trim()
+  expect stored_save(tab) == save_with_lost_sales.trim()
 }
 
 // The page saved this on finding that one sale of $55 couldn't have paid for $80 of supplies.
@@ -198,14 +180,12 @@ const save_with_unnamed_loss: Str = embed "old_saves/before_the_sweep.unnamed_lo
 test "a loss that an older save couldn't name stays written off, with no second notice" {
   set_time_limit(120s)
   tab = open_tab("/")
-  hang(tab, 6, 55)
-  tab.store(:unsent, "game", save_with_unnamed_loss, is_heard: false)
-  tab.reload()
+  hang(tab, earlier_id, sale_for(55))
+  reload_with(tab, save_with_unnamed_loss)
   expect money(tab) == ["$55 earned", "$0 to spend"] and not says_sales_are_gone(tab)
   lay(tab, 5, 6)
-  expect tab.stored(:unsent, "game") is some(text)
-    and text.ends_with(`"lost":{"unknown":0},"forgiven":25}`)
-  hang(tab, 1000, 40)
+  expect stored_save(tab).ends_with(`"lost":{"unknown":0},"forgiven":25}`)
+  hang(tab, "1000", sale_for(40))
   tab.reload()
   expect money(tab) == ["$95 earned", "$40 to spend"] and not says_sales_are_gone(tab)
 }

@@ -1,20 +1,18 @@
 // A supply is paid for once, whichever saves fail.
-import test_tabs { BrowserTab, css, open_tab, wait }
-import ./page_helpers { fire, lay, lay_fluxed, money, open_bench, play_bench, start_over }
+import test_tabs { css, open_tab, wait }
 import ./rules/game { Game }
+import ./rules/samples { bench_game }
+import ./tests/helpers/readings { in_gallery, money }
+import ./tests/helpers/setups { damage_sale, earlier_id, lose_sale, open_bench }
+import ./tests/helpers/steps {
+  fire, lay, lay_fluxed, play_bench, scrap, sell, sell_mesa_at_a_loss, start_over,
+}
 
 with test_tabs
 
-fn stories(tab: BrowserTab) -> List<Text> {
-  tab.click("Gallery")
-  lines = tab.texts(css(".story"))
-  tab.click("Close")
-  lines
-}
-
 test "after a sale with the storage full, the purse pays for just the supplies that come back" {
   set_time_limit(120s)
-  is_filed = each(false, true)
+  has_room = each(false, true)
   tab = open_bench()
   play_bench(tab, 0, 2)
   tab.set_storage_full(true)
@@ -22,13 +20,13 @@ test "after a sale with the storage full, the purse pays for just the supplies t
   fire(tab)
   tab.click("Sell")
   expect money(tab) == ["$92 earned", "$42 to spend"]
-  tab.set_storage_full(not is_filed)
+  tab.set_storage_full(not has_room)
   wait(6s)
   tab.reload()
-  if is_filed {
+  if has_room {
     expect money(tab) == ["$92 earned", "$42 to spend"]
     expect tab.texts(css("#outcome span")) == ["Supplies $50", "Loss $13"]
-    expect stories(tab)[0] == "1 firing, 0 cracks, sold for $37, supplies $50"
+    expect in_gallery(tab, ".story")[0] == "1 firing, 0 cracks, sold for $37, supplies $50"
   } else {
     expect money(tab) + tab.texts(css("#laid")) == ["$55 earned", "$50 to spend", "2 of 24"]
   }
@@ -40,30 +38,13 @@ test "a scrapping that wasn't saved brings the panel back, and it's paid for onc
   tab = open_bench()
   play_bench(tab, 0, 3)
   tab.set_storage_full(true)
-  for target in ["Orders", "Start Red Mesa", "Scrap it"] { tab.click(target) }
+  scrap(tab)
   expect money(tab) == ["$55 earned", "$40 to spend"]
   tab.set_storage_full(false)
   if is_saved_later { lay(tab, 0, 1) }
   tab.reload()
   expect tab.texts(css("#purse, #laid"))
     == ["$40 to spend", if is_saved_later { "1 of 24" } else { "3 of 24" }]
-}
-
-// Scraps the panel for Red Mesa, lays a tray of that with a flux on each scoop, for $50, and sells
-// it. Returns its price. No two squares touch, so that's $10 at most.
-fn sell_mesa_at_a_loss(tab: BrowserTab) -> Int {
-  for target in ["Orders", "Start Red Mesa"] { tab.click(target) }
-  if tab.count(css("dialog.confirm")) > 0 { tab.click("Scrap it") }
-  tab.click(css("#scoop-0-0"))
-  for square in [0, 2, 4, 13] {
-    tab.press("x")
-    tab.click(css("#square-{square}"))
-  }
-
-  fire(tab)
-  tab.click("Sell")
-  expect tab.texts(css("#outcome span"))[0] == "Supplies $50"
-  tab.texts(css("#paid"))[0][1..].to_int() else panic("that isn't a price")
 }
 
 test "a saved panel whose refund was spent on a later sale comes back only if it can be paid for" {
@@ -100,7 +81,7 @@ test "a panel that was paid for by a sale that the gallery has yet to get comes 
   tab.set_storage_full(false)
   tab.click(css("#square-0"))
   tab.set_storage_full(true)
-  tab.store_file("sales/77", none)
+  lose_sale(tab, bench_game().id())
   tab.reload()
   expect tab.texts(css("#earned, #purse, #laid")) == ["$87 earned", "$32 to spend", "1 of 24"]
 }
@@ -108,7 +89,7 @@ test "a panel that was paid for by a sale that the gallery has yet to get comes 
 test "a panel isn't given up while a sale that may have paid for it can't be read" {
   tab = open_bench()
   play_bench(tab, 0, 3)
-  tab.store_file("sales/6", "spoiled".bytes)
+  damage_sale(tab, earlier_id)
   tab.reload()
   expect tab.texts(css("#purse, #laid")) == ["$0 to spend", "3 of 24"]
 }
@@ -127,7 +108,7 @@ test "a tab that couldn't save follows what another tab spends, and can't spend 
 
   expect first.is_disabled("Undo") and second.is_enabled("Undo")
 
-  for target in ["Orders", "Start Red Mesa", "Scrap it"] { second.click(target) }
+  scrap(second)
   lay(first, 0, 1)
   second.reload()
   for tab in [first, second] {
@@ -174,7 +155,7 @@ test "a panel that one tab has sold and another has scrapped is paid for once" {
   first.set_storage_full(true)
   first.click("Sell")
   first.set_storage_full(false)
-  for target in ["Orders", "Start Red Mesa", "Scrap it"] { second.click(target) }
+  scrap(second)
   for tab in [first, second, open_tab("/")] { expect money(tab) == ["$92 earned", "$42 to spend"] }
 }
 
@@ -193,7 +174,7 @@ test "if two tabs sell one panel with different supplies, both show the one that
 
   for tab in [first, second] { tab.set_storage_full(false) }
   wait(12s)
-  is_first = stories(first)[0].ends_with("supplies $50")
+  is_first = in_gallery(first, ".story")[0].ends_with("supplies $50")
   price = if is_first { 37 } else { 27 }
   for tab in [first, second] {
     expect tab.texts(css("#outcome span"))[0]
@@ -213,7 +194,8 @@ test "if two tabs that can't save sell panels bought with the same money, what's
   for tab in [first, second] { tab.set_storage_full(false) }
   wait(12s)
   first.reload()
-  expect money(first) == ["${earned} earned", "$0 to spend"] and stories(first).size == 3
+  expect money(first) == ["${earned} earned", "$0 to spend"]
+    and in_gallery(first, ".story").size == 3
   expect first.texts(css("#shortage"))
     == ["You owe ${100 - earned} for supplies, out of your next sales."]
 
@@ -233,8 +215,7 @@ test "if starting over wasn't saved, the old panel comes back beside the new one
   start_over(tab)
   lay(tab, 0, 4)
   fire(tab)
-  tab.click("Sell")
-  price = tab.texts(css("#paid"))[0][1..].to_int() else panic("that isn't a price")
+  price = sell(tab)
   sums = ["${55 + price} earned", "${40 + price} to spend"]
   tab.set_storage_full(false)
   wait(6s)

@@ -1,12 +1,7 @@
 // Reads back the pictures of a panel, wherever they're shown.
-import json
-import test_tabs { BrowserTab, becomes_true, css, open_tab, wait }
-import time
-import ./gallery { Entry }
-import ./page_helpers { color_on, fire, open_game }
+import test_tabs { BrowserTab, css, open_tab, wait }
 import ./paint/edges
 import ./paint/picture { ideal_panel }
-import ./png_reader { Bitmap }
 import ./rules/color { Color, Pigment }
 import ./rules/game { Game, Sale, game_with }
 import ./rules/grid { seam_count }
@@ -15,6 +10,10 @@ import ./rules/orders { Order }
 import ./rules/panel { Glass, Panel }
 import ./rules/samples { cracked, panel_of, rose_row, scoop_of }
 import ./rules/shapes { Point }
+import ./tests/helpers/png_reader { Bitmap }
+import ./tests/helpers/readings { color_on }
+import ./tests/helpers/setups { hang, open_game, plant }
+import ./tests/helpers/steps { download, fire }
 
 with test_tabs
 
@@ -65,14 +64,11 @@ fn saved_picture(take game: Game) -> Bitmap {
   expect game.fire()
   tab = open_game(game)
   tab.click("Sell")
-  download(tab, "Save picture")
+  picture_from(tab)
 }
 
-fn download(tab: BrowserTab, button: Str) -> Bitmap {
-  earlier = tab.downloads().size
-  tab.click(button)
-  expect becomes_true(30s, () => tab.downloads().size > earlier)
-  png_reader.decode(tab.downloads()[earlier].body)
+fn picture_from(tab: BrowserTab, button: Str = "Save picture") -> Bitmap {
+  png_reader.decode(download(tab, button: button))
 }
 
 // In the file, the panel is 1,500 pixels wide, inside a border of 70.
@@ -101,13 +97,13 @@ test "the gallery saves the picture of the panel that's asked for, with its crac
   for seam in [3, 30] {
     var game = game_with(snow_game([seam]).panel, seed: seam)
     expect game.fire()
-    tab.store(:unsent, "game", json.encode(game))
+    plant(tab, game)
     tab.click("Sell")
     wait(1s)
   }
 
   tab.click("Gallery")
-  older = download(tab, css(".wall li:last-child button"))
+  older = picture_from(tab, button: css(".wall li:last-child button"))
   expect all_seams.filter(seam => color_in(older, edges.crack_line(seam)[3]).red < crack_red) == [3]
 }
 
@@ -128,9 +124,8 @@ test "the caption has the order's title on its left, and the sale's story on its
 
 // Hangs a sale first in the gallery, and saves its picture from there.
 fn picture_in_gallery(tab: BrowserTab, sale: Sale) -> Bitmap {
-  sold_at = time.parse("2030-01-01T00:00:00Z") else panic("that isn't a time")
-  tab.store_file("sales/1", json.encode(Entry { sale, sold_at }).bytes)
-  download(tab, css(".wall li:first-child button"))
+  hang(tab, "1", sale, is_newest: true)
+  picture_from(tab, button: css(".wall li:first-child button"))
 }
 
 // No test can read the words in a picture. So this one compares the caption with that of another
@@ -140,7 +135,7 @@ test "the rose row's caption is Sunset Lake, with 2 firings, 1 crack and $52" {
   tab = open_game(rose_row())
   for _ in 0..2 { fire(tab) }
   tab.click("Sell")
-  picture = download(tab, "Save picture")
+  picture = picture_from(tab)
   (title, story) = (caption_in(picture, 0, 600), caption_in(picture, 600, 1640))
 
   tab.click("Gallery")
@@ -227,7 +222,7 @@ test "every picture of a panel has its own order's shapes" {
   tab.click("Skip")
   expect are_alike(colors_on(tab, "#board > .painting", points), wanted)
   tab.click("Sell")
-  file = download(tab, "Save picture")
+  file = picture_from(tab)
   expect are_alike(points.map(point => color_in(file, point)), wanted)
   tab.click("Gallery")
   expect are_alike(colors_on(tab, ".wall canvas", points), wanted)

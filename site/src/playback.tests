@@ -1,9 +1,11 @@
 import test_tabs { becomes_true, css, wait }
-import ./page_helpers { color_on, fire, open_game }
 import ./paint/edges
 import ./rules/game { game_with }
 import ./rules/grid
 import ./rules/samples { full_game, panel_of, rose_row }
+import ./tests/helpers/readings { color_on }
+import ./tests/helpers/setups { open_game }
+import ./tests/helpers/steps { fire }
 
 with test_tabs
 

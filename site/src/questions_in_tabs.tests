@@ -1,8 +1,8 @@
 // The questions about scrapping and starting over, while another tab plays the same game.
-import json
 import test_tabs { BrowserTab, css, open_tab }
-import ./page_helpers { lay, lay_fluxed, open_bench, open_game, scrap, start_over }
 import ./rules/samples { full_game, rose_row }
+import ./tests/helpers/setups { open_bench, open_game, plant }
+import ./tests/helpers/steps { lay, lay_fluxed, scrap, start_over }
 
 with test_tabs
 
@@ -91,7 +91,7 @@ test "a yes to either does nothing in a tab that hasn't heard that its panel was
   question = each(Question.all)
   tab = open_game(rose_row())
   ask(tab, question)
-  tab.store(:unsent, "game", json.encode(full_game()), is_heard: false)
+  plant(tab, full_game(), is_heard: false)
   tab.click(question.yes)
   expect is_withdrawn(tab, question)
   expect tab.texts(css("#order h2, #laid")) == ["Sunset Lake", "24 of 24"]
@@ -132,7 +132,7 @@ test "a tab whose save is failing can't start over a panel that another tab has 
   first.click("Start over")
   lay(second, 9, 10)
   expect first.count(css("dialog")) == 1
-  for target in ["Orders", "Start Red Mesa", "Scrap it"] { second.click(target) }
+  scrap(second)
   expect first.count(css("dialog")) == 0 and first.is_disabled("Start over")
   lay(first, 2, 3)
   for tab in [first, second] {
@@ -146,7 +146,7 @@ test "a panel that was never saved can be started over, until another tab saves 
   (first, second) = (open_tab("/"), open_tab("/"))
   lay(first, 0, 1)
   first.set_storage_full(true)
-  for target in ["Orders", "Start Red Mesa", "Scrap it"] { first.click(target) }
+  scrap(first)
   dealt = first.texts(css(".scoop"))
   lay(first, 0, 1)
   start_over(first)

@@ -1,8 +1,10 @@
 import json
 import test_tabs { css, open_blank_tab, open_tab, wait }
-import ./page_helpers { fire, lay, lay_fluxed, money, open_bench, open_game, start_over }
 import ./rules/game { game_with }
 import ./rules/samples { panel_of, rose_row }
+import ./tests/helpers/readings { money }
+import ./tests/helpers/setups { open_bench, open_game, plant_save, reload_with, stored_save }
+import ./tests/helpers/steps { fire, lay, lay_fluxed, start_over }
 
 with test_tabs
 
@@ -46,8 +48,7 @@ const spent_game: Str = embed "spent_game.json"
 
 test "a saved game that has spent seven firings on four squares still opens, and can be sold" {
   tab = open_tab("/")
-  tab.store(:unsent, "game", spent_game, is_heard: false)
-  tab.reload()
+  reload_with(tab, spent_game)
   expect [0, 7, 13, 14].map(at => tab.name_of(css("#square-{at}")))
     == ["A1: rose 2", "B2: teal 1", "B3: teal 1", "C3: plum 3"]
   expect tab.count(css(".expansion")) == 4
@@ -60,7 +61,7 @@ test "a saved game that has spent seven firings on four squares still opens, and
 
 test "a save that can't be read gives a new game" {
   tab = open_tab("/")
-  tab.store(:unsent, "game", `{"order": "moon"}`)
+  plant_save(tab, `{"order": "moon"}`)
   tab.reload()
   expect tab.count(css(".scoop")) == 12
 }
@@ -68,12 +69,8 @@ test "a save that can't be read gives a new game" {
 test "a save whose dice disagree with its cracks gives a new game" {
   tab = open_game(rose_row())
   fire(tab)
-  save = tab.stored(:unsent, "game") else panic("nothing was saved")
-  tab.store(
-    :unsent,
-    "game",
-    save.replace(`"roll":2,"has_cracked":false`, `"roll":0,"has_cracked":true`),
-  )
+  save = stored_save(tab)
+  plant_save(tab, save.replace(`"roll":2,"has_cracked":false`, `"roll":0,"has_cracked":true`))
   tab.reload()
   expect tab.texts(css("#laid")) == ["0 of 24"]
 }
@@ -121,12 +118,12 @@ test "one tab can sell while another still shows the firing, and the panel is pa
 test "a tab that missed a sale can't get the same panel paid for again" {
   tab = open_game(rose_row())
   fire(tab)
-  unsold = tab.stored(:unsent, "game")
+  unsold = stored_save(tab)
   tab.click("Sell")
   wait(1s)
 
   // The other tab saves the game as it last saw it.
-  tab.store(:unsent, "game", unsold)
+  plant_save(tab, unsold)
   expect tab.texts(css(".choices button")) == ["Save picture", "Next order"]
   tab.click("Gallery")
   expect tab.is_visible("1 panel sold, for $55")
@@ -153,8 +150,7 @@ test "a damaged save forgets what scrapped panels cost, so the purse rises" {
   lay_fluxed(tab, 0, 3)
   start_over(tab)
   expect money(tab) == ["$74 earned", "$44 to spend"]
-  save = tab.stored(:unsent, "game") else panic("nothing was saved")
-  tab.store(:unsent, "game", save.first_bytes(100), is_heard: false)
-  tab.reload()
+  save = stored_save(tab)
+  reload_with(tab, save.first_bytes(100))
   expect money(tab) == ["$74 earned", "$74 to spend"]
 }

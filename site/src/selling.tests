@@ -1,9 +1,10 @@
-import json
-import test_tabs { becomes_true, css, open_tab, wait }
-import ./page_helpers { color_on, fire, open_game }
+import test_tabs { css, open_tab, wait }
 import ./paint/edges
 import ./rules/game { game_with }
 import ./rules/samples { full_game, panel_of, rose_row }
+import ./tests/helpers/readings { color_on }
+import ./tests/helpers/setups { open_game, plant }
+import ./tests/helpers/steps { download, fire }
 
 with test_tabs
 
@@ -57,8 +58,7 @@ test "a sold panel can be saved as a picture" {
   set_time_limit(120s)
   tab = open_game(full_game(firings: 1))
   tab.click("Sell")
-  tab.click("Save picture")
-  expect becomes_true(30s, () => not tab.downloads().is_empty())
+  _ = download(tab)
   [file] = tab.downloads() else panic("there should be one download")
   expect file.name == "sunset-lake.png" and file.body[1..4] == "PNG".bytes
   expect file.body.be32(16) == 1640 and file.body.size > 100_000
@@ -77,7 +77,7 @@ test "the gallery lists the newest sales first, and adds them all up" {
     // A lone rose on A1 is 93% alike, so it fetches $9, or $13 if it's fired twice.
     var game = game_with(panel_of(["rose1"]), seed: seed)
     expect game.fire() and (seed < 9 or game.fire())
-    tab.store(:unsent, "game", json.encode(game))
+    plant(tab, game)
     tab.click("Sell")
     wait(1s)
   }
@@ -95,9 +95,7 @@ fn picture_of(row: Str, seed: Int) -> List<u8> {
   expect game.fire() and game.offer().dollars == 9
   tab = open_game(game)
   tab.click("Sell")
-  tab.click("Save picture")
-  expect becomes_true(30s, () => not tab.downloads().is_empty())
-  tab.downloads().last()?.body else panic("nothing was saved")
+  download(tab)
 }
 
 test "the saved picture follows the glass, even when the caption is the same" {

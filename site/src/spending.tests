@@ -1,7 +1,9 @@
 // The purse, and what it remembers.
 import test_tabs { css, open_tab }
-import ./page_helpers { fire, lay, money, open_bench, open_game }
 import ./rules/samples { rose_row, treated_game }
+import ./tests/helpers/readings { in_gallery, money }
+import ./tests/helpers/setups { open_bench, open_game, plant_save, sale_file }
+import ./tests/helpers/steps { choose_order, fire, lay, scrap }
 
 with test_tabs
 
@@ -65,7 +67,7 @@ test "a masterpiece can have both supplies on all 24 scoops and six touch-ups, f
 test "scrapping a panel refunds nothing, and the question says how much will be lost" {
   set_time_limit(120s)
   tab = open_bench(game: treated_game())
-  for target in ["Orders", "Start Red Mesa"] { tab.click(target) }
+  choose_order(tab)
   expect tab.has_text(css("dialog.confirm"), "The $50 that you spent on its supplies will be lost.")
   tab.click("Scrap it")
   expect money(tab) == ["$55 earned", "$5 to spend"]
@@ -81,13 +83,13 @@ test "scrapping a panel refunds nothing, and the question says how much will be 
   second.click(css("#square-0"))
   for it in [tab, second] { expect money(it) == ["$55 earned", "$0 to spend"] }
 
-  for target in ["Orders", "Start Poppy Field", "Scrap it"] { tab.click(target) }
+  scrap(tab, title: "Poppy Field")
   for it in [tab, second] { expect money(it) == ["$55 earned", "$0 to spend"] }
 }
 
 test "the question doesn't speak of supplies if the panel has none" {
   tab = open_game(rose_row())
-  for target in ["Orders", "Start Red Mesa"] { tab.click(target) }
+  choose_order(tab)
   expect not tab.has_text(css("dialog.confirm"), "supplies")
 }
 
@@ -97,13 +99,12 @@ const saves_before_supplies: Str = embed "saves_before_supplies.txt"
 test "a game and a gallery from before there were supplies open as having used none" {
   [game, first_sale, second_sale] = saves_before_supplies.lines() else panic("there are three")
   tab = open_tab("/")
-  tab.store(:unsent, "game", game, is_heard: false)
-  tab.store_file("sales/0", first_sale.bytes)
-  tab.store_file("sales/6", second_sale.bytes)
+  plant_save(tab, game, is_heard: false)
+  tab.store_file(sale_file("1"), first_sale.bytes)
+  tab.store_file(sale_file("2"), second_sale.bytes)
   tab.reload()
   expect money(tab) == ["$107 earned", "$107 to spend"]
   expect tab.texts(css("#order h2, #laid")) == ["Poppy Field", "1 of 24"]
-  tab.click("Gallery")
-  expect tab.texts(css(".story"))
+  expect in_gallery(tab, ".story")
     == ["2 firings, 1 crack, sold for $52", "1 firing, 0 cracks, sold for $55"]
 }

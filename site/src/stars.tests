@@ -1,7 +1,7 @@
 // Color alone can't tell an earned star, since forced colors take that away.
 import test_tabs { css, wait }
-import ./page_helpers { hang, open_game }
-import ./rules/samples { full_game }
+import ./rules/samples { full_game, sale_for }
+import ./tests/helpers/setups { hang, open_game }
 
 with test_tabs
 
@@ -13,7 +13,8 @@ test "an offer's earned stars are solid, and the rest are hollow" {
 
 test "wherever a price has stars, their shapes say how many it has earned" {
   set_time_limit(120s)
-  tab = open_game(full_game(firings: 3))
+  sold = full_game(firings: 3)
+  tab = open_game(sold)
   tab.click("Sell")
   expect tab.texts(css(".stars")) == ["★☆☆"]
   tab.click("Next order")
@@ -24,7 +25,7 @@ test "wherever a price has stars, their shapes say how many it has earned" {
   for popup in ["Gallery", "Orders"] {
     tab.click(popup)
     for at, dollars in prices {
-      hang(tab, 3, dollars)
+      hang(tab, sold.id(), sale_for(dollars))
       expect tab.texts(css("dialog .stars"))[0] == shapes[at]
     }
 

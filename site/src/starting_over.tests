@@ -1,7 +1,9 @@
 import test_tabs { BrowserTab, css, open_tab, wait }
-import ./page_helpers { color_on, fire, lay, lay_fluxed, money, open_bench, open_game, start_over }
 import ./rules/game { Game }
 import ./rules/samples { full_game, rose_row }
+import ./tests/helpers/readings { color_on, money }
+import ./tests/helpers/setups { open_bench, open_game, plant, reload_with }
+import ./tests/helpers/steps { choose_order, fire, lay, lay_fluxed, sell, start_over }
 
 with test_tabs
 
@@ -10,7 +12,7 @@ fn scoops(tab: BrowserTab) -> List<Text> { tab.texts(css(".scoop")) }
 test "starting over in the middle of a tray brings back the order and its twelve scoops" {
   set_time_limit(120s)
   tab = open_tab("/")
-  for target in ["Orders", "Start Red Mesa"] { tab.click(target) }
+  choose_order(tab)
   dealt = scoops(tab)
   expect dealt.size == 12 and tab.is_disabled("Start over")
   for target in [css("#scoop-1-0"), css("#square-0"), "Start over"] { tab.click(target) }
@@ -24,7 +26,7 @@ test "starting over in the middle of a tray brings back the order and its twelve
 test "the same trays come back each time, through reloads, until another order is started" {
   set_time_limit(120s)
   tab = open_tab("/")
-  for target in ["Orders", "Start Red Mesa"] { tab.click(target) }
+  choose_order(tab)
   dealt = scoops(tab)
   lay(tab, 0, 9)
   start_over(tab)
@@ -37,7 +39,7 @@ test "the same trays come back each time, through reloads, until another order i
   tab.reload()
   expect scoops(tab) == dealt and tab.texts(css("#laid")) == ["0 of 24"]
 
-  for target in ["Orders", "Start Red Mesa"] { tab.click(target) }
+  choose_order(tab)
   fresh = scoops(tab)
   lay(tab, 0, 1)
   start_over(tab)
@@ -52,7 +54,7 @@ test "a fired and cracked panel starts over as it looked when it was new, and is
   new_page = tab.texts(css("main"))
   sketch = color_on(tab, "#board > .painting", 250, 150)
 
-  _ = open_game(game)
+  plant(tab, game)
   expect tab.count(css("#offer, .log")) == 2
   expect color_on(tab, "#board > .painting", 250, 150) != sketch
   start_over(tab)
@@ -81,9 +83,9 @@ test "supplies are lost, as the question says, and selling the new panel doesn't
   lay_fluxed(tab, 0, 1)
   lay(tab, 1, 4)
   fire(tab)
-  tab.click("Sell")
+  price = sell(tab)
   tab.reload()
-  price = tab.texts(css("#paid"))[0][1..].to_int() else panic("that isn't a price")
+  expect tab.texts(css("#paid")) == ["${price}"]
   expect money(tab) == ["${55 + price} earned", "${30 + price} to spend"]
   expect tab.texts(css("#outcome span"))[0] == "Supplies $5"
 }
@@ -139,8 +141,7 @@ const older_save: Str = embed "save_before_starting_over.json"
 test "an older save starts over by the keyboard alone, with the trays that it was first dealt" {
   set_time_limit(120s)
   tab = open_tab("/")
-  tab.store(:unsent, "game", older_save, is_heard: false)
-  tab.reload()
+  reload_with(tab, older_save)
   expect tab.texts(css("#laid")) == ["8 of 24"]
   for _ in 0..30 {
     if not tab.is_focused("Start over") { tab.press("tab") }

@@ -1,10 +1,12 @@
 // Choosing supplies, and paying for them.
 import json
 import test_tabs { BrowserTab, css, open_tab, role }
-import ./page_helpers { color_on, fire, lay, money, open_bench, play_bench }
 import ./rules/game { Game, game_with }
 import ./rules/panel { Glass }
 import ./rules/samples { bench_game, panel_of, scoop_of }
+import ./tests/helpers/readings { color_on, money }
+import ./tests/helpers/setups { earlier_id, lose_sale, open_bench, plant, stored_save }
+import ./tests/helpers/steps { fire, lay, play_bench }
 
 with test_tabs
 
@@ -74,7 +76,7 @@ test "Undo refunds what a scoop cost, and supplies don't change the trays that c
 
   lay(tab, 0, 4)
   untreated = tab.texts(css(".scoop"))
-  tab.store(:unsent, "game", json.encode(bench_game()))
+  plant(tab, bench_game())
   play_bench(tab, 0, 4)
   expect untreated.size == 12 and tab.texts(css(".scoop")) == untreated
 }
@@ -122,7 +124,7 @@ test "$14 pays for a stain but not a flux as well, and $15 pays for both" {
 test "choices that the purse can no longer pay for are dropped, and the scoop can still be laid" {
   tab = open_bench()
   for target in [css("#scoop-0-3"), "Stain ink", "Flux 2"] { tab.click(target) }
-  tab.store_file("sales/6", none)
+  lose_sale(tab, earlier_id)
   expect prices(tab) == ["$0 to spend", "Next supply: $5", "Laying it untreated is free."]
   tab.click(css("#square-0"))
   expect tab.name_of(css("#square-0")) == "A1: teal 5"
@@ -159,7 +161,7 @@ test "a treated touch-up heals no crack, has to be fired, and can be undone" {
   for target in [css("#scoop-{tray}-0"), "Flux 3", css("#square-0")] { tab.click(target) }
   expect tab.name_of(css("#square-0")) == "A1: {game.trays[tray][0].pigment.name} 3"
   expect money(tab)[1] == "$85 to spend" and tab.is_disabled("Sell")
-  save = tab.stored(:unsent, "game") else panic("nothing was saved")
+  save = stored_save(tab)
   expect json.try_decode<Game>(save)?.panel.cracks[0] == true
 
   tab.click("Undo")

@@ -1,5 +1,6 @@
 import test_tabs { BrowserTab, css, open_tab }
-import ./page_helpers { fire, lay }
+import ./tests/helpers/readings { game_shown }
+import ./tests/helpers/steps { fire, lay }
 
 with test_tabs
 
@@ -52,28 +53,19 @@ test "the scoop that fills the panel can be undone, back to the sixth deal, and 
   expect tab.is_enabled("Sell")
 }
 
-// The glass, the trays and the firings.
-fn position(tab: BrowserTab) -> List<Text> {
-  if tab.attribute("Show numbers", "aria-pressed") != "true" { tab.click("Show numbers") }
-
-  // A square that's under the pointer would show the held scoop.
-  tab.hover(css("#prompt"))
-  tab.texts(css(".square, .tray, .firings .done"))
-}
-
 // Makes a move. If it shows new scoops or rolls the dice, Undo mustn't reach anything before it.
 // If it doesn't, Undo has to take it back, and it's then made again.
 fn check_undo(tab: BrowserTab, move: fn()) {
-  before = position(tab)
+  before = game_shown(tab)
   (scoops, firings) = (tab.count(css(".scoop")), tab.count(css(".firings .done")))
   move()
-  after = position(tab)
+  after = game_shown(tab)
   shows_luck = tab.count(css(".scoop")) >= scoops or tab.count(css(".firings .done")) > firings
   expect after != before and tab.is_disabled("Undo") == shows_luck
   tab.press("ctrl+z")
-  expect position(tab) == if shows_luck { after } else { before }
+  expect game_shown(tab) == if shows_luck { after } else { before }
   if not shows_luck { move() }
-  expect position(tab) == after
+  expect game_shown(tab) == after
 }
 
 test "through a whole game, Undo takes back just the moves that showed no new trays or dice" {

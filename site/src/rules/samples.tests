@@ -1,6 +1,6 @@
 // Panels and games for the tests to share.
 import ./color { Pigment }
-import ./game { Game, Pick, game_with, with_left_tray }
+import ./game { Game, Pick, Sale, game_with, with_left_tray }
 import ./grid { Square, square_count }
 import ./landscape { Target }
 import ./panel { Glass, Panel, Scoop, Tints, layer_count }
@@ -72,4 +72,11 @@ pub fn full_game(firings: Size = 0) -> Game {
   players.fill_carefully(edit game)
   for _ in 0..firings { expect game.fire() }
   game
+}
+
+// A sale of the rose row, at whatever price a test needs.
+pub fn sale_for(dollars: Int, supplies_used: Size = 0) -> Sale {
+  var game = rose_row()
+  expect game.fire()
+  Sale { ..game.sale(), dollars, supplies_used }
 }

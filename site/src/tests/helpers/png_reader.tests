@@ -1,6 +1,6 @@
 // Reads the kind of PNG that a canvas writes, so that a test can look at a saved picture.
 import gzip
-import ./rules/color { Color }
+import ../../rules/color { Color }
 
 const bytes_per_pixel = 4
 
