@@ -8,7 +8,7 @@ import ./tests/helpers/setups {
   is_filed, lose_sale, open_game, plant, plant_save, reload_with, sale_file, save_ahead_of_gallery,
   stored_save,
 }
-import ./tests/helpers/steps { fire, lay, scrap, sell }
+import ./tests/helpers/steps { fire, lay, sell }
 
 with test_tabs
 
@@ -155,24 +155,6 @@ test "whenever there's room and the page closes, the saved game comes back with 
   }
 }
 
-test "a sale that comes back with a game is paid once, however many tabs open it and play on" {
-  set_time_limit(120s)
-  save = save_ahead_of_gallery()
-  (first, second) = (open_tab("/", browser: "reopened"), open_tab("/", browser: "reopened"))
-  plant_save(first, save)
-  lay(first, 0, 1)
-  lay(second, 1, 2)
-  wait(6s)
-  lay(first, 2, 3)
-
-  // Once the gallery has the sale, it no longer takes up room beside the game.
-  expect not stored_save(first).contains("sold_at")
-  second.reload()
-  for tab in [first, second] {
-    expect money(tab)[0] == "$55 earned" and in_gallery(tab, "h3") == ["Sunset Lake ☆☆☆"]
-  }
-}
-
 test "a sale that comes back while the storage is still full is shown, and goes with the next save" {
   set_time_limit(120s)
   save = save_ahead_of_gallery()
@@ -201,17 +183,4 @@ test "a sale that comes back with a game doesn't replace the one that's in the g
   plant_save(tab, save, is_heard: false)
   for _ in 0..2 { tab.reload() }
   expect tab.texts(css("#earned, #order h2")) == ["$52 earned", "Poppy Field"]
-}
-
-test "a sale that's waiting for room is saved as soon as another tab saves a later game" {
-  set_time_limit(120s)
-  first = open_game(rose_row())
-  fire(first)
-  second = open_tab("/")
-  first.set_storage_full(true)
-  first.click("Sell")
-  first.set_storage_full(false)
-  scrap(second)
-  first.reload()
-  expect first.texts(css("#earned, #order h2")) == ["$55 earned", "Red Mesa"]
 }

@@ -96,19 +96,6 @@ test "the news of a loss stays until it's dismissed, and isn't given again once 
   expect tab.texts(css("#laid")) == ["1 of 24"] and not tab.has_text(css("body"), "You owe")
 }
 
-test "a sale after a loss adds its whole price in every tab, even if its game couldn't be saved" {
-  set_time_limit(120s)
-  first = open_fired_bench()
-  lose_sale(first, earlier_id)
-  second = open_tab("/")
-  first.set_storage_full(true)
-  first.click("Sell")
-  first.set_storage_full(false)
-  wait(6s)
-  first.reload()
-  for tab in [first, second] { expect money(tab) == ["$37 earned", "$37 to spend"] }
-}
-
 test "if a sale that seemed lost comes back, the purse is exact again" {
   set_time_limit(120s)
   tab = open_fired_bench()

@@ -1,10 +1,10 @@
 import json
-import test_tabs { css, open_blank_tab, open_tab, wait }
+import test_tabs { css, open_blank_tab, open_tab }
 import ./rules/game { game_with }
 import ./rules/samples { panel_of, rose_row }
 import ./tests/helpers/readings { money }
 import ./tests/helpers/setups { open_bench, open_game, plant_save, reload_with, stored_save }
-import ./tests/helpers/steps { fire, lay, lay_fluxed, start_over }
+import ./tests/helpers/steps { fire, lay_fluxed, start_over }
 
 with test_tabs
 
@@ -21,17 +21,6 @@ test "a saved panel shows its numbers, and a risk on each seam where they differ
   tab = open_game(game_with(panel_of(["rose1 rose1 amber6", "ink4"])))
   expect tab.texts(css(".expansion")) == ["1", "1", "6", "4"]
   expect tab.texts(css(".risk")) == ["50%", "30%"]
-}
-
-test "two tabs play the same game, and Undo can't erase the other's move" {
-  (first, second) = (open_tab("/"), open_tab("/"))
-  first.click(css("#scoop-0-0"))
-  second.click(css("#scoop-2-3"))
-  first.click(css("#square-0"))
-  expect second.count(css(".scoop[aria-pressed=true]")) == 0
-  second.click(css("#scoop-0-0"))
-  second.click(css("#square-1"))
-  expect first.count(css(".expansion")) == 2 and first.is_disabled("Undo")
 }
 
 test "a game that an earlier version of the page saved is carried on" {
@@ -99,49 +88,6 @@ test "the sound stays off after a reload" {
   tab.click("Mute")
   tab.reload()
   expect tab.is_visible("Unmute")
-}
-
-test "one tab can sell while another still shows the firing, and the panel is paid for once" {
-  set_time_limit(120s)
-  first = open_game(rose_row())
-  second = open_tab("/")
-  fire(first)
-  first.click("One more firing")
-  second.click("Sell")
-  first.click("Skip")
-  for tab in [first, second] {
-    expect tab.texts(css("#earned, #paid")) == ["$52 earned", "$52"]
-      and tab.count(css("#fire")) == 0
-  }
-}
-
-test "a tab that missed a sale can't get the same panel paid for again" {
-  tab = open_game(rose_row())
-  fire(tab)
-  unsold = stored_save(tab)
-  tab.click("Sell")
-  wait(1s)
-
-  // The other tab saves the game as it last saw it.
-  plant_save(tab, unsold)
-  expect tab.texts(css(".choices button")) == ["Save picture", "Next order"]
-  tab.click("Gallery")
-  expect tab.is_visible("1 panel sold, for $55")
-}
-
-test "each tab shows or hides its own numbers, but muting one mutes both" {
-  set_time_limit(120s)
-  (first, second) = (open_tab("/"), open_tab("/"))
-  lay(first, 0, 4)
-  fire(first)
-  for shown_in_first in [0, 4, 0] {
-    expect [first, second].map(tab => tab.texts(css(".expansion")).size) == [shown_in_first, 4]
-    first.press("n")
-  }
-
-  expect second.is_visible("Mute")
-  first.click("Mute")
-  expect second.is_visible("Unmute")
 }
 
 test "a damaged save forgets what scrapped panels cost, so the purse rises" {

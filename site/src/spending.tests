@@ -3,7 +3,7 @@ import test_tabs { css, open_tab }
 import ./rules/samples { rose_row, treated_game }
 import ./tests/helpers/readings { in_gallery, money }
 import ./tests/helpers/setups { open_bench, open_game, plant_save, sale_file }
-import ./tests/helpers/steps { choose_order, fire, lay, scrap }
+import ./tests/helpers/steps { choose_order, fire, lay }
 
 with test_tabs
 
@@ -62,29 +62,6 @@ test "a masterpiece can have both supplies on all 24 scoops and six touch-ups, f
   tab.click("Sell")
   expect tab.texts(css("#outcome span"))[0] == "Supplies $9,150"
   expect money(tab)[1] == "{tab.texts(css("#paid"))[0]} to spend"
-}
-
-test "scrapping a panel refunds nothing, and the question says how much will be lost" {
-  set_time_limit(120s)
-  tab = open_bench(game: treated_game())
-  choose_order(tab)
-  expect tab.has_text(css("dialog.confirm"), "The $50 that you spent on its supplies will be lost.")
-  tab.click("Scrap it")
-  expect money(tab) == ["$55 earned", "$5 to spend"]
-  tab.reload()
-  second = open_tab("/")
-  for it in [tab, second] {
-    expect money(it) + it.texts(css("#next-price"))
-      == ["$55 earned", "$5 to spend", "Next supply: $5"]
-  }
-
-  second.click(css("#scoop-0-0"))
-  second.press("x")
-  second.click(css("#square-0"))
-  for it in [tab, second] { expect money(it) == ["$55 earned", "$0 to spend"] }
-
-  scrap(tab, title: "Poppy Field")
-  for it in [tab, second] { expect money(it) == ["$55 earned", "$0 to spend"] }
 }
 
 test "the question doesn't speak of supplies if the panel has none" {

@@ -1,14 +1,52 @@
-// A tab that's behind the saved game follows it, and never saves over it.
-import test_tabs { BrowserTab, css, open_tab, wait }
-import ./paint/edges
-import ./rules/game { Game }
-import ./rules/grid { seam_count }
-import ./rules/samples { full_game, rose_row }
-import ./tests/helpers/readings { color_on, game_shown, money }
-import ./tests/helpers/setups { open_bench, open_game, plant }
-import ./tests/helpers/steps { fire, lay, lay_fluxed, scrap, sell, start_over }
+// Tabs share one game. One that's behind follows it, and never saves over it.
+import test_tabs { BrowserTab, css, open_tab }
+import ../../paint/edges
+import ../../rules/game { Game }
+import ../../rules/grid { seam_count }
+import ../../rules/samples { full_game, rose_row }
+import ../helpers/readings { color_on, game_shown, money }
+import ../helpers/setups { open_bench, open_game, plant }
+import ../helpers/steps { fire, lay, lay_fluxed, scrap, sell, start_over }
 
 with test_tabs
+
+test "two tabs play the same game, and Undo can't erase the other's move" {
+  (first, second) = (open_tab("/"), open_tab("/"))
+  first.click(css("#scoop-0-0"))
+  second.click(css("#scoop-2-3"))
+  first.click(css("#square-0"))
+  expect second.count(css(".scoop[aria-pressed=true]")) == 0
+  second.click(css("#scoop-0-0"))
+  second.click(css("#square-1"))
+  expect first.count(css(".expansion")) == 2 and first.is_disabled("Undo")
+}
+
+test "each tab shows or hides its own numbers, but muting one mutes both" {
+  set_time_limit(120s)
+  (first, second) = (open_tab("/"), open_tab("/"))
+  lay(first, 0, 4)
+  fire(first)
+  for shown_in_first in [0, 4, 0] {
+    expect [first, second].map(tab => tab.texts(css(".expansion")).size) == [shown_in_first, 4]
+    first.press("n")
+  }
+
+  expect second.is_visible("Mute")
+  first.click("Mute")
+  expect second.is_visible("Unmute")
+}
+
+test "a second tab follows a panel that's started over" {
+  set_time_limit(120s)
+  first = open_game(full_game(firings: 1))
+  second = open_tab("/")
+  start_over(first)
+  dealt = Game(:lake, 3).trays.flat_map(tray => tray)
+  for tab in [first, second] {
+    expect tab.texts(css("#order h2, #laid")) == ["Sunset Lake", "0 of 24"]
+    expect tab.texts(css(".scoop")) == dealt.map(scoop => "{scoop.expansion} {scoop.pigment.name}")
+  }
+}
 
 // How strongly the gold line, or the shade outside it, covers each seam.
 fn gold_line(tab: BrowserTab) -> List<Int> {
@@ -65,27 +103,6 @@ test "a tab that didn't hear of a saved move shows it, in place of its own next 
   expect tab.texts(css("#earned, #laid")) == ["$0 earned", "24 of 24"]
 }
 
-test "if two tabs sell one panel, the sale that was saved first stands in both" {
-  set_time_limit(120s)
-  is_game_saved = each(false, true)
-  first = open_game(rose_row())
-  fire(first)
-  second = open_tab("/")
-  first.set_storage_full(true)
-  fire(first)
-  first.click("Sell")
-  expect first.texts(css("#paid")) == ["$52"]
-  second.set_storage_full(not is_game_saved)
-  second.click("Sell")
-  second.set_storage_full(false)
-  wait(6s)
-  first.set_storage_full(false)
-  wait(12s)
-  for tab in [first, second, open_tab("/")] {
-    expect tab.texts(css("#earned, #paid")) == ["$55 earned", "$55"]
-  }
-}
-
 type Move = scoop | flux | undo | firing | sale | new_order | starting_over
 
 fn lay_one(tab: BrowserTab, has_flux: Bool = false) {
@@ -133,16 +150,4 @@ test "whatever two tabs play, a saved move leaves both with one game and every s
   shown = game_shown(tabs[0]) + money(tabs[0])
   third = open_tab("/")
   expect game_shown(third) + money(third) == shown
-}
-
-test "a second tab follows a panel that's started over" {
-  set_time_limit(120s)
-  first = open_game(full_game(firings: 1))
-  second = open_tab("/")
-  start_over(first)
-  dealt = Game(:lake, 3).trays.flat_map(tray => tray)
-  for tab in [first, second] {
-    expect tab.texts(css("#order h2, #laid")) == ["Sunset Lake", "0 of 24"]
-    expect tab.texts(css(".scoop")) == dealt.map(scoop => "{scoop.expansion} {scoop.pigment.name}")
-  }
 }

@@ -1,8 +1,8 @@
 // The questions about scrapping and starting over, while another tab plays the same game.
 import test_tabs { BrowserTab, css, open_tab }
-import ./rules/samples { full_game, rose_row }
-import ./tests/helpers/setups { open_bench, open_game, plant }
-import ./tests/helpers/steps { lay, lay_fluxed, scrap, start_over }
+import ../../rules/samples { full_game, rose_row }
+import ../helpers/setups { open_bench, open_game, plant }
+import ../helpers/steps { lay, lay_fluxed, scrap, start_over }
 
 with test_tabs
 
