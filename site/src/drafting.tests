@@ -1,5 +1,6 @@
 import test_tabs { css, open_tab, role }
-import ./rules/game { Game }
+import ./rules/game { Game, game_with }
+import ./rules/samples { panel_of }
 import ./tests/helpers/readings { color_on }
 import ./tests/helpers/setups { open_game }
 import ./tests/helpers/steps { fire, lay }
@@ -92,4 +93,10 @@ test "the line under the panel says what to do with a tray, a fired panel and a 
   tab.click("plum 5")
   expect tab.texts(css("#prompt"))
     == ["Cover any square with plum 5. Its polish starts over, and its cracks stay."]
+}
+
+test "a saved panel shows its numbers, and a risk on each seam where they differ" {
+  tab = open_game(game_with(panel_of(["rose1 rose1 amber6", "ink4"])))
+  expect tab.texts(css(".expansion")) == ["1", "1", "6", "4"]
+  expect tab.texts(css(".risk")) == ["50%", "30%"]
 }

@@ -33,14 +33,6 @@ test "a hot kiln takes neither a second firing nor a scoop" {
   expect tab.count(css(".scoop[aria-pressed=true]")) == 0
 }
 
-test "a reload in the middle of a bad firing doesn't undo it" {
-  tab = open_game(rose_row())
-  fire(tab)
-  tab.click("One more firing")
-  tab.reload()
-  expect tab.texts(css(".firings .done")) == ["$55", "$52"]
-}
-
 test "a new crack shows in the glow, and in the picture that cools out of it" {
   tab = open_game(rose_row())
   tab.set_frame_rate(4)

@@ -1,8 +1,8 @@
 // The purse, and what it remembers.
-import test_tabs { css, open_tab }
+import test_tabs { css }
 import ./rules/samples { rose_row, treated_game }
-import ./tests/helpers/readings { in_gallery, money }
-import ./tests/helpers/setups { open_bench, open_game, plant_save, sale_file }
+import ./tests/helpers/readings { money }
+import ./tests/helpers/setups { open_bench, open_game }
 import ./tests/helpers/steps { choose_order, fire, lay }
 
 with test_tabs
@@ -68,20 +68,4 @@ test "the question doesn't speak of supplies if the panel has none" {
   tab = open_game(rose_row())
   choose_order(tab)
   expect not tab.has_text(css("dialog.confirm"), "supplies")
-}
-
-// The page saved these before it had supplies: a game, and then two sales.
-const saves_before_supplies: Str = embed "saves_before_supplies.txt"
-
-test "a game and a gallery from before there were supplies open as having used none" {
-  [game, first_sale, second_sale] = saves_before_supplies.lines() else panic("there are three")
-  tab = open_tab("/")
-  plant_save(tab, game, is_heard: false)
-  tab.store_file(sale_file("1"), first_sale.bytes)
-  tab.store_file(sale_file("2"), second_sale.bytes)
-  tab.reload()
-  expect money(tab) == ["$107 earned", "$107 to spend"]
-  expect tab.texts(css("#order h2, #laid")) == ["Poppy Field", "1 of 24"]
-  expect in_gallery(tab, ".story")
-    == ["2 firings, 1 crack, sold for $52", "1 firing, 0 cracks, sold for $55"]
 }

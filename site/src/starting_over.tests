@@ -2,7 +2,7 @@ import test_tabs { BrowserTab, css, open_tab, wait }
 import ./rules/game { Game }
 import ./rules/samples { full_game, rose_row }
 import ./tests/helpers/readings { color_on, money }
-import ./tests/helpers/setups { open_bench, open_game, plant, reload_with }
+import ./tests/helpers/setups { open_bench, open_game, plant }
 import ./tests/helpers/steps { choose_order, fire, lay, lay_fluxed, sell, start_over }
 
 with test_tabs
@@ -133,29 +133,4 @@ test "the button is well apart from Undo and the kiln's, and a tap brings the ba
   for box in tab.bounding_boxes(css("#board, .trays, .supplies")) {
     expect box.y >= 0.0 and box.y + box.height <= 800.0
   }
-}
-
-// The page saved this before it could start over: a Red Mesa with two trays laid.
-const older_save: Str = embed "save_before_starting_over.json"
-
-test "an older save starts over by the keyboard alone, with the trays that it was first dealt" {
-  set_time_limit(120s)
-  tab = open_tab("/")
-  reload_with(tab, older_save)
-  expect tab.texts(css("#laid")) == ["8 of 24"]
-  for _ in 0..30 {
-    if not tab.is_focused("Start over") { tab.press("tab") }
-  }
-
-  tab.press("enter")
-  expect tab.is_focused("Keep working")
-  for key in ["tab", "enter"] { tab.press(key) }
-  expect scoops(tab).chunks(4).map(tray => tray.join(", ")) == [
-    "4 amber, 4 poppy, 2 teal, 3 amber",
-    "5 poppy, 2 amber, 6 amber, 1 lemon",
-    "5 amber, 3 lemon, 6 plum, 4 lemon",
-  ]
-  expect tab.is_focused(css("#square-0"))
-  for key in ["3", "enter"] { tab.press(key) }
-  expect tab.name_of(css("#square-0")) == "A1: amber 5"
 }

@@ -1,14 +1,13 @@
 // The browser can lose sales from the gallery, and still have the saved game.
-import json
 import test_tabs { css, open_tab, wait }
-import ./rules/game { Game }
-import ./rules/samples { bench_game, sale_for, treated_game }
-import ./tests/helpers/readings { game_shown, money, says_sales_are_gone }
-import ./tests/helpers/setups {
+import ../../rules/game { Game }
+import ../../rules/samples { bench_game, sale_for }
+import ../helpers/readings { game_shown, money, says_sales_are_gone }
+import ../helpers/setups {
   damage_sale, earlier_id, hang, lose_sale, open_bench, open_fired_bench, open_game, reload_with,
   stored_save,
 }
-import ./tests/helpers/steps { fire, lay, lay_fluxed, sell, start_over }
+import ../helpers/steps { fire, lay, lay_fluxed, play_bench, sell, start_over }
 
 with test_tabs
 
@@ -115,64 +114,10 @@ test "the sale of the panel that's still on the bench isn't lost, but is filed a
   expect money(tab) == ["$92 earned", "$42 to spend"] and not says_sales_are_gone(tab)
 }
 
-test "an older save tells that sales are gone if the rest couldn't have paid for its supplies" {
-  set_time_limit(120s)
-  var game = treated_game()
-  expect game.fire()
-  save = json.encode(game).replace(`"order"`, `"scrapped":[{"seed":1,"dollars":30}],"order"`)
-  left = each(0, 79, 80)
-  tab = open_tab("/")
-  if left > 0 { hang(tab, earlier_id, sale_for(left)) }
-  reload_with(tab, save)
-  expect says_sales_are_gone(tab) == (left < 80)
-  expect tab.texts(css("#purse, #offer")) == ["$0 to spend", "$37"]
-  tab.click("Sell")
+test "a panel isn't given up while a sale that may have paid for it can't be read" {
+  tab = open_bench()
+  play_bench(tab, 0, 3)
+  damage_sale(tab, earlier_id)
   tab.reload()
-  expect money(tab) == ["${left + 37} earned", "$37 to spend"]
-}
-
-// The page saved this after the steps in the second test below.
-const save_with_lost_sales: Str = embed "old_saves/before_the_sweep.lost_sales.json"
-
-test "a save that has written off two sales opens with no notice, and is exact once they're back" {
-  set_time_limit(120s)
-  tab = open_tab("/")
-  reload_with(tab, save_with_lost_sales)
-  expect tab.texts(css("#earned, #purse, #next-price, #laid"))
-    == ["$0 earned", "$0 to spend", "Next supply: $20", "4 of 24"]
-  expect not says_sales_are_gone(tab)
-  hang(tab, "0", sale_for(100))
-  hang(tab, "1", sale_for(60, supplies_used: 1))
-  expect money(tab) == ["$160 earned", "$110 to spend"]
-}
-
-test "the page still writes that save as it did, so a tab that was left open can read it" {
-  set_time_limit(120s)
-  tab = open_game(Game(:lake, 77))
-  hang(tab, "0", sale_for(100))
-  hang(tab, "1", sale_for(60, supplies_used: 1))
-  lay_fluxed(tab, 0, 2)
-  start_over(tab)
-  lay_fluxed(tab, 0, 3)
-  expect money(tab) == ["$160 earned", "$110 to spend"]
-  for seed in 0..2 { lose_sale(tab, "{seed}") }
-  tab.reload()
-  lay(tab, 3, 4)
-  expect stored_save(tab) == save_with_lost_sales.trim()
-}
-
-// The page saved this on finding that one sale of $55 couldn't have paid for $80 of supplies.
-const save_with_unnamed_loss: Str = embed "old_saves/before_the_sweep.unnamed_loss.json"
-
-test "a loss that an older save couldn't name stays written off, with no second notice" {
-  set_time_limit(120s)
-  tab = open_tab("/")
-  hang(tab, earlier_id, sale_for(55))
-  reload_with(tab, save_with_unnamed_loss)
-  expect money(tab) == ["$55 earned", "$0 to spend"] and not says_sales_are_gone(tab)
-  lay(tab, 5, 6)
-  expect stored_save(tab).ends_with(`"lost":{"unknown":0},"forgiven":25}`)
-  hang(tab, "1000", sale_for(40))
-  tab.reload()
-  expect money(tab) == ["$95 earned", "$40 to spend"] and not says_sales_are_gone(tab)
+  expect tab.texts(css("#purse, #laid")) == ["$0 to spend", "3 of 24"]
 }

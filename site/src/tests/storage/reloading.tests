@@ -1,9 +1,35 @@
-// What's left after the browser is killed.
+// What's left after a reload, or after the browser is killed.
 import test_tabs { BrowserTab, TabStorageArea, css, open_tab }
-import ./tests/helpers/readings { game_shown, money }
-import ./tests/helpers/steps { fire }
+import ../../rules/samples { rose_row }
+import ../helpers/readings { game_shown, money }
+import ../helpers/setups { open_game }
+import ../helpers/steps { fire }
 
 with test_tabs
+
+test "a tray that's half laid is still there after a reload" {
+  tab = open_tab("/")
+  tab.click("rose 2")
+  tab.click(css("#square-3"))
+  tab.reload()
+  expect tab.name_of(css("#square-3")) == "D1: rose 2"
+  expect tab.texts(css(".scoop")) == ["1 teal", "3 plum", "1 teal"]
+}
+
+test "the sound stays off after a reload" {
+  tab = open_tab("/")
+  tab.click("Mute")
+  tab.reload()
+  expect tab.is_visible("Unmute")
+}
+
+test "a reload in the middle of a bad firing doesn't undo it" {
+  tab = open_game(rose_row())
+  fire(tab)
+  tab.click("One more firing")
+  tab.reload()
+  expect tab.texts(css(".firings .done")) == ["$55", "$52"]
+}
 
 // A killed browser can lose a minute of what was saved in these areas, and no test here plays for
 // that long.
