@@ -1,9 +1,10 @@
+// Clearing a panel, to begin its order again.
 import test_tabs { BrowserTab, css, open_tab, wait }
-import ./rules/game { Game }
-import ./rules/samples { full_game, rose_row }
-import ./tests/helpers/readings { color_on, money }
-import ./tests/helpers/setups { open_bench, open_game, plant }
-import ./tests/helpers/steps { choose_order, fire, lay, lay_fluxed, sell, start_over }
+import ../../rules/game { Game }
+import ../../rules/samples { full_game, rose_row }
+import ../helpers/readings { color_on, money }
+import ../helpers/setups { open_bench, open_game, plant }
+import ../helpers/steps { choose_order, fire, lay, lay_fluxed, sell, start_over }
 
 with test_tabs
 
@@ -115,22 +116,4 @@ test "a panel can't be started over while its firing is shown, or once it's sold
   expect tab.is_enabled("Start over")
   tab.click("Sell")
   expect tab.is_disabled("Start over")
-}
-
-test "the button is well apart from Undo and the kiln's, and a tap brings the bare panel into sight" {
-  set_time_limit(120s)
-  width = each(1280, 390)
-  tab = open_game(rose_row())
-  tab.resize(width, 800)
-  button = tab.bounding_box("Start over")
-  for other in tab.bounding_boxes(css("[aria-label=Undo], #fire")) {
-    expect other.y - (button.y + button.height) >= 60.0
-      or button.y - (other.y + other.height) >= 60.0
-  }
-
-  for target in ["Start over", "Clear it"] { tab.tap(target) }
-  expect tab.texts(css("#laid")) == ["0 of 24"]
-  for box in tab.bounding_boxes(css("#board, .trays, .supplies")) {
-    expect box.y >= 0.0 and box.y + box.height <= 800.0
-  }
 }

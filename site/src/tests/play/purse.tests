@@ -1,9 +1,9 @@
-// The purse, and what it remembers.
+// What sales and supplies do to the purse.
 import test_tabs { css }
-import ./rules/samples { rose_row, treated_game }
-import ./tests/helpers/readings { money }
-import ./tests/helpers/setups { open_bench, open_game }
-import ./tests/helpers/steps { choose_order, fire, lay }
+import ../../rules/samples { rose_row, treated_game }
+import ../helpers/readings { money }
+import ../helpers/setups { open_bench, open_game }
+import ../helpers/steps { fire, lay }
 
 with test_tabs
 
@@ -62,10 +62,4 @@ test "a masterpiece can have both supplies on all 24 scoops and six touch-ups, f
   tab.click("Sell")
   expect tab.texts(css("#outcome span"))[0] == "Supplies $9,150"
   expect money(tab)[1] == "{tab.texts(css("#paid"))[0]} to spend"
-}
-
-test "the question doesn't speak of supplies if the panel has none" {
-  tab = open_game(rose_row())
-  choose_order(tab)
-  expect not tab.has_text(css("dialog.confirm"), "supplies")
 }

@@ -1,7 +1,7 @@
 // Color alone can't tell an earned star, since forced colors take that away.
 import test_tabs { css, wait }
-import ./rules/samples { full_game, sale_for }
-import ./tests/helpers/setups { hang, open_game }
+import ../../rules/samples { full_game, sale_for }
+import ../helpers/setups { hang, open_game }
 
 with test_tabs
 

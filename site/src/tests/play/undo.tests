@@ -1,6 +1,7 @@
+// Taking scoops back.
 import test_tabs { BrowserTab, css, open_tab }
-import ./tests/helpers/readings { game_shown }
-import ./tests/helpers/steps { fire, lay }
+import ../helpers/readings { game_shown }
+import ../helpers/steps { fire, lay }
 
 with test_tabs
 

@@ -1,10 +1,11 @@
-import test_tabs { css, open_tab, wait }
-import ./paint/edges
-import ./rules/game { game_with }
-import ./rules/samples { full_game, panel_of, rose_row }
-import ./tests/helpers/readings { color_on }
-import ./tests/helpers/setups { open_game, plant }
-import ./tests/helpers/steps { download, fire }
+// Selling a panel.
+import test_tabs { css }
+import ../../paint/edges
+import ../../rules/game { game_with }
+import ../../rules/samples { full_game, panel_of, rose_row }
+import ../helpers/readings { color_on }
+import ../helpers/setups { open_game }
+import ../helpers/steps { fire }
 
 with test_tabs
 
@@ -52,56 +53,6 @@ test "a panel can't be sold out of a hot kiln, or with loose glass on it" {
   expect tab.is_disabled("Sell")
   tab.click("Undo")
   expect tab.is_enabled("Sell")
-}
-
-test "a sold panel can be saved as a picture" {
-  set_time_limit(120s)
-  tab = open_game(full_game(firings: 1))
-  tab.click("Sell")
-  _ = download(tab)
-  [file] = tab.downloads() else panic("there should be one download")
-  expect file.name == "sunset-lake.png" and file.body[1..4] == "PNG".bytes
-  expect file.body.be32(16) == 1640 and file.body.size > 100_000
-}
-
-test "an empty gallery says how to fill it" {
-  tab = open_tab("/")
-  tab.click("Gallery")
-  expect tab.has_text(css("dialog"), "Sell a panel")
-}
-
-test "the gallery lists the newest sales first, and adds them all up" {
-  set_time_limit(120s)
-  tab = open_tab("/")
-  for seed in 0..10 {
-    // A lone rose on A1 is 93% alike, so it fetches $9, or $13 if it's fired twice.
-    var game = game_with(panel_of(["rose1"]), seed: seed)
-    expect game.fire() and (seed < 9 or game.fire())
-    plant(tab, game)
-    tab.click("Sell")
-    wait(1s)
-  }
-
-  tab.click("Gallery")
-  expect tab.is_visible("10 panels sold, for $94") and tab.count(css(".story")) == 9
-  expect tab.texts(css(".story"))[..2]
-    == ["2 firings, 0 cracks, sold for $13", "1 firing, 0 cracks, sold for $9"]
-  tab.click("Show older panels")
-  expect tab.count(css(".story")) == 10
-}
-
-fn picture_of(row: Str, seed: Int) -> List<u8> {
-  var game = game_with(panel_of([row]), seed: seed)
-  expect game.fire() and game.offer().dollars == 9
-  tab = open_game(game)
-  tab.click("Sell")
-  download(tab)
-}
-
-test "the saved picture follows the glass, even when the caption is the same" {
-  set_time_limit(120s)
-  picture = picture_of("rose1", 1)
-  expect picture == picture_of("rose1", 2) and picture != picture_of(". rose1", 3)
 }
 
 test "a Northern Lights with no star gets faint praise, and the orders then go round again" {

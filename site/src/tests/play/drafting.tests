@@ -1,9 +1,10 @@
+// Choosing a tray, and laying its scoops.
 import test_tabs { css, open_tab, role }
-import ./rules/game { Game, game_with }
-import ./rules/samples { panel_of }
-import ./tests/helpers/readings { color_on }
-import ./tests/helpers/setups { open_game }
-import ./tests/helpers/steps { fire, lay }
+import ../../rules/game { Game, game_with }
+import ../../rules/samples { panel_of }
+import ../helpers/readings { color_on }
+import ../helpers/setups { open_game }
+import ../helpers/steps { fire, lay }
 
 with test_tabs
 

@@ -1,11 +1,12 @@
+// What a firing does to the panel and its offer.
 import test_tabs { css, open_tab }
-import ./paint/edges
-import ./rules/game { game_with }
-import ./rules/samples { cracked, full_game, panel_of, rose_row }
-import ./rules/shapes { Point }
-import ./tests/helpers/readings { color_on }
-import ./tests/helpers/setups { open_game }
-import ./tests/helpers/steps { fire, lay }
+import ../../paint/edges
+import ../../rules/game { game_with }
+import ../../rules/samples { cracked, full_game, panel_of, rose_row }
+import ../../rules/shapes { Point }
+import ../helpers/readings { color_on }
+import ../helpers/setups { open_game }
+import ../helpers/steps { fire, lay }
 
 with test_tabs
 

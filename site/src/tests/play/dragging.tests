@@ -1,6 +1,7 @@
+// Dragging a scoop, by mouse and by finger.
 import test_tabs { BrowserTab, css, open_tab }
-import ./tests/helpers/readings { money }
-import ./tests/helpers/setups { open_bench }
+import ../helpers/readings { money }
+import ../helpers/setups { open_bench }
 
 with test_tabs
 

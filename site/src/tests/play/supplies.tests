@@ -1,12 +1,12 @@
-// Choosing supplies, and paying for them.
+// Choosing stain and flux for a scoop.
 import json
 import test_tabs { BrowserTab, css, open_tab, role }
-import ./rules/game { Game, game_with }
-import ./rules/panel { Glass }
-import ./rules/samples { bench_game, panel_of, scoop_of }
-import ./tests/helpers/readings { color_on, money }
-import ./tests/helpers/setups { earlier_id, lose_sale, open_bench, plant, stored_save }
-import ./tests/helpers/steps { fire, lay, play_bench }
+import ../../rules/game { Game, game_with }
+import ../../rules/panel { Glass }
+import ../../rules/samples { bench_game, panel_of, scoop_of }
+import ../helpers/readings { color_on, money }
+import ../helpers/setups { earlier_id, lose_sale, open_bench, plant, stored_save }
+import ../helpers/steps { fire, lay, play_bench }
 
 with test_tabs
 

@@ -1,11 +1,12 @@
+// A firing, while it's being shown.
 import test_tabs { becomes_true, css, wait }
-import ./paint/edges
-import ./rules/game { game_with }
-import ./rules/grid
-import ./rules/samples { full_game, panel_of, rose_row }
-import ./tests/helpers/readings { color_on }
-import ./tests/helpers/setups { open_game }
-import ./tests/helpers/steps { fire }
+import ../../paint/edges
+import ../../rules/game { game_with }
+import ../../rules/grid
+import ../../rules/samples { full_game, panel_of, rose_row }
+import ../helpers/readings { color_on }
+import ../helpers/setups { open_game }
+import ../helpers/steps { fire }
 
 with test_tabs
 

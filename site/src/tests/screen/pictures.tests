@@ -1,19 +1,19 @@
 // Reads back the pictures of a panel, wherever they're shown.
 import test_tabs { BrowserTab, css, open_tab, wait }
-import ./paint/edges
-import ./paint/picture { ideal_panel }
-import ./rules/color { Color, Pigment }
-import ./rules/game { Game, Sale, game_with }
-import ./rules/grid { seam_count }
-import ./rules/landscape
-import ./rules/orders { Order }
-import ./rules/panel { Glass, Panel }
-import ./rules/samples { cracked, panel_of, rose_row, scoop_of }
-import ./rules/shapes { Point }
-import ./tests/helpers/png_reader { Bitmap }
-import ./tests/helpers/readings { color_on }
-import ./tests/helpers/setups { hang, open_game, plant }
-import ./tests/helpers/steps { download, fire }
+import ../../paint/edges
+import ../../paint/picture { ideal_panel }
+import ../../rules/color { Color, Pigment }
+import ../../rules/game { Game, Sale, game_with }
+import ../../rules/grid { seam_count }
+import ../../rules/landscape
+import ../../rules/orders { Order }
+import ../../rules/panel { Glass, Panel }
+import ../../rules/samples { cracked, full_game, panel_of, rose_row, scoop_of }
+import ../../rules/shapes { Point }
+import ../helpers/png_reader { Bitmap }
+import ../helpers/readings { color_on }
+import ../helpers/setups { hang, open_game, plant }
+import ../helpers/steps { download, fire }
 
 with test_tabs
 
@@ -235,4 +235,28 @@ fn colors_on(tab: BrowserTab, canvas: Str, points: [Point]) -> List<Color> {
 // This allows for the glass's mottle and sheen.
 fn are_alike(seen: [Color], wanted: [Color]) -> Bool {
   List.filled_by(wanted.size, at => seen[at].gap(wanted[at])).all(gap => gap < 40 * 40)
+}
+
+test "a sold panel can be saved as a picture" {
+  set_time_limit(120s)
+  tab = open_game(full_game(firings: 1))
+  tab.click("Sell")
+  _ = download(tab)
+  [file] = tab.downloads() else panic("there should be one download")
+  expect file.name == "sunset-lake.png" and file.body[1..4] == "PNG".bytes
+  expect file.body.be32(16) == 1640 and file.body.size > 100_000
+}
+
+fn picture_of(row: Str, seed: Int) -> List<u8> {
+  var game = game_with(panel_of([row]), seed: seed)
+  expect game.fire() and game.offer().dollars == 9
+  tab = open_game(game)
+  tab.click("Sell")
+  download(tab)
+}
+
+test "the saved picture follows the glass, even when the caption is the same" {
+  set_time_limit(120s)
+  picture = picture_of("rose1", 1)
+  expect picture == picture_of("rose1", 2) and picture != picture_of(". rose1", 3)
 }

@@ -1,9 +1,10 @@
+// Choosing an order, and scrapping a panel for it.
 import test_tabs { css, open_tab, wait }
-import ./rules/game { Game, Pick }
-import ./rules/samples { full_game, rose_row }
-import ./tests/helpers/readings { color_on }
-import ./tests/helpers/setups { open_bench, open_game, plant }
-import ./tests/helpers/steps { choose_order, fire, lay_fluxed, play_bench, scrap }
+import ../../rules/game { Game, Pick }
+import ../../rules/samples { full_game, rose_row }
+import ../helpers/readings { color_on }
+import ../helpers/setups { open_bench, open_game, plant }
+import ../helpers/steps { choose_order, fire, lay_fluxed, play_bench, scrap }
 
 with test_tabs
 
@@ -93,4 +94,10 @@ test "a question that's put during a firing outlasts it, and declining leaves th
   expect tab.count(css(".show")) == 0 and tab.is_visible("Scrap it")
   for target in ["Keep working", "Close"] { tab.click(target) }
   expect tab.texts(css("#order h2, #offer, #piece")) == ["Sunset Lake", "$37", "4 of 24"]
+}
+
+test "the question doesn't speak of supplies if the panel has none" {
+  tab = open_game(rose_row())
+  choose_order(tab)
+  expect not tab.has_text(css("dialog.confirm"), "supplies")
 }
