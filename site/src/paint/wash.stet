@@ -34,12 +34,8 @@ spec fn may_shade(panel: Panel, square: Square, other: Square) -> Bool {
 
 // The squares whose colors meet at one of those nine points.
 fn sources(panel: Panel, square: Square, across: Offset, down: Offset) -> List<Square> {
-  // A square is never painted with color from the other side of one of its cracks.
-  claim every other in result {
-    if grid.are_adjacent(square, other) { not panel.cracks[grid.seam_between(square, other)] }
-  }
-
-  // Nor does color get past a crack by way of a corner, or come from further off.
+  // No color comes from the other side of a crack, past one by way of a corner, or from further
+  // off.
   claim every other in result { may_shade(panel, square, other) }
 
   beside = fused_at(panel, square, across)

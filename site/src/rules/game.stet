@@ -149,14 +149,37 @@ pub fn Game.lay(
   treated: Scoop? = none,
   purse: Size = 0,
 ) -> Bool {
+  // 1. When it's refused. A scoop that's as it was dealt is never refused for its price.
   spec is_allowed = if treated is some(scoop) { old @can_treat(pick, scoop, purse) } else { true }
-  claim result or identical(self, old self)
   claim result == (old @can_lay(pick, square) and is_allowed) and not (result and old @is_sold)
+  claim if treated is none or treated == old @scoop_at(pick) {
+    result == old @can_lay(pick, square)
+  }
+
+  claim result or identical(self, old self)
+
+  // 2. The square. No glass is covered while a square is still bare.
+  claim if result and (old @panel).squares[square] is not none {
+    every other in 0..square_count { (old @panel).squares[other] is not none }
+  }
+
+  // It gets the scoop as ordinary new glass, with no mark for the kiln or the buyer to go by.
   claim if result {
     @panel.squares[square]?.scoop == if treated is none { old @scoop_at(pick) } else { treated }
   }
 
-  // Each change of color or number is one supply, and a stain is a color that the order stocks.
+  claim if result and @panel.squares[square] is some(glass) { glass == Glass(glass.scoop) }
+
+  // That has only its own color, so none comes from what it covers or from across a crack.
+  claim if result and @panel.squares[square] is some(glass) {
+    every tint in glass.tints { tint == glass.scoop.pigment.color }
+  }
+
+  // It has to be fired before it's sold, so it can't dodge the dice.
+  claim if result { not @can_sell() }
+
+  // 3. The supplies. Each change of color or number is one, and a stain is a color that the order
+  // stocks. No scoop costs more than there is to spend.
   claim if result and old @scoop_at(pick) is some(dealt) and @panel.squares[square] is some(glass) {
     @supplies_used - old @supplies_used
         == (if glass.scoop.pigment == dealt.pigment { 0 } else { 1 })
@@ -164,27 +187,10 @@ pub fn Game.lay(
       and (glass.scoop.pigment == dealt.pigment or orders.stock(@order).has(glass.scoop.pigment))
   }
 
-  // No scoop costs more than there is to spend, and one that's as it was dealt is never refused
-  // for its price.
   claim 0 <= @supply_bill() - old @supply_bill() <= purse
-  claim if treated is none or treated == old @scoop_at(pick) {
-    result == old @can_lay(pick, square)
-  }
 
-  // Treated or not, it's ordinary new glass, with no mark for the kiln or the buyer to go by.
-  claim if result and @panel.squares[square] is some(glass) { glass == Glass(glass.scoop) }
-
-  // New glass has only its own color, so none comes from what it covers or from across a crack.
-  claim if result and @panel.squares[square] is some(glass) {
-    every tint in glass.tints { tint == glass.scoop.pigment.color }
-  }
-
-  // No glass is covered while a square is still bare.
-  claim if result and (old @panel).squares[square] is not none {
-    every other in 0..square_count { (old @panel).squares[other] is not none }
-  }
-
-  // Undo relies on `brings_trays`. Such a scoop does deal again, and no other shows a new scoop.
+  // 4. The trays. Undo relies on `brings_trays`: such a scoop does deal again, and no other shows a
+  // new scoop.
   claim if result and old @brings_trays(pick) { @open_tray is none and @trays.size == tray_count }
   claim if result and not old @brings_trays(pick) {
     every tray in @trays {
@@ -192,8 +198,7 @@ pub fn Game.lay(
     }
   }
 
-  // New glass has to be fired before it's sold, so it can't dodge the dice.
-  claim if result { not @can_sell() }
+  // 5. Nothing else changes.
   claim every other in 0..square_count {
     other == square or @panel.squares[other] == (old @panel).squares[other]
   }
@@ -275,35 +280,29 @@ fn Game.next_dice(self) -> kiln.Dice {
 
 // A full panel is offered one scoop as a touch-up between firings.
 pub fn Game.fire(edit self) -> Bool {
-  claim result or identical(self, old self)
-
+  // 1. When it's refused. Neither a sold panel nor one with a tray half laid goes into the kiln.
   claim result == old @can_fire() and @is_sold == old @is_sold
-  claim @order == old @order and @seed == old @seed and @supplies_used == old @supplies_used
-  claim @opening() == old @opening()
-  claim if result { @firings == old @firings + 1 }
-
-  // No firing leaves a square bare for good. An unfinished panel keeps its trays, and a firing.
-  claim if result and not @panel.is_full() { @trays == old @trays and @firings < max_firings }
+  claim if result { not old @is_sold and old @open_tray is none }
+  claim result or identical(self, old self)
 
   // Between trays, an unsold panel with any glass on it gets six firings, and a full one seven.
   claim if old @is_under_way() and old @open_tray is none {
     result == (old @firings < if old @panel.is_full() { 7 } else { 6 })
   }
 
-  // Neither a sold panel nor one with a tray half laid goes into the kiln.
-  claim if result { not old @is_sold and old @open_tray is none }
+  // 2. The panel. No firing leaves a square bare for good, so an unfinished panel keeps its trays,
+  // and a firing.
   claim if result {
     @panel == kiln.fire(old @panel, old @next_dice(), (old @order).target().wanted)
   }
 
-  // The dice that the player is shown are the ones that decided the cracks.
+  claim if result { @firings == old @firings + 1 }
+  claim if result and not @panel.is_full() { @trays == old @trays and @firings < max_firings }
+
+  // 3. The dice. Those that the player is shown are the ones that decided the cracks, and no seam
+  // cracks without a die to show for it.
   claim if result {
     kiln.is_true_account(@last_trials, old @panel, old @next_dice(), @panel)
-  }
-
-  // So no die's verdict is at odds with its face, and no seam cracks without a die to show for it.
-  claim if result {
-    every trial in @last_trials { trial.has_cracked == (trial.roll < trial.difference) }
   }
 
   claim every seam in 0..seam_count {
@@ -312,9 +311,13 @@ pub fn Game.fire(edit self) -> Bool {
     }
   }
 
-  // You can sell after any firing, for the offer that it adds to the list.
+  // 4. The offer. You can sell after any firing, for the one that it adds to the list.
   claim if result { @can_sell() }
   claim if result { @offers == old @offers + [@offer().dollars] }
+
+  // 5. It's still the same order, with the same luck and supplies.
+  claim @order == old @order and @seed == old @seed and @supplies_used == old @supplies_used
+  claim @opening() == old @opening()
 
   if not @can_fire() { return false }
   dice = @next_dice()
