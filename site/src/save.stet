@@ -6,10 +6,13 @@ import ./rules/purse { PastPanels }
 import ./save_format { Save }
 import ./tabs
 
-pub const storage_key = "game"
+const storage_key = "game"
 
 // A browser that's killed can lose a minute of saves from any area but this one.
 live slot = storage.slot<Save?>(storage_key, none, area: :unsent, on.outside_change: tabs.follow())
+
+// The slot hears no other tab while its own save is failing, so this listens by itself.
+live other_tabs = storage.watch(storage_key, on.outside_change: tabs.catch_up())
 
 // Earlier versions of the page kept the game here. It's only read.
 live older_slot = storage.slot<Game?>(storage_key, none)
@@ -21,7 +24,7 @@ var unsaved_game = Game(:lake, fresh_seed())
 pub live contents = @slot.value
 pub live has_failed = @slot.has_failed
 
-// These have yet to be checked against the gallery, so play from those in bench and audit.
+// These have yet to be checked against the gallery. A move uses bench.game and audit.past_panels.
 pub live game = @contents?.game.value else @older_slot.value else @unsaved_game
 pub live past_panels = @contents?.past_panels() else PastPanels {}
 

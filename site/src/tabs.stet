@@ -1,14 +1,10 @@
-// Following the moves that other tabs save.
-import storage
+// Following the moves that other tabs save. save.stet calls these when it hears of one.
 import ./bench
 import ./gallery
 import ./hand
 import ./history
 import ./playback
 import ./save
-
-// The save hears no other tab while its own writes are failing, so this listens by itself.
-live other_tabs = storage.watch(save.storage_key, on.outside_change: catch_up())
 
 // Whether this tab had already shown the last move that was saved.
 pub type Standing = was_up_to_date | was_behind

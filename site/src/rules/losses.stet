@@ -37,6 +37,7 @@ pub fn audited(
 
   claim result.scrapped == past.scrapped
 
+  // An older save's list begins here, and `with_sales_listed` fills it in.
   var next = PastPanels { ..past, sold: past.sold else Costs() }
   restore_returned_sales(edit next, profits)
   missing = if past.sold is some(listed) {
@@ -88,7 +89,7 @@ fn loss_without_list(
     return Loss { gone: Map.of(unreadable, id => (id, 0)), remaining }
   }
 
-  // If the sales that made money could never have paid for the save's supplies, there was another.
+  // If even the profitable sales couldn't have paid for the save's supplies, another sale is gone.
   gains = Map.of_pairs(remaining.map((id, profit) => (id, max(profit, 0))))
   if balance(gains, past, game) < 0 { Loss { gone: Costs(), remaining } } else { none }
 }
